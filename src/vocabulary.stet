@@ -1,0 +1,153 @@
+// The teacher's word list, which is a CSV file from a spreadsheet.
+import csv
+import unicode
+
+pub type Stage = Int where it >= 1
+
+// How often a word is needed, on any scale. The upper bound keeps totals from overflowing.
+pub type Frequency = Int where 1 <= it <= 1_000_000_000
+
+// A word with no topic is a core word, which belongs on the home page.
+pub data Word {
+  text: Text,
+  topic: Text? = none,
+  stage: Stage = 1,
+  frequency: Frequency = 1,
+  is_urgent: Bool = false,
+  picture: Text? = none,
+}
+
+// Topics are the same whatever their capitals.
+pub fn topic_key(topic: Str?) -> Text? { topic.map(name => unicode.name_key(name)) }
+
+// One spelling may be in two topics, as orange is a fruit and a color.
+pub fn Word.key(self) -> (Text, Text?) { (unicode.name_key(@text), topic_key(@topic)) }
+
+pub type Mistake =
+  | not_csv(Text)
+  | missing_column(Text)
+  | repeated_column(Text)
+  | extra_cells
+  | blank_word
+  | bad_stage(Text)
+  | bad_frequency(Text)
+  | bad_urgent(Text)
+  | repeated_word(word: Text, first_line: Int)
+  | no_words
+
+pub data ListError { line: Int, mistake: Mistake }
+
+pub ListError is Shown {
+  fn text(self) -> Text {
+    problem = match @mistake {
+      :not_csv(reason) => copy reason
+      :missing_column(name) => "there's no column headed \"{name}\""
+      :repeated_column(name) => "two columns are headed \"{name}\""
+      :extra_cells =>
+        "there are more cells than headings. Put quotes around a cell that has a comma"
+      :blank_word => "the word is blank"
+      :bad_stage(cell) => "the stage is \"{cell}\", but has to be a whole number from 1"
+      :bad_frequency(cell) =>
+        "the frequency is \"{cell}\", but has to be a whole number from 1 to a billion"
+      :bad_urgent(cell) => "urgent is \"{cell}\", but has to be yes, no or blank"
+      :repeated_word(word, first_line) => "\"{word}\" is already on line {first_line}"
+      :no_words => "there are no words"
+    }
+
+    "line {@line}: {problem}"
+  }
+}
+
+// Urgent is among these so that a misspelled heading can't quietly take "stop" off the pages.
+const required_columns: List<Text> = ["word", "topic", "stage", "frequency", "urgent"]
+
+type Row { line: Int, cells: List<Text> }
+
+fn Row.error(self, take mistake: Mistake) -> ListError { ListError { line: @line, mistake } }
+
+// Returns the cell under this heading, or none if it's blank or was left off the end of the row.
+fn Row.cell(self, headings: [Text], name: Str) -> Text? {
+  cell = try @cells.get(try headings.find_where(heading => heading == name))
+  if cell.is_empty() { none } else { cell }
+}
+
+pub fn parse(text: Str) -> List<Word> {
+  rows = read_rows(text)
+  header = rows.first() else fail ListError { line: 1, mistake: :no_words }
+  headings = parse_headings(header)
+  if rows.size == 1 { fail header.error(:no_words) }
+
+  var words = List<Word>(), earlier = Map<Text, List<(Word, Int)>>()
+  for row in rows[1..] {
+    word = parse_word(row, headings)
+    edit namesakes = earlier.get_or_insert(unicode.name_key(word.text), [])
+    for (other, line) in namesakes {
+      if is_repeat(word, other) { fail row.error(:repeated_word(word.text, line)) }
+    }
+
+    namesakes.push((word, row.line))
+    words.push(word)
+  }
+
+  words
+}
+
+// An urgent word is on every page, so it repeats the same spelling in any topic.
+fn is_repeat(word: Word, namesake: Word) -> Bool {
+  word.is_urgent or namesake.is_urgent or topic_key(word.topic) == topic_key(namesake.topic)
+}
+
+// Returns the rows that aren't blank, with the spaces in their cells tidied.
+fn read_rows(text: Str) -> List<Row> {
+  separator = csv.guess_separator(text)
+  repaired =
+    csv.repair(text, separator, csv.Leniency { trim_around_quotes: true, allow_lone_cr: true })
+  var reader = csv.reader(repaired, separator), rows = List<Row>()
+  loop {
+    has_row = reader.next() catch e {
+      fail ListError { line: e.line, mistake: :not_csv("{e.kind.message()}") }
+    }
+
+    if not has_row { return rows }
+    cells = reader.row.map(cell => unicode.words(cell).join(" "))
+    if cells.any(cell => not cell.is_empty()) { rows.push(Row { line: reader.line, cells }) }
+  }
+}
+
+fn parse_headings(header: Row) -> List<Text> {
+  headings = header.cells.map(cell => cell.lower_ascii())
+  for name in required_columns {
+    if not headings.has(name) { fail header.error(:missing_column(name)) }
+  }
+
+  for name in required_columns + ["picture"] {
+    if headings.count(heading => heading == name) > 1 { fail header.error(:repeated_column(name)) }
+  }
+
+  headings
+}
+
+fn parse_word(row: Row, headings: [Text]) -> Word {
+  if row.cells.size > headings.size and row.cells[headings.size..].any(cell => cell != "") {
+    fail row.error(:extra_cells)
+  }
+
+  text = row.cell(headings, "word") else fail row.error(:blank_word)
+  stage_cell = row.cell(headings, "stage") else ""
+  stage = parse_stage(stage_cell) else fail row.error(:bad_stage(stage_cell))
+  frequency_cell = row.cell(headings, "frequency") else ""
+  frequency = parse_frequency(frequency_cell) else fail row.error(:bad_frequency(frequency_cell))
+  urgent_cell = row.cell(headings, "urgent") else ""
+  is_urgent = match urgent_cell.lower_ascii() {
+    "yes" | "y" | "true" => true
+    "no" | "n" | "false" | "" => false
+    else => fail row.error(:bad_urgent(urgent_cell))
+  }
+
+  topic = row.cell(headings, "topic")
+  Word { text, topic, stage, frequency, is_urgent, picture: row.cell(headings, "picture") }
+}
+
+fn parse_stage(cell: Str) -> Stage? { Stage.of(try cell.to_int()) }
+
+fn parse_frequency(cell: Str) -> Frequency? { Frequency.of(try cell.to_int()) }

@@ -1,0 +1,67 @@
+const header = "word,topic,stage,frequency,urgent\n"
+
+test "reads each column" {
+  expect parse("word,topic,stage,frequency,urgent,picture\nstop,,1,9,yes,✋\ntea,Drinks,2,3,no,\n")
+    == [
+      Word { text: "stop", frequency: 9, is_urgent: true, picture: "✋" },
+      Word { text: "tea", topic: "Drinks", stage: 2, frequency: 3 },
+    ]
+}
+
+test "reads what spreadsheets and people write" {
+  ice_cream = Word { text: "ice cream", topic: "Food", stage: 2, frequency: 7 }
+  expect parse(
+    each(
+      "\u{feff}Topic;Word;Notes;Stage;Frequency;Urgent\r\n;;;;;\r\nFood;ice cream;loves it;2;7;FALSE\r\n",
+      "word, topic, stage, frequency, urgent\n ice   cream , \"Food\", 2, 7\n",
+      "word\ttopic\tstage\tfrequency\turgent\n\"ice\ncream\"\tFood\t2\t7\t\t\n",
+    )
+  ) == [ice_cream]
+}
+
+test "a word may be in two topics, but not twice on a page" {
+  expect parse(header + "orange,Food,1,1\norange,Colors,1,1").size == 2
+  expect parse(
+    header + each(
+      "tea,Food,1,1\nTea,food,2,2",
+      "Tea,,1,1,yes\nTea,Food,1,1",
+      "tea,Food,1,1\nTea,,1,1,yes",
+    )
+  ) fails ListError { line: 3, mistake: :repeated_word("Tea", 2) }
+}
+
+test "a mistake in a row is refused with its line" {
+  expect parse(header + "\n,Food,1,1") fails ListError { line: 3, mistake: :blank_word }
+  expect parse(header + "a,,{each("0", "", "one")},1") fails ListError {
+    line: 2,
+    mistake: :bad_stage(_),
+  }
+
+  expect parse(header + "a,,1,{each("0", "1.5", "1000000001")}") fails ListError {
+    line: 2,
+    mistake: :bad_frequency(_),
+  }
+}
+
+test "a list that can't be understood is refused" {
+  expect parse(header + "a,,1,1,very") fails ListError { line: 2, mistake: :bad_urgent("very") }
+  expect parse(header + "a,,1,1,no,b") fails ListError { line: 2, mistake: :extra_cells }
+  expect parse(header + "\"a,,1,1") fails ListError { line: 2, mistake: :not_csv(_) }
+  expect parse(each("", header)) fails ListError { line: 1, mistake: :no_words }
+  expect parse("word,topic,stage,frequency,urgnet\nstop,,1,1,yes") fails ListError {
+    line: 1,
+    mistake: :missing_column("urgent"),
+  }
+
+  expect parse("word,topic,stage,frequency,urgent,Stage\na,,1,1") fails ListError {
+    line: 1,
+    mistake: :repeated_column("stage"),
+  }
+}
+
+test "a damaged list is read or refused, and never crashes" (position: u8, damage: Text) {
+  rows = "stop,,1,9,yes\n\"tea\",Drinks,2,3,no\n"
+  at = Int(position) % rows.size
+  words = parse(header + rows[..at] + damage + rows[at..]) catch ListError(_) { return }
+  expect words.all(word => not word.text.is_blank())
+}
