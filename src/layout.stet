@@ -1,0 +1,158 @@
+// The final book, checked against the rules, and what each stage's book shows of it.
+//
+// A stage is never laid out by itself. Its book is the final one with later words left blank.
+import ./reach { Reach }
+import ./vocabulary { Stage, Word }
+
+// Pages are numbered from 0, which is the home page.
+pub data Place { page: Size, square: Size }
+
+// `link` is the square on an earlier page that leads here. The home page has none.
+pub data Page { topic: Text?, link: Place? }
+
+// An urgent word's place is on the home page, and it has that square on the others too.
+pub data Entry { word: Word, place: Place }
+
+// Where everything is meant to go. Nothing is printed from it until it has become a Layout.
+pub data Plan {
+  reach: Reach,
+  max_turns: u8,
+  home_square: Size?,  // On every page but the home page, this square leads back there.
+  pages: List<Page>,
+  entries: List<Entry>,
+}
+
+// A word is a position in the plan's entries, and a link is one in its pages.
+pub type Cell = blank | word(Size) | link(Size) | home
+
+// A page of the final book. One with no words on it or behind it has no first stage.
+pub data Board { cells: List<Cell>, turns: Size, first_stage: Stage? }
+
+pub type Layout { pub readonly plan: Plan, pub readonly boards: List<Board> }
+  claim is_sound(@plan, @boards)
+
+// Returns none if the plan breaks a rule.
+pub fn Layout.of(take plan: Plan) -> Layout? {
+  claim if result is some(layout) { layout.plan == old plan }
+
+  boards = try draw(plan)
+  if is_sound(plan, boards) { Layout { plan, boards } } else { none }
+}
+
+pub fn Layout.has_page(self, stage: Stage, page: Size) -> Bool {
+  page < @boards.size and is_due(@boards[page].first_stage, stage)
+}
+
+// Returns what this stage's book shows on a square.
+pub fn Layout.shown(self, stage: Stage, page: Size, square: Size) -> Cell {
+  if not @has_page(stage, page) or square >= @boards[page].cells.size { return :blank }
+  match @boards[page].cells[square] {
+    :word(index) if @plan.entries[index].word.stage > stage => :blank
+    :link(target) if not @has_page(stage, target) => :blank
+    cell => cell
+  }
+}
+
+// Returns the stages that introduce a word, in order.
+pub fn Layout.stages(self) -> List<Stage> {
+  Set.of(@plan.entries.map(entry => entry.word.stage)).keys().sorted()
+}
+
+fn is_due(first_stage: Stage?, stage: Stage) -> Bool {
+  first_stage is some(first) and first <= stage
+}
+
+pub fn earliest(first: Stage?, second: Stage?) -> Stage? {
+  if first is some(a) and second is some(b) { min(a, b) } else { first else second }
+}
+
+// Returns none if the plan names a square that doesn't exist. Where two things have one square,
+// the last one gets it, and `is_sound` then misses the other.
+fn draw(plan: Plan) -> List<Board>? {
+  var boards = List<Board>()
+  for number, page in plan.pages {
+    cells = List.filled(plan.reach.efforts.size, Cell.blank)
+    var board = Board { cells, turns: 0, first_stage: if number == 0 { 1 } else { none } }
+    if page.link is some(link) {
+      try put(edit boards, link, :link(number))
+      board.turns = boards[link.page].turns + 1
+    }
+
+    boards.push(board)
+    if number > 0 {
+      try put(edit boards, Place { page: number, square: try plan.home_square }, :home)
+    }
+  }
+
+  for index, Entry { word, place } in plan.entries {
+    try put(edit boards, place, :word(index))
+    boards[place.page].first_stage = earliest(boards[place.page].first_stage, word.stage)
+    if word.is_urgent {
+      for edit board in boards { board.cells[place.square] = :word(index) }
+    }
+  }
+
+  for number, page in reverse plan.pages {
+    link = page.link else continue
+    boards[link.page].first_stage =
+      earliest(boards[link.page].first_stage, boards[number].first_stage)
+  }
+
+  boards
+}
+
+fn put(edit boards: List<Board>, place: Place, cell: Cell) -> ()? {
+  edit board = boards.get(place.page) else return none
+  edit square = board.cells.get(place.square) else return none
+  square = cell
+  some(())
+}
+
+fn is_sound(plan: Plan, boards: [Board]) -> Bool {
+  boards.size == plan.pages.size
+    and boards.size > 0
+    and boards[0].first_stage == 1
+    and every page in 0..boards.size { is_page_sound(plan, boards, page) }
+    and every index in 0..plan.entries.size { is_entry_sound(plan.entries[index], index, boards) }
+    and every page, board in boards {
+      every square, cell in board.cells { is_cell_sound(plan, Place { page, square }, cell) }
+    }
+}
+
+fn holds(boards: [Board], place: Place, cell: Cell) -> Bool {
+  place.page < boards.size
+    and place.square < boards[place.page].cells.size
+    and boards[place.page].cells[place.square] == cell
+}
+
+fn is_page_sound(plan: Plan, boards: [Board], page: Size) -> Bool {
+  board = boards[page]
+  if board.turns > plan.max_turns { return false }
+  link = plan.pages[page].link else return page == 0
+  home_square = plan.home_square else return false
+  link.page < page
+    and holds(boards, link, :link(page))
+    and holds(boards, Place { page, square: home_square }, :home)
+    and board.turns > boards[link.page].turns
+    and (board.first_stage is not some(first) or is_due(boards[link.page].first_stage, first))
+}
+
+fn is_entry_sound(entry: Entry, index: Size, boards: [Board]) -> Bool {
+  holds(boards, entry.place, :word(index))
+    and is_due(boards[entry.place.page].first_stage, entry.word.stage)
+    and (not entry.word.is_urgent or every page in 0..boards.size {
+      holds(boards, Place { page, square: entry.place.square }, :word(index))
+    })
+}
+
+fn is_cell_sound(plan: Plan, place: Place, cell: Cell) -> Bool {
+  match cell {
+    :blank => true
+    :home => plan.reach.allows(place.square)
+    :link(target) => plan.reach.allows(place.square) and target < plan.pages.size
+    :word(index) => plan.reach.allows(place.square)
+      and plan.entries.get(index) is some(entry)
+      and entry.place.square == place.square
+      and (entry.word.is_urgent or entry.place.page == place.page)
+  }
+}
