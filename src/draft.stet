@@ -1,0 +1,193 @@
+// The pages of a book while they're being filled. Things are first given pages, and only get their
+// squares at the end, since a link ranks by all the words that end up behind it.
+import ./layout { Page, Place, earliest }
+import ./paging { Item, Level }
+import ./vocabulary { Stage, Word }
+
+// A word is a position in the word list, and a link is one in the draft's pages.
+type Thing = word(Size) | link(Size)
+
+type DraftPage {
+  topic: Text?,
+  turns: Size,
+  free: List<Size>,  // Easiest first. The things below will take some of these.
+  things: List<Thing> = [],
+}
+
+// One word, or some of a topic's words that get a page of their own. Those come heaviest first.
+pub type Tenant = word(Size) | topic(name: Text, words: List<Size>)
+
+pub type Draft {
+  words: [Word],
+  max_turns: u8,
+  page_squares: List<Size>,  // The squares that a new page has free, easiest first.
+  pages: List<DraftPage>,
+}
+
+pub fn Draft.new(
+  words: [Word],
+  max_turns: u8,
+  take home_page_squares: List<Size>,
+  take page_squares: List<Size>,
+) -> Draft {
+  Draft {
+    words,
+    max_turns: if page_squares.is_empty() { 0 } else { max_turns },
+    page_squares,
+    pages: [DraftPage { topic: none, turns: 0, free: home_page_squares }],
+  }
+}
+
+// Gives a page to the core words and to every topic's, or returns false if they can't all fit.
+pub fn Draft.add(edit self, core: [Size], topics: [(Text, List<Size>)]) -> Bool {
+  if @max_turns == 0 {
+    everything = core + topics.flat_map(((_, words)) => copy words)
+    return @settle(none, [0], everything.map(word => Tenant.word(word)))
+  }
+
+  // A topic is best behind one link. But shallower pieces of it, each with a link of its own, waste
+  // fewer squares.
+  for depth in reverse 1..=Size(@max_turns) {
+    var tenants = core.map(word => Tenant.word(word))
+    for (name, words) in topics {
+      for piece in @split(words, depth) { tenants.push(:topic(name, piece)) }
+    }
+
+    if @settle(none, [0], tenants) { return true }
+  }
+
+  false
+}
+
+// Cuts a topic into the fewest pieces that are each at most `depth` pages deep. The shallowest
+// comes first, so that it gets the heaviest words.
+fn Draft.split(self, words: [Size], depth: Size) -> List<List<Size>> {
+  full = @piece_capacity(depth, words.size)
+  left_over = words.size % full
+  first = if left_over == 0 { full } else { @piece_capacity(@depth_for(left_over), words.size) }
+  [copy words[..first]] + words[first..].chunks(full).map(piece => copy piece)
+}
+
+fn Draft.piece_capacity(self, depth: Size, wanted: Size) -> Size {
+  var free = List<Size>.filled(depth, 0)
+  free[0] = @page_squares.size
+  paging.capacity(free, @page_squares.size, wanted)
+}
+
+fn Draft.depth_for(self, count: Size) -> Size {
+  var depth = 1
+  while @piece_capacity(depth, count) < count { depth += 1 }
+  depth
+}
+
+// Puts the tenants on these pages, and on new ones behind them. Returns false, with nothing
+// changed, if they don't fit.
+fn Draft.settle(edit self, topic: Text?, pages: [Size], tenants: [Tenant]) -> Bool {
+  ranked = tenants.sorted_by(tenant => (-@item(tenant).weight, @first_stage(tenant)))
+  items = ranked.map(tenant => @item(tenant))
+  levels = paging.divide(items, @free_by_level(pages), @page_squares.size) else return false
+
+  var open = copy pages
+  for turns, level in levels {
+    vacancies = open
+      .filter(page => @pages[page].turns == turns)
+      .flat_map(page => List.filled(@pages[page].free.size, page))
+
+    // A level's pages all take as many turns. Filling them by stage keeps the early books thin.
+    arrivals = level.items.sorted_by(index => (@first_stage(ranked[index]), index))
+    for at, index in arrivals { @put(vacancies[at], ranked[index]) }
+    for page in vacancies[arrivals.size..arrivals.size + level.links] {
+      open.push(@add_page(page, topic))
+    }
+  }
+
+  true
+}
+
+fn Draft.put(edit self, page: Size, tenant: Tenant) {
+  match tenant {
+    :word(word) => @pages[page].things.push(:word(word))
+    :topic(name, words) => {
+      first_page = @add_page(page, name)
+      fits = @settle(name, [first_page], words.map(word => Tenant.word(word)))
+      if not fits {
+        panic("a topic's link is put where it has the turns that it needs")
+      }
+    }
+  }
+}
+
+fn Draft.add_page(edit self, parent: Size, take topic: Text?) -> Size {
+  page = @pages.size
+  @pages.push(DraftPage { topic, turns: @pages[parent].turns + 1, free: @page_squares })
+  @pages[parent].things.push(:link(page))
+  page
+}
+
+fn Draft.free_by_level(self, pages: [Size]) -> List<Size> {
+  var free = List<Size>.filled(Int(@max_turns) + 1, 0)
+  for page in pages { free[@pages[page].turns] += @pages[page].free.size }
+  free
+}
+
+fn Draft.item(self, tenant: Tenant) -> Item {
+  match tenant {
+    :word(word) => Item { weight: @words[word].frequency, turns_after: 0 }
+    :topic(_, words) => Item {
+      weight: words.sum(word => Int(@words[word].frequency)),
+      turns_after: @depth_for(words.size),
+    }
+  }
+}
+
+fn Draft.first_stage(self, tenant: Tenant) -> Stage {
+  match tenant {
+    :word(word) => @words[word].stage
+    :topic(_, words) => words.map(word => @words[word].stage).min() else panic("a topic has words")
+  }
+}
+
+// How often a thing is pointed at, and from which stage.
+type Demand { weight: Int = 0, first_stage: Stage? = none }
+
+fn Draft.demand(self, thing: Thing, by_page: [Demand]) -> Demand {
+  match thing {
+    :word(word) => Demand { weight: @words[word].frequency, first_stage: @words[word].stage }
+    :link(page) => by_page[page]
+  }
+}
+
+fn Draft.demand_by_page(self) -> List<Demand> {
+  var by_page = List.filled(@pages.size, Demand {})
+  for number, page in reverse @pages {
+    for thing in page.things {
+      demand = @demand(thing, by_page)
+      by_page[number].weight += demand.weight
+      by_page[number].first_stage = earliest(by_page[number].first_stage, demand.first_stage)
+    }
+  }
+
+  by_page
+}
+
+// Gives each page's easiest squares to its heaviest things, and records the words' in `places`.
+// Returns the pages in the order that they're first needed, so that a book only grows at the back.
+pub fn Draft.finish(self, edit places: List<Place?>) -> List<Page> {
+  by_page = @demand_by_page()
+  order = [Size(0)] + List<Size>
+    .filled_by(@pages.size - 1, page => page + 1)
+    .sorted_by(page => by_page[page].first_stage else panic("a new page leads to a word"))
+  var links = List<Place?>.filled(@pages.size, none)
+  for number, page in order {
+    ranked = @pages[page].things.sorted_by(thing => -@demand(thing, by_page).weight)
+    for rank, thing in ranked {
+      place = Place { page: number, square: @pages[page].free[rank] }
+      match thing {
+        :word(word) => places[word] = place
+        :link(target) => links[target] = place
+      }
+    }
+  }
+
+  order.map(page => Page { topic: @pages[page].topic, link: links[page] })
+}

@@ -1,0 +1,46 @@
+// Small generated classes, in which pages are crowded and frequencies often tie.
+import ./reach { Effort, Reach }
+import ./vocabulary { Word }
+
+pub type Few = Int where 1 <= it <= 4
+pub type Turns = u8 where it <= 3
+pub type Twelfth = Int where 0 <= it < 12
+
+pub table Topic | title: Text? {
+  core          | none
+  food          | "Food"
+  shouted_food  | "FOOD"
+  play          | "Play"
+  people        | "People"
+}
+
+pub data Sample { topic: Topic, stage: Few, frequency: Few, urgency: Twelfth }
+pub type Samples = List<Sample> where it.size <= 60
+pub type Efforts = List<Effort?> where 1 <= it.size <= 10
+
+pub fn words_of(samples: [Sample], prefix: Str = "w") -> List<Word> {
+  List.filled_by(samples.size, index => {
+    Sample { topic, stage, frequency, urgency } = samples[index]
+    Word {
+      text: "{prefix}{index}",
+      topic: topic.title,
+      stage,
+      frequency: frequency.pow(3),
+      is_urgent: urgency == 7,
+    }
+  })
+}
+
+// Two rows, of which the second is a mirror of the first.
+pub fn reach_of(efforts: Efforts) -> Reach {
+  Reach { columns: efforts.size, efforts: efforts + efforts.reversed() }
+}
+
+// Words that get rarer, named like Food0, Food1 and so on.
+pub fn topic_of(name: Str, count: Size) -> List<Word> {
+  List.filled_by(count, index => Word {
+    text: "{name}{index}",
+    topic: name,
+    frequency: count - index,
+  })
+}
