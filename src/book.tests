@@ -1,0 +1,39 @@
+import ./planner { Refusal }
+import ./reach
+import ./reading { Spot, destination, read_book, turns_by_page }
+import ./samples { Efforts, Samples, Turns, reach_of, words_of }
+
+fn html_of(layout: Layout, stage: Stage) -> Text {
+  render(layout, signs.for_pages(layout), stage).into_text()
+}
+
+test "the printed books keep the rules" (samples: Samples, efforts: Efforts, max_turns: Turns) {
+  (words, reach) = (words_of(samples), reach_of(efforts))
+  layout = planner.lay_out(words, reach, max_turns) catch Refusal(_) { return }
+  var earlier = Map<Spot, Text>()
+  for stage in layout.stages() {
+    squares = read_book(html_of(layout, stage), reach)
+    turns = turns_by_page(squares)
+    expect earlier.all((spot, text) => squares.get(spot) == text)
+    for (page, row, column), text in squares {
+      expect turns[page] <= max_turns
+      expect reach.efforts[(row - 1) * reach.columns + column - 1] is not none
+      if destination(text) is some(next) { expect squares.any((spot, _) => spot.0 == next) }
+    }
+
+    for word in words {
+      spots = squares.keys().filter(spot => squares[spot] == word.text)
+      expect spots.size
+        == if word.stage > stage { 0 } else if word.is_urgent { turns.size } else { 1 }
+      expect spots.all(((_, row, column)) => (row, column) == (spots[0].1, spots[0].2))
+    }
+
+    earlier = squares
+  }
+}
+
+test "a word is printed as it's written, with its symbol" {
+  grid = reach.parse("1")
+  layout = planner.lay_out([Word { text: "<b>&", picture: "☺" }], grid, 0)
+  expect read_book(html_of(layout, 1), grid).values() == ["&lt;b&gt;&amp; ☺"]
+}
