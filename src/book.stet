@@ -58,11 +58,7 @@ type Printer { layout: read Layout, signs: [Sign], stage: Stage }
 
 pub fn render(layout: Layout, signs: [Sign], stage: Stage) -> Html {
   printer = Printer { layout, signs, stage }
-  var sheets = List<Html>()
-  for page in 0..layout.boards.size {
-    if layout.has_page(stage, page) { sheets.push(printer.sheet(page)) }
-  }
-
+  sheets = layout.pages_at(stage).map(page => printer.sheet(page))
   """
     <!doctype html>
     <meta charset="utf-8">

@@ -43,6 +43,10 @@ pub fn Layout.has_page(self, stage: Stage, page: Size) -> Bool {
   page < @boards.size and is_due(@boards[page].first_stage, stage)
 }
 
+pub fn Layout.pages_at(self, stage: Stage) -> List<Size> {
+  List<Size>.filled_by(@boards.size, page => page).filter(page => @has_page(stage, page))
+}
+
 // Returns what this stage's book shows on a square.
 pub fn Layout.shown(self, stage: Stage, page: Size, square: Size) -> Cell {
   if not @has_page(stage, page) or square >= @boards[page].cells.size { return :blank }

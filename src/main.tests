@@ -1,0 +1,89 @@
+// These tests run the real main on a simulated machine.
+import server/scenarios { CommandResult, read_file, run_command, write_file }
+import ./reading { Spot, read_book }
+
+const list = """
+  word,topic,stage,frequency,urgent,picture
+  stop,,1,5,yes
+  want,,1,9
+  tea,Food,1,4
+  jam,Food,2,3
+  ball,Play,3,2
+
+  """
+
+const grid = "1 2 3\n4 5 x\n"
+const make = "words.csv reach.txt --turns 1 --out books"
+
+fn with_tool(scene: fn()) {
+  scenarios.run(main, autostart: false, files: [("words.csv", list), ("reach.txt", grid)], scene)
+}
+
+fn book_at(stage: Int) -> Map<Spot, Text> {
+  read_book(read_file("books/stage-{stage}.html") else panic("no such book"), reach.parse(grid))
+}
+
+fn refused(message: Str) -> CommandResult {
+  CommandResult { exit_code: 1, stderr: "boards: {message}\n" }
+}
+
+test "writes a book for each stage" with scenarios {
+  with_tool(() => {
+    summary = """
+      stage-1.html: 3 words on 2 pages, within 1 turn
+      stage-2.html: 4 words on 2 pages, within 1 turn
+      stage-3.html: 5 words on 3 pages, within 1 turn
+
+      """
+    expect run_command(make) == CommandResult { stdout: summary }
+    expect book_at(1) == Map.of_pairs([
+      ((1, 1, 1), "stop"),
+      ((1, 1, 2), "want"),
+      ((1, 1, 3), "Food page 2"),
+      ((2, 1, 1), "stop"),
+      ((2, 1, 2), "tea"),
+      ((2, 2, 2), "page 1"),
+    ])
+    expect book_at(2).get((2, 1, 3)) == "jam"
+    expect book_at(3).get((3, 1, 2)) == "ball"
+  })
+}
+
+test "a mistake in a file is reported with its line" with scenarios {
+  with_tool(() => {
+    write_file("reach.txt", "1 2\n3\n")
+    expect run_command(make)
+      == refused("reach.txt: line 2: this row has 1 square, but the first has 2")
+    write_file("words.csv", list + "Tea,food,1,1\n")
+    expect run_command(make) == refused("words.csv: line 7: \"Tea\" is already on line 4")
+    write_file("words.csv", [0xe9])
+    expect run_command(make)
+      == refused("words.csv isn't UTF-8 text. In a spreadsheet, save it as CSV UTF-8")
+  })
+}
+
+test "words that don't fit are refused, with what would help" with scenarios {
+  with_tool(() => {
+    write_file("reach.txt", "1 1 1")
+    expect run_command(make) == refused(
+      "the words don't fit with any number of turns. They need more squares in reach, or fewer urgent words"
+    )
+    write_file("reach.txt", "1 1 1 1")
+    expect run_command("words.csv reach.txt --turns 0 --out books") == refused(
+      "the words don't fit with --turns 0. They need --turns 1, or more squares in reach"
+    )
+    write_file("reach.txt", "1")
+    write_file("words.csv", list + "help,,1,1,yes\n")
+    expect run_command(make) == refused("there are 2 urgent words, and only 1 square in reach")
+    expect read_file("books/stage-1.html") is none
+  })
+}
+
+test "a wrong command line or a missing file exits with 2" with scenarios {
+  with_tool(() => {
+    expect run_command("none.csv reach.txt --turns 1 --out books")
+      == CommandResult { exit_code: 2, stderr: "boards: \"none.csv\": no such file or folder\n" }
+    expect run_command("words.csv reach.txt --turns=-1 --out books").exit_code == 2
+    expect run_command("words.csv reach.txt --out books").exit_code == 2
+  })
+}
