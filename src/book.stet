@@ -75,8 +75,8 @@ fn Printer.sheet(self, page: Size) -> Html {
   var squares = List<Html>()
   for square in 0..reach.efforts.size {
     if not reach.allows(square) { continue }
-    x = square % reach.columns * width
-    y = heading_height + square / reach.columns * height
+    (row, column) = reach.position(square)
+    (x, y) = (column * width, heading_height + row * height)
     area = Area { x: 0, y: 0, width, height }
     drawing = @square(page, square, area.inset(area.side() / 25))
     squares.push("<g transform=\"translate({x} {y})\">{drawing}</g>\n")

@@ -3,6 +3,7 @@ import cli
 import io
 import system
 import ./book
+import ./finder
 import ./layout { Layout }
 import ./planner { Refusal }
 import ./reach { Reach, ReachError }
@@ -62,6 +63,8 @@ fn write_books(layout: Layout, folder: Path) {
   for stage in layout.stages() {
     io.save("{folder}/stage-{stage}.html", book.render(layout, page_signs, stage).text())
   }
+
+  io.save("{folder}/word-finder.html", finder.render(layout, page_signs).text())
 }
 
 fn print_summary(layout: Layout) {
@@ -72,6 +75,8 @@ fn print_summary(layout: Layout) {
     counts = "{words.with_noun("word", "words")} on {pages.size.with_noun("page", "pages")}"
     Console.print("stage-{stage}.html: {counts}, within {turns.with_noun("turn", "turns")}")
   }
+
+  Console.print("word-finder.html: where each word is")
 }
 
 fn run(options: Options) {

@@ -27,12 +27,13 @@ fn refused(message: Str) -> CommandResult {
   CommandResult { exit_code: 1, stderr: "boards: {message}\n" }
 }
 
-test "writes a book for each stage" with scenarios {
+test "writes a book for each stage, and a word finder" with scenarios {
   with_tool(() => {
     summary = """
       stage-1.html: 3 words on 2 pages, within 1 turn
       stage-2.html: 4 words on 2 pages, within 1 turn
       stage-3.html: 5 words on 3 pages, within 1 turn
+      word-finder.html: where each word is
 
       """
     expect run_command(make) == CommandResult { stdout: summary }
@@ -46,6 +47,8 @@ test "writes a book for each stage" with scenarios {
     ])
     expect book_at(2).get((2, 1, 3)) == "jam"
     expect book_at(3).get((3, 1, 2)) == "ball"
+    finder = read_file("books/word-finder.html") else panic("there's a word finder")
+    expect finder.contains("<td>jam</td><td>2</td><td>Food</td><td>2</td><td>1</td><td>3</td>")
   })
 }
 

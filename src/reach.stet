@@ -48,6 +48,9 @@ fn parse_mark(mark: Str, line: Int) -> Effort? {
 
 pub fn Reach.rows(self) -> Size { @efforts.size / @columns }
 
+// Returns a square's row and column, from 0.
+pub fn Reach.position(self, square: Size) -> (Size, Size) { (square / @columns, square % @columns) }
+
 pub fn Reach.allows(self, square: Size) -> Bool {
   square < @efforts.size and @efforts[square] is not none
 }
