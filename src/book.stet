@@ -2,6 +2,7 @@
 import markup
 import ./layout { Layout }
 import ./lettering
+import ./pictures { Pictures }
 import ./signs { Sign }
 import ./vocabulary { Stage, Word }
 
@@ -54,16 +55,29 @@ fn Area.side(self) -> Int { min(@width, @height) }
 // The width of a square's outline, by which its margins are measured too.
 fn Area.line(self) -> Int { @side() / 50 + 1 }
 
-type Printer { layout: read Layout, signs: [Sign], stage: Stage }
+type Printer { layout: read Layout, signs: [Sign], stage: Stage, picture_ids: Map<Text, Size> }
 
-pub fn render(layout: Layout, signs: [Sign], stage: Stage) -> Html {
-  printer = Printer { layout, signs, stage }
+pub fn render(layout: Layout, signs: [Sign], files: Pictures, stage: Stage) -> Html {
+  // Each picture is written once, though an urgent word's is on every page.
+  var picture_ids = Map<Text, Size>(), symbols = List<Html>()
+  for entry in layout.plan.entries {
+    name = entry.word.picture else continue
+    url = files.get(name) else continue
+    if entry.word.stage > stage or picture_ids.has(name) { continue }
+    picture_ids[name] = symbols.size
+    symbols.push("""
+      <symbol id="picture-{symbols.size}" viewBox="0 0 4 3"><image href="{url}" width="4" height="3"/></symbol>
+      """)
+  }
+
+  printer = Printer { layout, signs, stage, picture_ids }
   sheets = layout.pages_at(stage).map(page => printer.sheet(page))
   """
     <!doctype html>
     <meta charset="utf-8">
     <title>Stage {stage}</title>
-    {style}{sheets}
+    {style}<svg class="pictures" width="0" height="0">{symbols}</svg>
+    {sheets}
     """
 }
 
@@ -138,10 +152,16 @@ fn way_home(area: Area) -> Html {
 
 // The label goes above the picture, where a pointing hand doesn't hide it.
 fn Printer.pictured(self, text: Str, picture: Text?, area: Area) -> Html {
-  symbol = picture else return label(text, area, min(area.height / 3, largest_label))
+  name = picture else return label(text, area, min(area.height / 3, largest_label))
   caption = area.top(area.height * 3 / 10)
-  space = area.below(caption.height)
-  "{label(text, caption, min(caption.height * 3 / 4, largest_label))}{label(symbol, space, space.height)}"
+  words = label(text, caption, min(caption.height * 3 / 4, largest_label))
+  "{words}{@picture(name, area.below(caption.height))}"
+}
+
+fn Printer.picture(self, name: Str, area: Area) -> Html {
+  id = @picture_ids.get(name) else return label(name, area, area.height)
+  Area { x, y, width, height } = area
+  "<use href=\"#picture-{id}\" x=\"{x}\" y=\"{y}\" width=\"{width}\" height=\"{height}\"/>"
 }
 
 fn rectangle(area: Area, fill: Str, edge: Str, line: Int) -> Html {

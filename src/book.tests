@@ -4,7 +4,7 @@ import ./reading { Spot, destination, read_book, turns_by_page }
 import ./samples { Efforts, Samples, Turns, reach_of, words_of }
 
 fn html_of(layout: Layout, stage: Stage) -> Text {
-  render(layout, signs.for_pages(layout), stage).into_text()
+  render(layout, signs.for_pages(layout), Map(), stage).into_text()
 }
 
 test "the printed books keep the rules" (samples: Samples, efforts: Efforts, max_turns: Turns) {

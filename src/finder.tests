@@ -14,7 +14,7 @@ fn tables(layout: Layout) -> List<List<List<Text>>> {
 }
 
 fn html_of(layout: Layout, stage: Stage) -> Text {
-  book.render(layout, signs.for_pages(layout), stage).into_text()
+  book.render(layout, signs.for_pages(layout), Map(), stage).into_text()
 }
 
 fn number(text: Str) -> Int { text.to_int() else panic("the finder has a number here") }

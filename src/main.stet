@@ -1,10 +1,11 @@
-// boards WORDS REACH --turns N --out FOLDER
+// boards WORDS REACH --turns N --out FOLDER [--pictures FOLDER]
 import cli
 import io
 import system
 import ./book
 import ./finder
 import ./layout { Layout }
+import ./pictures { Pictures }
 import ./planner { Refusal }
 import ./reach { Reach, ReachError }
 import ./signs
@@ -15,12 +16,17 @@ data Options {
   words: cli.File,  // a CSV file with the columns word, topic, stage, frequency, urgent and picture
   // the grid, a row to a line: 1 (easiest) to 9 for each square, or x if out of reach
   reach: cli.File,
-  turns: u8,      // the most page turns from the home page to any word
-  out: cli.File,  // where to write the books
+  turns: u8,            // the most page turns from the home page to any word
+  out: cli.File,        // where to write the books
+  pictures: cli.File?,  // the folder of the picture files that WORDS names
 }
 
 Options is cli.Cli {
-  words as "WORDS", reach as "REACH", turns as "--turns N", out as "--out FOLDER"
+  words as "WORDS",
+  reach as "REACH",
+  turns as "--turns N",
+  out as "--out FOLDER",
+  pictures as "--pictures FOLDER"
 }
 
 // Something that the teacher has to change before there can be any books.
@@ -46,6 +52,23 @@ fn read_text(file: cli.File) -> Text {
   }
 }
 
+fn read_pictures(words: [Word], folder: cli.File?) -> Pictures {
+  var files: Pictures = Map()
+  for word in words {
+    name = word.picture else continue
+    if not pictures.is_file_name(name) or files.has(name) { continue }
+    about = "the picture for \"{word.text}\", {name},"
+    named = folder
+      else fail Problem { message: "{about} is a file. Name its folder with --pictures" }
+    path = named.path().inside(name)
+      else fail Problem { message: "{about} has to be inside {named.text()}" }
+    files[name] = pictures.data_url(io.read(path))
+      else fail Problem { message: "{about} isn't a PNG, JPEG, GIF or WebP file" }
+  }
+
+  files
+}
+
 fn explain(refusal: Refusal, words: [Word], grid: Reach, max_turns: u8) -> Text {
   match refusal {
     :too_many_urgent(count, squares) =>
@@ -58,10 +81,10 @@ fn explain(refusal: Refusal, words: [Word], grid: Reach, max_turns: u8) -> Text 
   }
 }
 
-fn write_books(layout: Layout, folder: Path) {
+fn write_books(layout: Layout, files: Pictures, folder: Path) {
   page_signs = signs.for_pages(layout)
   for stage in layout.stages() {
-    io.save("{folder}/stage-{stage}.html", book.render(layout, page_signs, stage).text())
+    io.save("{folder}/stage-{stage}.html", book.render(layout, page_signs, files, stage).text())
   }
 
   io.save("{folder}/word-finder.html", finder.render(layout, page_signs).text())
@@ -82,12 +105,13 @@ fn print_summary(layout: Layout) {
 fn run(options: Options) {
   words = read_words(options.words)
   grid = read_reach(options.reach)
+  files = read_pictures(words, options.pictures)
   layout = planner.lay_out(words, grid, options.turns) catch refusal {
     fail Problem { message: explain(refusal, words, grid, options.turns) }
   }
 
   io.make_folders(options.out.path())
-  write_books(layout, options.out.path())
+  write_books(layout, files, options.out.path())
   print_summary(layout)
 }
 

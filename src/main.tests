@@ -90,3 +90,33 @@ test "a wrong command line or a missing file exits with 2" with scenarios {
     expect run_command("words.csv reach.txt --out books").exit_code == 2
   })
 }
+
+test "a picture file is written once, in the books that show it" with scenarios {
+  with_tool(() => {
+    write_file("words.csv", list + "help,,2,1,yes,help.gif\n")
+    write_file("art/help.gif", "GIF89a")
+    expect run_command("words.csv reach.txt --turns 2 --out books --pictures art").exit_code == 0
+    [first, _, last] = [1, 2, 3].map(stage => read_file("books/stage-{stage}.html") else "")
+      else panic("there are three books")
+    expect not first.contains("data:")
+    expect last.count("<image href=\"data:image/gif;base64,R0lGODlh\"") == 1
+    expect last.count("<use href=\"#picture-0\"") == 3
+  })
+}
+
+test "a picture that can't be used is refused" with scenarios {
+  with_tool(() => {
+    write_file("art/cup.svg", "<svg/>")
+    write_file("words.csv", list + "cup,Food,1,1,,cup.svg\n")
+    expect run_command(make)
+      == refused("the picture for \"cup\", cup.svg, is a file. Name its folder with --pictures")
+    expect run_command("{make} --pictures art")
+      == refused("the picture for \"cup\", cup.svg, isn't a PNG, JPEG, GIF or WebP file")
+    write_file("words.csv", list + "cup,Food,1,1,,../cup.png\n")
+    expect run_command("{make} --pictures art")
+      == refused("the picture for \"cup\", ../cup.png, has to be inside art")
+    write_file("words.csv", list + "cup,Food,1,1,,cup.png\n")
+    expect run_command("{make} --pictures art")
+      == CommandResult { exit_code: 2, stderr: "boards: \"art/cup.png\": no such file or folder\n" }
+  })
+}
