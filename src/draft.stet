@@ -2,7 +2,7 @@
 // squares at the end, since a link ranks by all the words that end up behind it.
 import ./layout { Page, Place, earliest }
 import ./paging { Item, Level }
-import ./vocabulary { Stage, Word }
+import ./vocabulary { Stage, Word, topic_key }
 
 // A word is a position in the word list, and a link is one in the draft's pages.
 type Thing = word(Size) | link(Size)
@@ -22,19 +22,33 @@ pub type Draft {
   max_turns: u8,
   page_squares: List<Size>,  // The squares that a new page has free, easiest first.
   pages: List<DraftPage>,
+  kept_pages: Size,  // This many are from an earlier book, and already have their links.
+  kept_by_topic: Map<Text?, List<Size>>,
 }
 
+// `free` has the squares that are left on each of the `kept` pages, easiest first.
 pub fn Draft.new(
   words: [Word],
   max_turns: u8,
-  take home_page_squares: List<Size>,
   take page_squares: List<Size>,
+  kept: [Page],
+  free: [List<Size>],
 ) -> Draft {
+  var pages = List<DraftPage>(), kept_by_topic = Map<Text?, List<Size>>()
+  for number, page in kept {
+    turns = if page.link is some(link) { pages[link.page].turns + 1 } else { 0 }
+    pages.push(DraftPage { topic: page.topic, turns, free: free[number] })
+    kept_by_topic.get_or_insert(topic_key(page.topic), []).push(number)
+  }
+
+  usable_turns = if page_squares.is_empty() { 0 } else { max_turns }
   Draft {
     words,
-    max_turns: if page_squares.is_empty() { 0 } else { max_turns },
+    max_turns: usable_turns,
     page_squares,
-    pages: [DraftPage { topic: none, turns: 0, free: home_page_squares }],
+    pages,
+    kept_pages: kept.size,
+    kept_by_topic,
   }
 }
 
@@ -45,18 +59,38 @@ pub fn Draft.add(edit self, core: [Size], topics: [(Text, List<Size>)]) -> Bool 
     return @settle(none, [0], everything.map(word => Tenant.word(word)))
   }
 
+  var overflow = List<(Text, List<Size>)>()
+  for (name, words) in topics {
+    added = @add_to_kept_pages(name, words)
+    if added < words.size { overflow.push((name, copy words[added..])) }
+  }
+
   // A topic is best behind one link. But shallower pieces of it, each with a link of its own, waste
   // fewer squares.
   for depth in reverse 1..=Size(@max_turns) {
     var tenants = core.map(word => Tenant.word(word))
-    for (name, words) in topics {
+    for (name, words) in overflow {
       for piece in @split(words, depth) { tenants.push(:topic(name, piece)) }
     }
 
-    if @settle(none, [0], tenants) { return true }
+    if @settle(none, @kept_pages_of(none), tenants) { return true }
   }
 
   false
+}
+
+// Adds as many of the words as fit on and behind the pages that their topic already has, and
+// returns how many that is.
+fn Draft.add_to_kept_pages(edit self, name: Str, words: [Size]) -> Size {
+  pages = @kept_pages_of(name)
+  count = paging.capacity(@free_by_level(pages), @page_squares.size, words.size)
+  fits = @settle(name, pages, words[..count].map(word => Tenant.word(word)))
+  if not fits { panic("these pages have the capacity") }
+  count
+}
+
+fn Draft.kept_pages_of(self, topic: Str?) -> List<Size> {
+  @kept_by_topic.get(topic_key(topic)) else []
 }
 
 // Cuts a topic into the fewest pieces that are each at most `depth` pages deep. The shallowest
@@ -171,14 +205,15 @@ fn Draft.demand_by_page(self) -> List<Demand> {
 }
 
 // Gives each page's easiest squares to its heaviest things, and records the words' in `places`.
-// Returns the pages in the order that they're first needed, so that a book only grows at the back.
+// Returns the new pages in the order that they're needed, so that a book only grows at the back.
 pub fn Draft.finish(self, edit places: List<Place?>) -> List<Page> {
   by_page = @demand_by_page()
-  order = [Size(0)] + List<Size>
-    .filled_by(@pages.size - 1, page => page + 1)
-    .sorted_by(page => by_page[page].first_stage else panic("a new page leads to a word"))
+  numbers = List<Size>.filled_by(@pages.size, page => page)
+  added = numbers[@kept_pages..].sorted_by(
+    page => by_page[page].first_stage else panic("a new page leads to a word")
+  )
   var links = List<Place?>.filled(@pages.size, none)
-  for number, page in order {
+  for number, page in numbers[..@kept_pages] + added {
     ranked = @pages[page].things.sorted_by(thing => -@demand(thing, by_page).weight)
     for rank, thing in ranked {
       place = Place { page: number, square: @pages[page].free[rank] }
@@ -189,5 +224,5 @@ pub fn Draft.finish(self, edit places: List<Place?>) -> List<Page> {
     }
   }
 
-  order.map(page => Page { topic: @pages[page].topic, link: links[page] })
+  added.map(page => Page { topic: @pages[page].topic, link: links[page] })
 }

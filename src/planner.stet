@@ -1,12 +1,14 @@
 // Lays out the final book. This only proposes a plan, and `Layout.of` checks it.
 import ./draft { Draft }
+import ./kept { Kept }
 import ./layout { Entry, Layout, Place, Plan }
 import ./reach { Reach }
 import ./vocabulary { Word, topic_key }
 
 pub type Refusal = too_many_urgent(words: Size, squares: Size) | no_room
 
-pub fn lay_out(words: [Word], reach: Reach, max_turns: u8) -> Layout {
+// Fits the words around what's kept of an earlier book.
+pub fn lay_out(words: [Word], reach: Reach, max_turns: u8, kept: Kept = Kept {}) -> Layout {
   // The book has exactly the teacher's words, and was checked against the teacher's limits.
   claim if succeeds {
     result.plan.reach == reach and result.plan.max_turns == max_turns
@@ -17,50 +19,82 @@ pub fn lay_out(words: [Word], reach: Reach, max_turns: u8) -> Layout {
       and every index in 0..words.size { result.plan.entries[index].word == words[index] }
   }
 
-  var places = List<Place?>.filled(words.size, none)
-  squares = place_urgent_words(words, reach, edit places)
+  // What's kept doesn't move.
+  claim if succeeds {
+    every entry in result.plan.entries {
+      if kept.places.get(entry.word.key()) is some(place) { entry.place == place }
+    }
+  }
+
+  claim if succeeds { result.plan.pages[..kept.pages.size] == kept.pages }
+
+  kept_places = words.map(word => kept.places.get(word.key()))
+  var places = copy kept_places
+  squares = place_urgent_words(words, reach, kept, edit places)
 
   // The way home takes the hardest square, which leaves the easier ones for words.
-  home_square = squares.last()
+  home_square = kept.home_square else squares.last()
   page_squares = squares.filter(square => square != home_square)
-  var draft = Draft(words, max_turns, squares, page_squares)
+  taken = kept.taken()
+  free = List.filled_by(kept.pages.size, page => {
+    usable = if page == 0 { squares } else { page_squares }
+    usable.filter(square => not taken.has(Place { page, square }))
+  })
+
+  var draft = Draft(words, max_turns, page_squares, kept.pages, free)
   (core, topics) = by_topic(words, places)
   if not draft.add(core, topics) { fail Refusal.no_room }
-  pages = draft.finish(edit places)
+  pages = kept.pages + draft.finish(edit places)
 
   entries = List.filled_by(words.size, index => {
-    Entry { word: words[index], place: places[index] else panic("every word was given a place") }
+    place = kept_places[index] else places[index] else panic("every word was given a place")
+    Entry { word: words[index], place }
   })
 
   Layout.of(Plan { reach, max_turns, home_square, pages, entries })
     else panic("the plan keeps the rules")
 }
 
-// Returns the lowest limit on page turns that the words fit in, or none if no limit would do.
-pub fn fewest_turns(words: [Word], reach: Reach) -> u8? {
-  // If a turn adds room at all it doubles it, so once there's a page for each word, more won't
-  // help.
-  var turns: u8 = 0
-  while turns < 2 or (1 << (turns - 2)) < words.size {
-    if fits(words, reach, turns) { return turns }
-    turns += 1
+// Returns the lowest limit on page turns, from `least`, that the words fit in, or none if no limit
+// would do.
+pub fn fewest_turns(words: [Word], reach: Reach, least: u8 = 0, kept: Kept = Kept {}) -> u8? {
+  // A turn that adds room at all doubles it. Once each word could have a page, more won't help.
+  var extra = 0
+  while extra < 2 or (1 << (extra - 2)) < words.size {
+    turns = try u8.of(Int(least) + extra)
+    if fits(words, reach, turns, kept) { return turns }
+    extra += 1
   }
 
   none
 }
 
-fn fits(words: [Word], reach: Reach, max_turns: u8) -> Bool {
-  _ = lay_out(words, reach, max_turns) catch Refusal(_) { return false }
+fn fits(words: [Word], reach: Reach, max_turns: u8, kept: Kept = Kept {}) -> Bool {
+  _ = lay_out(words, reach, max_turns, kept) catch Refusal(_) { return false }
   true
 }
 
-// Gives the easiest squares to the urgent words, and returns the rest, easiest first.
-fn place_urgent_words(words: [Word], reach: Reach, edit places: List<Place?>) -> List<Size> {
+// Gives the new urgent words the easiest squares that are free on every page. Returns the squares
+// that no urgent word has, easiest first.
+fn place_urgent_words(
+  words: [Word],
+  reach: Reach,
+  kept: Kept,
+  edit places: List<Place?>,
+) -> List<Size> {
   urgent = unplaced(words, places).filter(index => words[index].is_urgent)
   squares = reach.easiest_first()
-  if urgent.size > squares.size { fail Refusal.too_many_urgent(urgent.size, squares.size) }
-  for rank, index in urgent { places[index] = Place { page: 0, square: squares[rank] } }
-  copy squares[urgent.size..]
+  taken = kept.squares()
+  free = squares.filter(square => not taken.has(square))
+  if urgent.size > free.size { fail Refusal.too_many_urgent(urgent.size, free.size) }
+  for rank, index in urgent { places[index] = Place { page: 0, square: free[rank] } }
+
+  var reserved = Set<Size>()
+  for index, word in words {
+    if word.is_urgent and places[index] is some(place) { reserved.add(place.square) }
+  }
+
+  squares.filter(square => not reserved.has(square))
 }
 
 // Returns the words that have no place yet, most frequent first, and then earliest.

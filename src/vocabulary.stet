@@ -20,8 +20,14 @@ pub data Word {
 // Topics are the same whatever their capitals.
 pub fn topic_key(topic: Str?) -> Text? { topic.map(name => unicode.name_key(name)) }
 
-// One spelling may be in two topics, as orange is a fruit and a color.
-pub fn Word.key(self) -> (Text, Text?) { (unicode.name_key(@text), topic_key(@topic)) }
+// What makes two words the same one. A spelling may be in two topics, as orange is a fruit and a
+// color. An urgent word is on every page, whatever its topic.
+pub data WordKey { spelling: Text, topic: Text?, is_urgent: Bool }
+
+pub fn Word.key(self) -> WordKey {
+  topic = if @is_urgent { none } else { topic_key(@topic) }
+  WordKey { spelling: unicode.name_key(@text), topic, is_urgent: @is_urgent }
+}
 
 pub type Mistake =
   | not_csv(Text)
@@ -94,7 +100,7 @@ pub fn parse(text: Str) -> List<Word> {
 
 // An urgent word is on every page, so it repeats the same spelling in any topic.
 fn is_repeat(word: Word, namesake: Word) -> Bool {
-  word.is_urgent or namesake.is_urgent or topic_key(word.topic) == topic_key(namesake.topic)
+  word.is_urgent or namesake.is_urgent or word.key() == namesake.key()
 }
 
 // Returns the rows that aren't blank, with the spaces in their cells tidied.

@@ -1,0 +1,105 @@
+// What has to stay where it is when the teacher changes the list of a book that's in use.
+import unicode
+import ./layout { Entry, Layout, Page, Place }
+import ./reach { Reach }
+import ./vocabulary { Word, WordKey }
+
+// The earlier book's first pages, and the places of its taught words, by `Word.key`. The default
+// keeps nothing but an empty home page.
+pub data Kept {
+  pages: List<Page> = [Page { topic: none, link: none }],
+  home_square: Size? = none,
+  places: Map<WordKey, Place> = Map(),
+  dropped: List<Text> = [],  // Taught words that the list no longer has.
+}
+
+pub type Conflict =
+  | grid_changed(rows: Size, columns: Size)
+  | out_of_reach(row: Size, column: Size)
+  | too_few_turns(needed: Size)
+  | word_would_move(Text)
+
+pub Conflict is Shown {
+  fn text(self) -> Text {
+    match self {
+      :grid_changed(rows, columns) => "the earlier books have a grid of {rows} by {columns}"
+      :out_of_reach(row, column) =>
+        "the earlier books use row {row + 1}, column {column + 1}, which is now out of reach"
+      :too_few_turns(needed) => "the earlier books need --turns {needed}"
+      :word_would_move(word) => "\"{word}\" would move, since its topic or urgency has changed"
+    }
+  }
+}
+
+// Keeps each word that `earlier` introduced by the stage `taught` and that's still in `words`.
+pub fn keep(earlier: Layout, taught: Int, words: [Word], reach: Reach, max_turns: u8) -> Kept {
+  // Each such word is kept, and in a place that it had.
+  claim if succeeds {
+    every entry in earlier.plan.entries {
+      if entry.word.stage <= taught and words.any(word => word.key() == entry.word.key()) {
+        result.places.has(entry.word.key())
+      }
+    }
+  }
+
+  claim if succeeds {
+    every key, place in result.places {
+      any entry in earlier.plan.entries { entry.word.key() == key and entry.place == place }
+    }
+  }
+
+  listed = Set.of(words.map(word => word.key()))
+  var places = Map<WordKey, Place>(), dropped = List<Text>()
+  for Entry { word, place } in earlier.plan.entries {
+    if word.stage > taught { continue }
+    if listed.has(word.key()) { places[word.key()] = place } else { dropped.push(word.text) }
+  }
+
+  refuse_moves(earlier, words, dropped)
+  last_page = places.values().map(place => place.page).max() else return Kept { dropped }
+
+  // Pages keep their numbers too, so even one that has been emptied stays if a later one does.
+  pages = copy earlier.plan.pages[..last_page + 1]
+  home_square = if last_page > 0 { earlier.plan.home_square } else { none }
+  kept = Kept { pages, home_square, places, dropped }
+  refuse_new_limits(earlier, kept, reach, max_turns)
+  kept
+}
+
+// A word that's dropped from one topic and new in another is the same word to the pupil.
+fn refuse_moves(earlier: Layout, words: [Word], dropped: [Text]) {
+  known = Set.of(earlier.plan.entries.map(entry => entry.word.key()))
+  spellings = Set.of(dropped.map(text => unicode.name_key(text)))
+  for word in words {
+    if spellings.has(word.key().spelling) and not known.has(word.key()) {
+      fail Conflict.word_would_move(word.text)
+    }
+  }
+}
+
+fn refuse_new_limits(earlier: Layout, kept: Kept, reach: Reach, max_turns: u8) {
+  grid = earlier.plan.reach
+  if grid.columns != reach.columns or grid.rows() != reach.rows() {
+    fail Conflict.grid_changed(grid.rows(), grid.columns)
+  }
+
+  for square in kept.squares() {
+    (row, column) = grid.position(square)
+    if not reach.allows(square) { fail Conflict.out_of_reach(row, column) }
+  }
+
+  deepest = earlier.boards[..kept.pages.size].map(board => board.turns).max()
+  if deepest is some(turns) and turns > max_turns { fail Conflict.too_few_turns(turns) }
+}
+
+// Returns the places of the words and links that stay.
+pub fn Kept.taken(self) -> Set<Place> {
+  Set.of(@places.values() + @pages.filter_map(page => page.link))
+}
+
+// Returns the squares that are taken on any page.
+pub fn Kept.squares(self) -> Set<Size> {
+  var squares = Set.of(@taken().keys().map(place => place.square))
+  if @home_square is some(square) { squares.add(square) }
+  squares
+}

@@ -1,0 +1,104 @@
+import ./layout { Plan }
+import ./planner { Refusal, lay_out }
+import ./reach
+import ./samples { Efforts, Few, Sample, Samples, Turns, reach_of, topic_of, words_of }
+
+fn grid() -> Reach { reach.parse("1 2 3 4") }
+
+fn grown(earlier: Layout, taught: Int, words: [Word]) -> Layout {
+  Plan { reach, max_turns, .. } = earlier.plan
+  lay_out(words, reach, max_turns, keep(earlier, taught, words, reach, max_turns))
+}
+
+fn places(layout: Layout) -> List<(Int, Int)> {
+  layout.plan.entries.map(entry => (entry.place.page, entry.place.square))
+}
+
+test "new words take what's free, however frequent they are" {
+  food = topic_of("Food", 2)
+  earlier = lay_out(food, grid(), 2)
+  kiwi = Word { text: "kiwi", topic: "food", frequency: 99 }
+  expect places(grown(earlier, 1, food + [kiwi])) == [(1, 0), (1, 1), (1, 2)]
+  expect places(grown(earlier, 1, food + [kiwi, Word { ..kiwi, text: "lime" }]))
+    == [(1, 0), (1, 1), (2, 0), (2, 1)]
+  expect places(grown(earlier, 0, food + [kiwi])) == [(1, 1), (1, 2), (1, 0)]
+}
+
+test "a topic whose pages are full gets another link" {
+  food = topic_of("Food", 4)
+  layout = grown(lay_out(food[..3], grid(), 1), 1, food)
+  expect places(layout) == [(1, 0), (1, 1), (1, 2), (2, 0)]
+  expect layout.plan.pages[2].link == Place { page: 0, square: 1 }
+}
+
+test "a new urgent word needs a square that's free on every page" {
+  food = topic_of("Food", 3)
+  stop = Word { text: "stop", is_urgent: true }
+  expect places(grown(lay_out(food[..2], grid(), 1), 1, food[..2] + [stop]))[2] == (0, 2)
+  expect grown(lay_out(food, grid(), 1), 1, food + [stop]) fails Refusal.too_many_urgent(1, 0)
+}
+
+test "a change that would move a taught word is refused" {
+  tea = Word { text: "tea", topic: "Food" }
+  earlier = lay_out([tea], grid(), 1)
+  changed = each(
+    Word { ..tea, topic: "Drinks" },
+    Word { ..tea, topic: none },
+    Word { ..tea, is_urgent: true },
+  )
+  expect keep(earlier, 1, [changed], grid(), 1) fails :word_would_move("tea")
+  expect keep(earlier, 0, [changed], reach.parse("1"), 0) == Kept {}
+  expect keep(earlier, 1, [tea], reach.parse("1 2\n3 4"), 1) fails :grid_changed(1, 4)
+  expect keep(earlier, 1, [tea], reach.parse("x 2 3 4"), 1) fails :out_of_reach(0, 0)
+  expect keep(earlier, 1, [tea], reach.parse("1 2 3 x"), 1) fails :out_of_reach(0, 3)
+  expect keep(earlier, 1, [tea], grid(), 0) fails :too_few_turns(1)
+}
+
+test "a word that's left out is reported, and frees its square" {
+  earlier = lay_out([Word { text: "tee" }, Word { text: "jam" }], grid(), 0)
+  words = [Word { text: "JAM", frequency: 9 }, Word { text: "tea" }]
+  expect keep(earlier, 1, words, grid(), 0).dropped == ["tee"]
+  expect places(grown(earlier, 1, words)) == [(0, 1), (0, 0)]
+}
+
+type Additions = List<Sample> where it.size <= 8
+type Edit { added: Additions, removed: List<u8>, taught: Few, turns: Turns, shuffle: u8 }
+type Edits = List<Edit> where it.size <= 4
+
+test "no taught word or link moves, whatever the teacher edits" (
+  samples: Samples,
+  efforts: Efforts,
+  edits: Edits,
+) {
+  var words = words_of(samples), grid = reach_of(efforts)
+  var earlier = lay_out(words, grid, 3) catch Refusal(_) { return }
+  for round, Edit { added, removed, taught, turns, shuffle } in edits {
+    for at in removed.first_items(3) {
+      if not words.is_empty() { _ = words.remove(Int(at) % words.size) }
+    }
+
+    words += words_of(added, "new{round}-")
+    for index, edit word in words { word.frequency = index * shuffle % 7 + 1 }
+    if shuffle % 4 == 0 { grid.efforts[Int(shuffle) / 4 % grid.efforts.size] = none }
+    if shuffle % 4 == 1 { grid.efforts[Int(shuffle) / 4 % grid.efforts.size] = 1 }
+    layout = lay_out(words, grid, turns, keep(earlier, taught, words, grid, turns)) catch _ {
+      continue
+    }
+
+    for before in earlier.plan.entries.filter(entry => entry.word.stage <= taught) {
+      after =
+        layout.plan.entries.first_where(entry => entry.word.text == before.word.text) else continue
+      expect after.place == before.place
+      expect layout.plan.pages[..after.place.page + 1] == earlier.plan.pages[..after.place.page + 1]
+      expect after.place.page == 0 or layout.plan.home_square == earlier.plan.home_square
+    }
+
+    earlier = layout
+  }
+}
+
+test "an unchanged list gives the same book" (samples: Samples, efforts: Efforts, turns: Turns) {
+  words = words_of(samples)
+  earlier = lay_out(words, reach_of(efforts), turns) catch Refusal(_) { return }
+  expect grown(earlier, 4, words).plan == earlier.plan
+}
