@@ -1,6 +1,7 @@
 // The final book, checked against the rules, and what each stage's book shows of it.
 //
 // A stage is never laid out by itself. Its book is the final one with later words left blank.
+import json { Json }
 import ./reach { Reach }
 import ./vocabulary { Stage, Word }
 
@@ -21,6 +22,8 @@ pub data Plan {
   pages: List<Page>,
   entries: List<Entry>,
 }
+
+pub Plan is Json { is_saved = true }
 
 // A word is a position in the plan's entries, and a link is one in its pages.
 pub type Cell = blank | word(Size) | link(Size) | home

@@ -1,14 +1,14 @@
-// boards WORDS REACH --turns N --out FOLDER [--pictures FOLDER]
+// boards WORDS REACH --turns N --out FOLDER [--pictures FOLDER] [--taught STAGE]
 import cli
 import io
+import printf
 import system
-import ./book
-import ./finder
+import ./kept { Conflict, Kept }
 import ./layout { Layout }
 import ./pictures { Pictures }
 import ./planner { Refusal }
 import ./reach { Reach, ReachError }
-import ./signs
+import ./shelf { LostPlan }
 import ./vocabulary { ListError, Word }
 
 // Makes a printable communication book for each teaching stage, in which no word ever moves.
@@ -19,14 +19,19 @@ data Options {
   turns: u8,            // the most page turns from the home page to any word
   out: cli.File,        // where to write the books
   pictures: cli.File?,  // the folder of the picture files that WORDS names
+  // the last stage that the pupil has used. Later words may move from where the last run put them
+  taught: Taught?,
 }
+
+type Taught = Int where it >= 0
 
 Options is cli.Cli {
   words as "WORDS",
   reach as "REACH",
   turns as "--turns N",
   out as "--out FOLDER",
-  pictures as "--pictures FOLDER"
+  pictures as "--pictures FOLDER",
+  taught as "--taught STAGE"
 }
 
 // Something that the teacher has to change before there can be any books.
@@ -69,50 +74,87 @@ fn read_pictures(words: [Word], folder: cli.File?) -> Pictures {
   files
 }
 
-fn explain(refusal: Refusal, words: [Word], grid: Reach, max_turns: u8) -> Text {
-  match refusal {
-    :too_many_urgent(count, squares) =>
+const start_over = "To start over, use --taught 0"
+
+// Without --taught, any of the earlier books may be in use.
+fn read_kept(options: Options, words: [Word], grid: Reach) -> Kept {
+  if options.taught == 0 { return Kept {} }
+  found = shelf.load(options.out.path()) catch LostPlan(state) {
+    fail Problem {
+      message: "{shelf.plan_name} in {options.out.text()} is {state}, so words could move. {start_over}",
+    }
+  }
+
+  earlier = found else {
+    if options.taught is none { return Kept {} }
+    fail Problem { message: "--taught needs the earlier books, but {options.out.text()} has none" }
+  }
+
+  kept.keep(
+    earlier,
+    options.taught else Int.max_value(),
+    words,
+    grid,
+    options.turns,
+  ) catch Conflict(conflict) {
+    fail Problem { message: "{conflict.text()}. {start_over}" }
+  }
+}
+
+fn explain(refusal: Refusal, words: [Word], grid: Reach, max_turns: u8, staying: Kept) -> Text {
+  is_first = staying.places.is_empty()
+  problem = match refusal {
+    :too_many_urgent(count, squares) if is_first =>
       "there are {count} urgent words, and only {squares.with_noun("square", "squares")} in reach"
-    :no_room => if planner.fewest_turns(words, grid) is some(needed) {
+    :too_many_urgent(_, _) => "a new urgent word needs a square that's free on every page"
+    :no_room => if planner.fewest_turns(words, grid, max_turns, staying) is some(needed) {
       "the words don't fit with --turns {max_turns}. They need --turns {needed}, or more squares in reach"
     } else {
       "the words don't fit with any number of turns. They need more squares in reach, or fewer urgent words"
     }
   }
+
+  if is_first { return problem }
+  "{problem}. To let the words move that haven't been taught, give the pupil's stage with --taught"
 }
 
-fn write_books(layout: Layout, files: Pictures, folder: Path) {
-  page_signs = signs.for_pages(layout)
-  for stage in layout.stages() {
-    io.save("{folder}/stage-{stage}.html", book.render(layout, page_signs, files, stage).text())
+fn print_summary(layout: Layout, staying: Kept) {
+  if not staying.places.is_empty() {
+    Console.print(
+      "Kept {staying.places.size.with_noun("word", "words")} in place from the last run"
+    )
   }
 
-  io.save("{folder}/word-finder.html", finder.render(layout, page_signs).text())
-}
+  for word in staying.dropped {
+    Console.print("No longer in the books: {printf.replace_control_chars(word)}")
+  }
 
-fn print_summary(layout: Layout) {
   for stage in layout.stages() {
     words = layout.plan.entries.count(entry => entry.word.stage <= stage)
     pages = layout.pages_at(stage)
     turns = pages.map(page => layout.boards[page].turns).max() else panic("there's a home page")
     counts = "{words.with_noun("word", "words")} on {pages.size.with_noun("page", "pages")}"
-    Console.print("stage-{stage}.html: {counts}, within {turns.with_noun("turn", "turns")}")
+    Console.print("{shelf.book_name(stage)}: {counts}, within {turns.with_noun("turn", "turns")}")
   }
 
-  Console.print("word-finder.html: where each word is")
+  Console.print("{shelf.finder_name}: where each word is")
 }
 
 fn run(options: Options) {
   words = read_words(options.words)
   grid = read_reach(options.reach)
   files = read_pictures(words, options.pictures)
-  layout = planner.lay_out(words, grid, options.turns) catch refusal {
-    fail Problem { message: explain(refusal, words, grid, options.turns) }
+
+  folder = options.out.path()
+  io.make_folders(folder)
+  _lock = io.lock("{folder}/")
+  staying = read_kept(options, words, grid)
+  layout = planner.lay_out(words, grid, options.turns, staying) catch refusal {
+    fail Problem { message: explain(refusal, words, grid, options.turns, staying) }
   }
 
-  io.make_folders(options.out.path())
-  write_books(layout, files, options.out.path())
-  print_summary(layout)
+  shelf.save(folder, layout, files)
+  print_summary(layout, staying)
 }
 
 fn main() -> u8 {

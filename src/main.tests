@@ -1,5 +1,7 @@
 // These tests run the real main on a simulated machine.
-import server/scenarios { CommandResult, read_file, run_command, write_file }
+import server/scenarios {
+  CommandResult, check_all_or_nothing, check_concurrent, read_file, run_command, write_file,
+}
 import ./reading { Spot, read_book }
 
 const list = """
@@ -118,5 +120,91 @@ test "a picture that can't be used is refused" with scenarios {
     write_file("words.csv", list + "cup,Food,1,1,,cup.png\n")
     expect run_command("{make} --pictures art")
       == CommandResult { exit_code: 2, stderr: "boards: \"art/cup.png\": no such file or folder\n" }
+  })
+}
+
+test "a second run keeps the places of the first, up to the stage that's been taught"
+    with scenarios {
+  with_tool(() => {
+    expect run_command(make).exit_code == 0
+    first = book_at(2)
+    write_file("words.csv", list + "cake,Food,2,99\n")
+    expect run_command(make).stdout.starts_with("Kept 5 words in place from the last run\n")
+    expect first.all((spot, text) => book_at(2).get(spot) == text)
+    expect book_at(2).get((2, 2, 1)) == "cake"
+
+    expect run_command("{make} --taught 1").stdout.starts_with("Kept 3 words")
+    expect book_at(2).get((2, 1, 2)) == "tea" and book_at(2).get((2, 1, 3)) == "cake"
+    expect run_command("{make} --taught 0").stdout.starts_with("stage-1.html")
+    expect book_at(2).get((2, 1, 2)) == "cake"
+  })
+}
+
+test "a stage that has gone loses its book, and other files are left alone" with scenarios {
+  with_tool(() => {
+    expect run_command(make).exit_code == 0
+    write_file("books/stage-3 notes.html", "mine")
+    write_file("words.csv", list.replace("ball,Play,3,2", ""))
+    expect run_command(make).stdout.contains("No longer in the books: ball\n")
+    expect read_file("books/stage-3.html") is none
+    expect read_file("books/stage-3 notes.html") == "mine"
+  })
+}
+
+test "a change that can't keep the places is refused, and the books stay" with scenarios {
+  with_tool(() => {
+    expect run_command(make).exit_code == 0
+    before = (book_at(3), read_file("books/layout.json"))
+    advice = "To let the words move that haven't been taught, give the pupil's stage with --taught"
+    write_file("words.csv", list.replace("tea,Food", "tea,Drinks"))
+    expect run_command(make) == refused(
+      "\"tea\" would move, since its topic or urgency has changed. To start over, use --taught 0"
+    )
+    write_file("words.csv", list + "help,,1,1,yes\n")
+    expect run_command(make)
+      == refused("a new urgent word needs a square that's free on every page. {advice}")
+    write_file("words.csv", list + "Mum,People,1,1\nred,Colors,1,1\n")
+    expect run_command(make) == refused(
+      "the words don't fit with --turns 1. They need --turns 2, or more squares in reach. {advice}"
+    )
+    expect (book_at(3), read_file("books/layout.json")) == before
+  })
+}
+
+test "books whose plan is lost are only replaced on request" with scenarios {
+  with_tool(() => {
+    expect run_command("{make} --taught 1")
+      == refused("--taught needs the earlier books, but books has none")
+    write_file("books/stage-1.html", "an old book")
+    expect run_command(make) == refused(
+      "layout.json in books is missing, so words could move. To start over, use --taught 0"
+    )
+    expect run_command("{make} --taught 0").exit_code == 0
+    saved = read_file("books/layout.json") else panic("the plan was saved")
+    write_file(
+      "books/layout.json",
+      each(saved[..40], saved.replace("\"square\": 1", "\"square\": 0")),
+    )
+    expect run_command(make) == refused(
+      "layout.json in books is damaged, so words could move. To start over, use --taught 0"
+    )
+    expect run_command("{make} --taught 0").exit_code == 0
+    expect read_file("books/layout.json") == saved
+  })
+}
+
+// No command only reads the folder, so this compares the files once the work has been finished.
+test "a run that's cut short is finished by running it again" with scenarios {
+  with_tool(() => {
+    expect run_command(make).exit_code == 0
+    write_file("words.csv", list.replace("ball,Play,3,2", "cake,Food,1,99"))
+    check_all_or_nothing(make, reads: ["--help"])
+  })
+}
+
+test "two runs at once act as if one ran after the other" with scenarios {
+  with_tool(() => {
+    write_file("more.csv", list + "cake,Food,4,99\n")
+    check_concurrent(make, "more.csv reach.txt --turns 1 --out books")
   })
 }
