@@ -1,0 +1,29 @@
+#!/bin/sh
+# Runs the built program on the example, and on a list far longer than any pupil's.
+set -eu
+example="$(dirname "$0")/../example"
+
+"$PROGRAM" "$example/words.csv" "$example/reach.txt" --turns 2 --out books > printed
+diff - printed <<'END'
+stage-1.html: 19 words on 4 pages, within 1 turn
+stage-2.html: 46 words on 6 pages, within 1 turn
+stage-3.html: 80 words on 9 pages, within 2 turns
+word-finder.html: where each word is
+END
+test "$(grep -c '>stop<' books/stage-3.html)" = 9
+
+awk 'BEGIN {
+  print "word,topic,stage,frequency,urgent"
+  print "stop,,1,1,yes"
+  for (i = 1; i <= 20000; i++) print "word" i ",topic" int(sqrt(i)) "," i % 6 + 1 "," int(100000 / i) ","
+}' > long.csv
+"$PROGRAM" long.csv "$example/reach.txt" --turns 4 --out long > printed
+grep -q '^stage-6.html: 20,001 words' printed
+test "$(grep -c '>word[0-9]*<' long/stage-6.html)" = 20000
+
+# A word that's added later leaves every line of the word finder as it was.
+grep '^<tr><td>word' long/word-finder.html > before
+echo 'newcomer,topic3,1,999999,' >> long.csv
+"$PROGRAM" long.csv "$example/reach.txt" --turns 4 --out long > printed
+grep '^<tr><td>word' long/word-finder.html | cmp before -
+grep -q '>newcomer<' long/stage-1.html
