@@ -102,3 +102,15 @@ test "an unchanged list gives the same book" (samples: Samples, efforts: Efforts
   earlier = lay_out(words, reach_of(efforts), turns) catch Refusal(_) { return }
   expect grown(earlier, 4, words).plan == earlier.plan
 }
+
+// The test above is often refused early. This one has the room to keep growing.
+test "a book grows a few words at a time, and none of them moves" (batches: List<Additions>) {
+  var words = topic_of("Food", 9), layout = lay_out(words, reach.parse("3 1 2 4 2 5"), 6)
+  for round, batch in batches.first_items(8) {
+    words += words_of(batch, "new{round}-").filter(word => not word.is_urgent)
+    earlier = layout
+    layout = grown(earlier, 4, words) catch Refusal.no_room { return }
+    expect layout.plan.entries[..earlier.plan.entries.size] == earlier.plan.entries
+    expect layout.plan.pages[..earlier.plan.pages.size] == earlier.plan.pages
+  }
+}
