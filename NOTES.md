@@ -3,7 +3,7 @@
 ## Open questions
 - **Where are page turns counted from?** From page 1, the home page. Going back to it after a word isn't counted.
 - **Is an urgent word shown before its stage?** No. Its square is kept blank on every page until then, so a teacher who wants it from the start gives it stage 1.
-- **What if the teacher changes the list after a book is in use?** SPEC.md only speaks of stages, but a second run that shuffled the words would do the same harm. So a run keeps the places of the last one, and refuses if it can't.
+- **What if the teacher changes the list after a book is in use?** SPEC.md only speaks of stages, but a second run that shuffled the words would do the same harm. So a run keeps the places of the last one, and refuses if it can't. Is that wanted, or should each run start over?
 
 ## Rules that must always hold
 1. A word that my pupil has learned is on the same page and square in every later book.
@@ -13,3 +13,18 @@
 5. Nothing is put on a square that my pupil can't reach.
 6. The words that are needed most are the easiest to get to.
 7. The word finder sends me to the square where the word really is.
+
+## Other rules
+- Urgent words get the easiest squares, even ahead of more frequent words. Their topics are ignored.
+- On every page but the first, the hardest square in reach leads back to page 1. The home page uses that square like any other.
+- A link ranks by the total frequency of the words behind it, and is printed once one of them has been introduced.
+- A link's picture is that of the first-listed word with a picture, among those of the earliest stage behind it.
+- Squares that are equally easy are filled in reading order.
+- Pages are numbered in the order that the stages need them, so a book grows at the back. Words that are added in a later run can leave gaps in an early book's page numbers.
+- A topic that can't fit behind one link within the limit gets several, such as Food and Food 2. Topics only share a page when the book is a single board, as with `--turns 0`.
+- Capitals don't tell words or topics apart. A word may be in two topics, but not twice in one, and an urgent word is listed only once.
+- A stage that introduces no word has no book, and a run removes the book of a stage that has gone.
+- A taught word that's taken off the list is reported, and its square may go to another word. It isn't remembered after that run. A change of spelling counts as one word taken off and another added.
+- `--taught` goes by the stages of the last run's list, and is refused if there was no last run, unless it's 0.
+- A later run is refused if the grid has another size, if a kept square is out of reach, if a kept page is past the limit on turns, or if the folder has books and no usable layout.json.
+- `--turns` is at most 255, and a frequency is at most a billion.
