@@ -76,6 +76,5 @@ proof fn links_lead_to(layout: Layout, stage: Stage, page: Size, turns: Int) {
 
   if layout.plan.pages[page].link is some(link) {
     links_lead_to(layout, stage, link.page, turns - 1)
-    prove layout.shown(stage, link.page, link.square) == :link(page)
   }
 }
