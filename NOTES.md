@@ -1,9 +1,7 @@
 # Notes
 
 ## Open questions
-- **Where are page turns counted from?** From page 1, the home page. Going back to it after a word isn't counted.
-- **Is an urgent word shown before its stage?** No. Its square is kept blank on every page until then, so a teacher who wants it from the start gives it stage 1.
-- **What if the teacher changes the list after a book is in use?** SPEC.md only speaks of stages, but a second run that shuffled the words would do the same harm. So a run keeps the places of the last one, and refuses if it can't. Is that wanted, or should each run start over?
+None.
 
 ## Rules that must always hold
 1. A word that my pupil has learned is on the same page and square in every later book.
@@ -13,8 +11,11 @@
 5. Nothing is put on a square that my pupil can't reach.
 6. The words that are needed most are the easiest to get to.
 7. The word finder sends me to the square where the word really is.
+8. A later run keeps the places of the taught words, or is refused.
 
 ## Other rules
+- Page turns count from page 1, the home page. Going back to it after a word isn't counted.
+- An urgent word's square is blank on every page until its stage.
 - Urgent words get the easiest squares, even ahead of more frequent words. Their topics are ignored.
 - On every page but the first, the hardest square in reach leads back to page 1. The home page uses that square like any other.
 - A link ranks by the total frequency of the words behind it, and is printed once one of them has been introduced.
