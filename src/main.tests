@@ -21,8 +21,8 @@ fn with_tool(scene: fn()) {
   scenarios.run(main, autostart: false, files: [("words.csv", list), ("reach.txt", grid)], scene)
 }
 
-fn book_at(stage: Int) -> Map<Spot, Text> {
-  read_book(read_file("books/stage-{stage}.html") else panic("no such book"), reach.parse(grid))
+fn book_at(stage: Int, drawing: Str = grid) -> Map<Spot, Text> {
+  read_book(read_file("books/stage-{stage}.html") else panic("no such book"), reach.parse(drawing))
 }
 
 fn refused(message: Str) -> CommandResult {
@@ -206,5 +206,44 @@ test "two runs at once act as if one ran after the other" with scenarios {
   with_tool(() => {
     write_file("more.csv", list + "cake,Food,4,99\n")
     check_concurrent(make, "more.csv reach.txt --turns 1 --out books")
+  })
+}
+
+const headings = "word,topic,stage,frequency,urgent,picture\n"
+const one_row = "1 2 3 4"
+
+// Makes the books of these rows on `one_row`, and returns what the run printed.
+fn run_on(rows: [Str], options: Str) -> Text {
+  write_file("words.csv", headings + rows.join("\n"))
+  write_file("reach.txt", one_row)
+  outcome = run_command("words.csv reach.txt --out books {options}")
+  expect (outcome.exit_code, outcome.stderr) == (0, "")
+  outcome.stdout
+}
+
+// What a run prints, given the lines before the word finder's.
+fn report(lines: [Str]) -> Text { "{lines.join("\n")}\nword-finder.html: where each word is\n" }
+
+test "a taught word that's put off stays, however often the command is run" with scenarios {
+  with_tool(() => {
+    expect run_on(["go,,1,5,,", "more,,1,4,,"], "--turns 0")
+      == report(["stage-1.html: 2 words on 1 page, within 0 turns"])
+    expect book_at(1, one_row).get((1, 1, 1)) == "go"
+
+    rows = ["go,,2,5,,", "more,,1,4,,", "want,,2,9,,"]
+    stages = report([
+      "stage-1.html: 1 word on 1 page, within 0 turns",
+      "stage-2.html: 3 words on 1 page, within 0 turns",
+    ])
+    for _ in 0..3 {
+      printed = run_on(rows, "--turns 0 --taught 1")
+      expect book_at(1, one_row).values() == ["more"]
+      expect book_at(2, one_row).get((1, 1, 1)) == "go"
+      expect printed == "Kept 2 words in place from the last run\n{stages}"
+    }
+
+    expect run_on(rows, "--turns 0 --taught 0") == stages
+    expect book_at(2, one_row)
+      == Map.of_pairs([((1, 1, 1), "want"), ((1, 1, 2), "go"), ((1, 1, 3), "more")])
   })
 }
