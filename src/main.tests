@@ -3,6 +3,8 @@ import server/scenarios {
   CommandResult, check_all_or_nothing, check_concurrent, read_file, run_command, write_file,
 }
 import ./reading { Spot, read_book }
+import ./revisions { FirstWords, Pupil, Revision, Revisions, row_of }
+import ./samples { words_of }
 
 const list = """
   word,topic,stage,frequency,urgent,picture
@@ -245,5 +247,43 @@ test "a taught word that's put off stays, however often the command is run" with
     expect run_on(rows, "--turns 0 --taught 0") == stages
     expect book_at(2, one_row)
       == Map.of_pairs([((1, 1, 1), "want"), ((1, 1, 2), "go"), ((1, 1, 3), "more")])
+  })
+}
+
+const small_grid = "2 1\n3 2"
+
+// Returns the lines that a run prints before the stages, and its last book, or none if the words
+// don't fit.
+fn make_books(words: [Word], taught: Int?) -> (List<Text>, Map<Spot, Text>)? {
+  write_file("words.csv", headings + words.map(word => row_of(word)).join("\n"))
+  write_file("reach.txt", small_grid)
+  option = if taught is some(stage) { "--taught {stage}" } else { "" }
+  outcome = run_command("words.csv reach.txt --turns 3 --out books {option}")
+  if outcome.exit_code != 0 {
+    expect outcome.exit_code == 1
+    expect ["the words don't fit", "urgent word"].any(reason => outcome.stderr.contains(reason))
+    return none
+  }
+
+  last = words.map(word => word.stage).max() else panic("the list has a word")
+  (outcome.stdout.cut_text("stage-").0.lines().map(line => "{line}"), book_at(last, small_grid))
+}
+
+test "later runs keep all that the pupil has learned, and nothing else" (
+  first: FirstWords,
+  later: Revisions,
+) with scenarios {
+  with_tool(() => {
+    var words = words_of(first), pupil = Pupil()
+    for round, revision in [Revision { changes: [], taught: 0 }] + later {
+      revision.apply(edit words, round)
+      (lines, book) = make_books(words, revision.taught) else {
+        if round == 0 { break }
+        continue
+      }
+
+      expected = pupil.receive(book, words, revision.taught)
+      expect lines == expected
+    }
   })
 }
