@@ -12,6 +12,7 @@ None.
 6. The words that are needed most are the easiest to get to.
 7. The word finder sends me to the square where the word really is.
 8. A later run keeps the places of the taught words, or is refused.
+9. Running the same command again on the same files never moves a taught word.
 
 ## Other rules
 - Page turns count from page 1, the home page. Going back to it after a word isn't counted.
@@ -26,6 +27,7 @@ None.
 - Capitals don't tell words or topics apart. A word may be in two topics, but not twice in one, and an urgent word is listed only once.
 - A stage that introduces no word has no book, and a run removes the book of a stage that has gone.
 - A taught word that's taken off the list is reported, and its square may go to another word. It isn't remembered after that run. A change of spelling counts as one word taken off and another added.
-- `--taught` goes by the stages of the last run's list, and is refused if there was no last run, unless it's 0.
+- `--taught` goes by the stages that a word had in earlier runs. One that this run's list first brings forward to a taught stage is laid out afresh, and kept from then on.
+- `--taught` is refused if there was no last run, unless it's 0.
 - A later run is refused if the grid has another size, if a kept square is out of reach, if a kept page is past the limit on turns, or if the folder has books and no usable layout.json.
 - `--turns` is at most 255, and a frequency is at most a billion.

@@ -32,7 +32,7 @@
 ## Changing the list later
 Run it again with the same `--out` folder. The file `layout.json` there remembers every place, so new words only get squares that are free, and a change that would move a word is refused. Then print the pupil's book again.
 
-If only some stages have been taught, say so, and the later words are laid out afresh around them. `--taught 0` starts over, which is what you want while you're still trying things out.
+If only some stages have been taught, say so, and the later words are laid out afresh around them. A word counts by the earliest stage that it has had since it was last laid out afresh, so a taught word that you put off keeps its place, and is shown from its new stage. `--taught 0` starts over, which is what you want while you're still trying things out.
 
     tmp/boards example/words.csv example/reach.txt --turns 2 --out tmp/books --taught 1
 
@@ -45,7 +45,7 @@ The exit code is 1 if the input is refused, and 2 for a wrong command line or a 
 - The links that are shown lead to every word within the limit on turns. None leads to a missing page, and each page has a way home.
 - Nothing is on a square that's out of reach.
 
-**Also proved.** Given the last run's layout, a taught word that's still listed, with the same topic and urgency, gets the page and square that it had. That layout is saved before any book is written. Reading it back is only tested.
+**Also proved.** Given the last run's layout, a taught word that's still listed, with the same topic and urgency, gets the page and square that it had. If a later run is repeated on the same files, no word moves that it kept, or that the list has in a taught stage. The layout is saved before any book is written. Reading it back is only tested.
 
 **Only tested:**
 - Reading the two input files.

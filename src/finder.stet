@@ -36,7 +36,7 @@ pub fn render(layout: Layout, page_signs: [Sign]) -> Html {
 }
 
 fn word_row(layout: Layout, page_signs: [Sign], entry: Entry) -> Html {
-  Entry { word, place } = entry
+  Entry { word, place, .. } = entry
   links = signs.route(layout, place.page).map(page => page_signs[page].title).join(" → ")
   page = if word.is_urgent { "every" } else { "{place.page + 1}" }
   (row, column) = layout.plan.reach.position(place.square)

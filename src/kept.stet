@@ -1,15 +1,17 @@
 // What has to stay where it is when the teacher changes the list of a book that's in use.
 import unicode
-import ./layout { Entry, Layout, Page, Place }
+import ./layout { Layout, Page, Place }
 import ./reach { Reach }
-import ./vocabulary { Word, WordKey }
+import ./vocabulary { Stage, Word, WordKey }
 
-// The earlier book's first pages, and the places of its taught words, by `Word.key`. The default
-// keeps nothing but an empty home page.
+pub data KeptWord { place: Place, earliest_stage: Stage }
+
+// The earlier book's first pages, and its taught words, by `Word.key`. The default keeps nothing
+// but an empty home page.
 pub data Kept {
   pages: List<Page> = [Page { topic: none, link: none }],
   home_square: Size? = none,
-  places: Map<WordKey, Place> = Map(),
+  words: Map<WordKey, KeptWord> = Map(),
   dropped: List<Text> = [],  // Taught words that the list no longer has.
 }
 
@@ -31,37 +33,52 @@ pub Conflict is Shown {
   }
 }
 
-// Keeps each word that `earlier` introduced by the stage `taught` and that's still in `words`.
+// Keeps each word of `earlier` that has been in a stage up to `taught`, and that's still in
+// `words`.
 pub fn keep(earlier: Layout, taught: Int, words: [Word], reach: Reach, max_turns: u8) -> Kept {
-  // Each such word is kept, and in a place that it had.
+  // Each such word is kept, with the place and the earliest stage that it had.
   claim if succeeds {
     every entry in earlier.plan.entries {
-      if entry.word.stage <= taught and words.any(word => word.key() == entry.word.key()) {
-        result.places.has(entry.word.key())
+      if entry.earliest_stage() <= taught and words.any(word => word.key() == entry.word.key()) {
+        result.words.has(entry.word.key())
       }
     }
   }
 
   claim if succeeds {
-    every key, place in result.places {
-      any entry in earlier.plan.entries { entry.word.key() == key and entry.place == place }
+    every key, word in result.words {
+      any entry in earlier.plan.entries {
+        entry.word.key() == key
+          and entry.place == word.place
+          and entry.earliest_stage() == word.earliest_stage
+      }
     }
   }
 
+  // A word that hasn't been taught is free to move.
+  claim if succeeds {
+    every _, word in result.words { word.earliest_stage <= taught }
+  }
+
   listed = Set.of(words.map(word => word.key()))
-  var places = Map<WordKey, Place>(), dropped = List<Text>()
-  for Entry { word, place } in earlier.plan.entries {
-    if word.stage > taught { continue }
-    if listed.has(word.key()) { places[word.key()] = place } else { dropped.push(word.text) }
+  var staying = Map<WordKey, KeptWord>(), dropped = List<Text>()
+  for entry in earlier.plan.entries {
+    if entry.earliest_stage() > taught { continue }
+    key = entry.word.key()
+    if listed.has(key) {
+      staying[key] = KeptWord { place: entry.place, earliest_stage: entry.earliest_stage() }
+    } else {
+      dropped.push(entry.word.text)
+    }
   }
 
   refuse_moves(earlier, words, dropped)
-  last_page = places.values().map(place => place.page).max() else return Kept { dropped }
+  last_page = staying.values().map(word => word.place.page).max() else return Kept { dropped }
 
   // Pages keep their numbers too, so even one that has been emptied stays if a later one does.
   pages = copy earlier.plan.pages[..last_page + 1]
   home_square = if last_page > 0 { earlier.plan.home_square } else { none }
-  kept = Kept { pages, home_square, places, dropped }
+  kept = Kept { pages, home_square, words: staying, dropped }
   refuse_new_limits(earlier, kept, reach, max_turns)
   kept
 }
@@ -94,7 +111,7 @@ fn refuse_new_limits(earlier: Layout, kept: Kept, reach: Reach, max_turns: u8) {
 
 // Returns the places of the words and links that stay.
 pub fn Kept.taken(self) -> Set<Place> {
-  Set.of(@places.values() + @pages.filter_map(page => page.link))
+  Set.of(@words.values().map(word => word.place) + @pages.filter_map(page => page.link))
 }
 
 // Returns the squares that are taken on any page.

@@ -12,7 +12,15 @@ pub data Place { page: Size, square: Size }
 pub data Page { topic: Text?, link: Place? }
 
 // An urgent word's place is on the home page, and it has that square on the others too.
-pub data Entry { word: Word, place: Place }
+pub data Entry {
+  word: Word,
+  place: Place,
+  // The earliest stage that the word had here, if it's now in a later one.
+  put_off_from: Stage? = none,
+}
+
+// Returns the earliest stage that the word has had since it was last laid out afresh.
+pub fn Entry.earliest_stage(self) -> Stage { @put_off_from else @word.stage }
 
 // Where everything is meant to go. Nothing is printed from it until it has become a Layout.
 pub data Plan {
@@ -91,7 +99,7 @@ fn draw(plan: Plan) -> List<Board>? {
     }
   }
 
-  for index, Entry { word, place } in plan.entries {
+  for index, Entry { word, place, .. } in plan.entries {
     try put(edit boards, place, :word(index))
     boards[place.page].first_stage = earliest(boards[place.page].first_stage, word.stage)
     if word.is_urgent {

@@ -102,7 +102,7 @@ fn read_kept(options: Options, words: [Word], grid: Reach) -> Kept {
 }
 
 fn explain(refusal: Refusal, words: [Word], grid: Reach, max_turns: u8, staying: Kept) -> Text {
-  is_first = staying.places.is_empty()
+  is_first = staying.words.is_empty()
   problem = match refusal {
     :too_many_urgent(count, squares) if is_first =>
       "there are {count} urgent words, and only {squares.with_noun("square", "squares")} in reach"
@@ -119,10 +119,8 @@ fn explain(refusal: Refusal, words: [Word], grid: Reach, max_turns: u8, staying:
 }
 
 fn print_summary(layout: Layout, staying: Kept) {
-  if not staying.places.is_empty() {
-    Console.print(
-      "Kept {staying.places.size.with_noun("word", "words")} in place from the last run"
-    )
+  if not staying.words.is_empty() {
+    Console.print("Kept {staying.words.size.with_noun("word", "words")} in place from the last run")
   }
 
   for word in staying.dropped {

@@ -1,6 +1,6 @@
 // Lays out the final book. This only proposes a plan, and `Layout.of` checks it.
 import ./draft { Draft }
-import ./kept { Kept }
+import ./kept { Kept, KeptWord }
 import ./layout { Entry, Layout, Place, Plan }
 import ./reach { Reach }
 import ./vocabulary { Word, topic_key }
@@ -19,17 +19,22 @@ pub fn lay_out(words: [Word], reach: Reach, max_turns: u8, kept: Kept = Kept {})
       and every index in 0..words.size { result.plan.entries[index].word == words[index] }
   }
 
-  // What's kept doesn't move.
+  // What's kept doesn't move, and remembers its earliest stage. Any other word starts afresh.
   claim if succeeds {
     every entry in result.plan.entries {
-      if kept.places.get(entry.word.key()) is some(place) { entry.place == place }
+      if kept.words.get(entry.word.key()) is some(before) {
+        entry.place == before.place
+          and entry.earliest_stage() == min(before.earliest_stage, entry.word.stage)
+      } else {
+        entry.earliest_stage() == entry.word.stage
+      }
     }
   }
 
   claim if succeeds { result.plan.pages[..kept.pages.size] == kept.pages }
 
-  kept_places = words.map(word => kept.places.get(word.key()))
-  var places = copy kept_places
+  kept_words = words.map(word => kept.words.get(word.key()))
+  var places = kept_words.map(word => word?.place)
   squares = place_urgent_words(words, reach, kept, edit places)
 
   // The way home takes the hardest square, which leaves the easier ones for words.
@@ -47,8 +52,13 @@ pub fn lay_out(words: [Word], reach: Reach, max_turns: u8, kept: Kept = Kept {})
   pages = kept.pages + draft.finish(edit places)
 
   entries = List.filled_by(words.size, index => {
-    place = kept_places[index] else places[index] else panic("every word was given a place")
-    Entry { word: words[index], place }
+    word = words[index]
+    if kept_words[index] is some(KeptWord { place, earliest_stage }) {
+      put_off_from = if earliest_stage < word.stage { earliest_stage } else { none }
+      Entry { word, place, put_off_from }
+    } else {
+      Entry { word, place: places[index] else panic("every word was given a place") }
+    }
   })
 
   Layout.of(Plan { reach, max_turns, home_square, pages, entries })

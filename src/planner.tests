@@ -120,7 +120,7 @@ test "pages keep to a topic, and are added at the back" (
   layout = lay_out(words_of(samples), reach_of(efforts), turns) catch Refusal(_) { return }
   expect layout.boards.map(board => board.first_stage else panic("no page is empty")).is_sorted()
   if layout.boards.size == 1 { return }
-  for Entry { word, place } in layout.plan.entries {
+  for Entry { word, place, .. } in layout.plan.entries {
     expect word.is_urgent or topic_key(word.topic) == topic_key(layout.plan.pages[place.page].topic)
   }
 }

@@ -24,7 +24,16 @@ pub fn moves_no_taught_word(
 
   staying = kept.keep(earlier, taught, words, reach, turns)
   first = planner.lay_out(words, reach, turns, staying)
-  second = planner.lay_out(words, reach, turns, kept.keep(first, taught, words, reach, turns))
-  is_taught = staying.places.has(words[index].key()) or words[index].stage <= taught
-  not is_taught or second.plan.entries[index].place == first.plan.entries[index].place
+  key = words[index].key()
+  if not staying.words.has(key) and words[index].stage > taught { return true }
+
+  entry = first.plan.entries[index]
+  prove entry.word.key() == key
+  prove entry.earliest_stage() <= taught
+  again = kept.keep(first, taught, words, reach, turns)
+  prove again.words.has(key)
+  prove again.words.get(key) is some(word) and word.place == entry.place
+  second = planner.lay_out(words, reach, turns, again)
+  prove second.plan.entries[index].word.key() == key
+  second.plan.entries[index].place == entry.place
 }
