@@ -250,6 +250,33 @@ test "a taught word that's put off stays, however often the command is run" with
   })
 }
 
+const happy = "happy,Feelings,1,5,,😀"
+const angry = "angry,Feelings,1,4,,😠"
+const afraid = "afraid,Feelings,1,9,,😨"
+const picture_changed = "The picture on the link to page 2 has changed"
+
+fn first_link() -> Text? { book_at(1, one_row).get((1, 1, 1)) }
+
+test "a link keeps to the word that it borrowed from, and a change is reported" with scenarios {
+  with_tool(() => {
+    kept_two = "Kept 2 words in place from the last run"
+    two_words = "stage-1.html: 2 words on 2 pages, within 1 turn"
+    expect run_on([happy, angry], "--turns 1") == report([two_words])
+    expect first_link() == "Feelings 😀 page 2"
+    expect run_on([afraid, angry, happy], "--turns 1")
+      == report([kept_two, "stage-1.html: 3 words on 2 pages, within 1 turn"])
+    expect first_link() == "Feelings 😀 page 2"
+    expect run_on([afraid, angry], "--turns 1")
+      == report([kept_two, "No longer in the books: happy", picture_changed, two_words])
+    expect first_link() == "Feelings 😨 page 2"
+    expect run_on([angry, "afraid,Feelings,1,9,,😱"], "--turns 1")
+      == report([kept_two, picture_changed, two_words])
+    expect first_link() == "Feelings 😱 page 2"
+    expect run_on([angry, afraid], "--turns 1 --taught 0") == report([two_words])
+    expect first_link() == "Feelings 😠 page 2"
+  })
+}
+
 const small_grid = "2 1\n3 2"
 
 // Returns the lines that a run prints before the stages, and its last book, or none if the words

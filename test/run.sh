@@ -12,6 +12,13 @@ word-finder.html: where each word is
 END
 test "$(grep -c '>stop<' books/stage-3.html)" = 9
 
+# Sorting the rows leaves the books as they were, pictures and all.
+cat books/stage-*.html > before
+{ head -n 1 "$example/words.csv"; tail -n +2 "$example/words.csv" | sort -f; } > sorted.csv
+"$PROGRAM" sorted.csv "$example/reach.txt" --turns 2 --out books > again
+{ echo 'Kept 80 words in place from the last run'; cat printed; } | diff - again
+cat books/stage-*.html | cmp before -
+
 awk 'BEGIN {
   print "word,topic,stage,frequency,urgent"
   print "stop,,1,1,yes"
