@@ -3,8 +3,7 @@ import server/scenarios {
   CommandResult, check_all_or_nothing, check_concurrent, read_file, run_command, write_file,
 }
 import ./reading { Spot, read_book }
-import ./revisions { FirstWords, Pupil, Revision, Revisions, row_of }
-import ./samples { words_of }
+import ./revisions { FirstWords, Pupil, Revision, Revisions, pictured_words, row_of }
 
 const list = """
   word,topic,stage,frequency,urgent,picture
@@ -301,7 +300,7 @@ test "later runs keep all that the pupil has learned, and nothing else" (
   later: Revisions,
 ) with scenarios {
   with_tool(() => {
-    var words = words_of(first), pupil = Pupil()
+    var words = pictured_words(first), pupil = Pupil()
     for round, revision in [Revision { changes: [], taught: 0 }] + later {
       revision.apply(edit words, round)
       (lines, book) = make_books(words, revision.taught) else {

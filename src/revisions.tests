@@ -1,6 +1,6 @@
 // Generated edits of a teacher's list, and a plain model of what the pupil has learned meanwhile.
 // The model goes by the lists and the printed books alone, and never sees a plan.
-import ./reading { Spot }
+import ./reading { Spot, destination }
 import ./samples { Few, Sample, words_of }
 import ./vocabulary { Word }
 
@@ -10,6 +10,7 @@ pub type Change =
   | remove(u8)
   | set_stage(u8, Few)
   | set_frequency(u8, Few)
+  | set_picture(u8, Few?)
   | put_all_off
   | move_to_top(u8)
   | reverse_rows
@@ -20,14 +21,20 @@ pub data Revision { changes: Changes, taught: Taught? }
 pub type Revisions = List<Revision> where 2 <= it.size <= 5
 pub type FirstWords = List<Sample> where 3 <= it.size <= 12
 
+// Every picture here starts with a star, which tells it from a label.
+pub fn pictured_words(samples: [Sample], prefix: Str = "w") -> List<Word> {
+  words_of(samples, prefix).map(word => Word { ..word, picture: "*{word.text}" })
+}
+
 pub fn Revision.apply(self, edit words: List<Word>, round: Int) {
   for number, change in @changes {
     count = words.size
     match change {
-      :add(sample) => words += words_of([sample], "new{round}-{number}-")
+      :add(sample) => words += pictured_words([sample], "new{round}-{number}-")
       :remove(row) => if count > 1 { _ = words.remove(Int(row) % count) }
       :set_stage(row, stage) => words[Int(row) % count].stage = stage
       :set_frequency(row, frequency) => words[Int(row) % count].frequency = frequency.pow(3)
+      :set_picture(row, choice) => words[Int(row) % count].picture = choice.map(n => "*{n}")
       :put_all_off => for edit word in words { word.stage += 1 }
       :move_to_top(row) => {
         word = words.remove(Int(row) % count)
@@ -46,7 +53,8 @@ pub fn row_of(word: Word) -> Text {
 // `stages` are all that the word has had since it was last laid out afresh.
 type Known { spot: Spot, stages: List<Int> }
 
-pub type Pupil { words: Map<Text, Known> = Map() }
+// `lenders` has the word whose picture is on each link, by the page that it leads to.
+pub type Pupil { words: Map<Text, Known> = Map(), lenders: Map<Int, Word> = Map() }
 
 pub fn Pupil.new() -> Pupil { Pupil {} }
 
@@ -82,7 +90,34 @@ pub fn Pupil.receive(
     if not @words.has(text) { lines.push("No longer in the books: {text}") }
   }
 
+  learned_lenders = replace(edit @lenders, Map())
+  for page in book.values().filter_map(text => destination(text)).filter(n => n > 1).sorted() {
+    behind = words.filter(word => is_behind(book, spot_of(book, word), page))
+    is_learned = behind.any(word => learned.has(word.text))
+    before = learned_lenders.get(page)
+    pictured = behind.filter(word => word.picture is not none)
+    lender = pictured.first_where(word => is_learned and word.text == before?.text)
+      else pictured.first_where(word => behind.all(other => word.stage <= other.stage))
+    expect picture_on_link(book, page) == lender?.picture
+    if lender is some(word) { @lenders[page] = word }
+    if is_learned and lender?.picture != before?.picture {
+      lines.push("The picture on the link to page {page} has changed")
+    }
+  }
+
   lines
+}
+
+fn link_to(book: Map<Spot, Text>, page: Int) -> Spot {
+  book.keys().first_where(spot => destination(book[spot]) == page) else panic("a link leads there")
+}
+
+fn picture_on_link(book: Map<Spot, Text>, page: Int) -> Text? {
+  book[link_to(book, page)].words().first_where(part => part.starts_with("*"))
+}
+
+fn is_behind(book: Map<Spot, Text>, spot: Spot, page: Int) -> Bool {
+  spot.0 == page or (spot.0 > 1 and is_behind(book, link_to(book, spot.0), page))
 }
 
 fn spot_of(book: Map<Spot, Text>, word: Word) -> Spot {
