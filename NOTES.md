@@ -13,6 +13,7 @@ None.
 7. The word finder sends me to the square where the word really is.
 8. A later run keeps the places of the taught words, or is refused.
 9. Running the same command again on the same files never moves a taught word.
+10. The order of my rows never changes the picture on a link that my pupil has learned, and I'm told whenever such a picture does change.
 
 ## Other rules
 - Page turns count from page 1, the home page. Going back to it after a word isn't counted.
@@ -20,7 +21,8 @@ None.
 - Urgent words get the easiest squares, even ahead of more frequent words. Their topics are ignored.
 - On every page but the first, the hardest square in reach leads back to page 1. The home page uses that square like any other.
 - A link ranks by the total frequency of the words behind it, and is printed once one of them has been introduced.
-- A link's picture is that of the first-listed word with a picture, among those of the earliest stage behind it.
+- A link has the same picture in every book, even one that's too early for the word that it borrows from.
+- A link with no kept word behind it chooses its picture afresh, and that isn't reported.
 - Squares that are equally easy are filled in reading order.
 - Pages are numbered in the order that the stages need them, so a book grows at the back. Words that are added in a later run can leave gaps in an early book's page numbers.
 - A topic that can't fit behind one link within the limit gets several, such as Food and Food 2. Topics only share a page when the book is a single board, as with `--turns 0`.

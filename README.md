@@ -32,9 +32,13 @@
 ## Changing the list later
 Run it again with the same `--out` folder. The file `layout.json` there remembers every place, so new words only get squares that are free, and a change that would move a word is refused. Then print the pupil's book again.
 
-If only some stages have been taught, say so, and the later words are laid out afresh around them. A word counts by the earliest stage that it has had since it was last laid out afresh, so a taught word that you put off keeps its place, and is shown from its new stage. `--taught 0` starts over, which is what you want while you're still trying things out.
+If only some stages have been taught, say so, and the later words are laid out afresh around them. A word counts by the earliest stage that it has had since it was last laid out afresh, so a taught word that you put off keeps its place, and is shown from its new stage. `--taught 0` starts over, for pictures too, which is what you want while you're still trying things out.
 
     tmp/boards example/words.csv example/reach.txt --turns 2 --out tmp/books --taught 1
+
+A link borrows the picture of the first-listed word that has one, among those of the earliest stage behind it. Once a kept word is behind the link, it goes on borrowing from the same word, and follows if you give that word another picture. It only chooses again if that word is no longer behind it or has no picture, or if the link had none. When such a link gains or loses a picture, or gets another emoji or file name, the run tells you:
+
+    The picture on the link to page 2 has changed
 
 The exit code is 1 if the input is refused, and 2 for a wrong command line or a file that can't be read or written.
 
@@ -53,6 +57,7 @@ The exit code is 1 if the input is refused, and 2 for a wrong command line or a 
 - That what's needed more has the easier square on its page, and that behind a topic's link a rarer word is never fewer turns away. The total of page turns is kept low, but may not be the least possible.
 - That a first run only refuses words which can't fit with each topic on its own pages.
 - That links keep their places from run to run, and that a taught word's change of topic or urgency is refused.
+- That links keep their pictures, also in folders that an older version made, and that a change is reported.
 - That a run which is cut short can be run again, and that two at once take turns.
 
 **Not tested:** how a browser breaks the pages when it prints, and how emoji look, which depends on the computer's fonts.

@@ -60,10 +60,9 @@ type Printer { layout: read Layout, signs: [Sign], stage: Stage, picture_ids: Ma
 pub fn render(layout: Layout, signs: [Sign], files: Pictures, stage: Stage) -> Html {
   // Each picture is written once, though an urgent word's is on every page.
   var picture_ids = Map<Text, Size>(), symbols = List<Html>()
-  for entry in layout.plan.entries {
-    name = entry.word.picture else continue
+  for name in pictures_at(layout, signs, stage) {
     url = files.get(name) else continue
-    if entry.word.stage > stage or picture_ids.has(name) { continue }
+    if picture_ids.has(name) { continue }
     picture_ids[name] = symbols.size
     symbols.push("""
       <symbol id="picture-{symbols.size}" viewBox="0 0 4 3"><image href="{url}" width="4" height="3"/></symbol>
@@ -79,6 +78,15 @@ pub fn render(layout: Layout, signs: [Sign], files: Pictures, stage: Stage) -> H
     {style}<svg class="pictures" width="0" height="0">{symbols}</svg>
     {sheets}
     """
+}
+
+// A link may have the picture of a word from a later stage.
+fn pictures_at(layout: Layout, signs: [Sign], stage: Stage) -> List<Text> {
+  of_words = layout.plan.entries.filter_map(entry => {
+    if entry.word.stage <= stage { entry.word.picture } else { none }
+  })
+
+  of_words + layout.pages_at(stage).filter_map(page => signs[page].picture)
 }
 
 // The stage isn't printed, so a sheet that gains nothing can stay in the binder.

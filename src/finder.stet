@@ -2,6 +2,7 @@
 import markup
 import text_search
 import ./layout { Entry, Layout }
+import ./links
 import ./signs { Sign }
 import ./vocabulary { Stage }
 
@@ -37,10 +38,10 @@ pub fn render(layout: Layout, page_signs: [Sign]) -> Html {
 
 fn word_row(layout: Layout, page_signs: [Sign], entry: Entry) -> Html {
   Entry { word, place, .. } = entry
-  links = signs.route(layout, place.page).map(page => page_signs[page].title).join(" → ")
+  route = links.route(layout.plan.pages, place.page).map(page => page_signs[page].title).join(" → ")
   page = if word.is_urgent { "every" } else { "{place.page + 1}" }
   (row, column) = layout.plan.reach.position(place.square)
-  table_row([word.text, "{word.stage}", links, page, "{row + 1}", "{column + 1}"])
+  table_row([word.text, "{word.stage}", route, page, "{row + 1}", "{column + 1}"])
 }
 
 fn stage_row(layout: Layout, entries: [Entry], stage: Stage, previous: Stage?) -> Html {

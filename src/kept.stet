@@ -1,6 +1,7 @@
 // What has to stay where it is when the teacher changes the list of a book that's in use.
 import unicode
 import ./layout { Layout, Page, Place }
+import ./links { LearnedLink }
 import ./reach { Reach }
 import ./vocabulary { Stage, Word, WordKey }
 
@@ -12,6 +13,7 @@ pub data Kept {
   pages: List<Page> = [Page { topic: none, link: none }],
   home_square: Size? = none,
   words: Map<WordKey, KeptWord> = Map(),
+  links: List<LearnedLink> = [],
   dropped: List<Text> = [],  // Taught words that the list no longer has.
 }
 
@@ -73,12 +75,14 @@ pub fn keep(earlier: Layout, taught: Int, words: [Word], reach: Reach, max_turns
   }
 
   refuse_moves(earlier, words, dropped)
-  last_page = staying.values().map(word => word.place.page).max() else return Kept { dropped }
+  word_pages = Set.of(staying.values().map(word => word.place.page))
+  last_page = word_pages.keys().max() else return Kept { dropped }
 
   // Pages keep their numbers too, so even one that has been emptied stays if a later one does.
   pages = copy earlier.plan.pages[..last_page + 1]
   home_square = if last_page > 0 { earlier.plan.home_square } else { none }
-  kept = Kept { pages, home_square, words: staying, dropped }
+  learned = links.learned_in(earlier, word_pages)
+  kept = Kept { pages, home_square, words: staying, links: learned, dropped }
   refuse_new_limits(earlier, kept, reach, max_turns)
   kept
 }

@@ -29,6 +29,8 @@ pub data Plan {
   home_square: Size?,  // On every page but the home page, this square leads back there.
   pages: List<Page>,
   entries: List<Entry>,
+  // For each page, the entry whose picture is on the link to it. Old plans were saved without this.
+  lenders: List<Size?>? = none,
 }
 
 pub Plan is Json { is_saved = true }
@@ -127,11 +129,18 @@ fn is_sound(plan: Plan, boards: [Board]) -> Bool {
   boards.size == plan.pages.size
     and boards.size > 0
     and boards[0].first_stage == 1
+    and has_sound_lenders(plan)
     and every page in 0..boards.size { is_page_sound(plan, boards, page) }
     and every index in 0..plan.entries.size { is_entry_sound(plan.entries[index], index, boards) }
     and every page, board in boards {
       every square, cell in board.cells { is_cell_sound(plan, Place { page, square }, cell) }
     }
+}
+
+fn has_sound_lenders(plan: Plan) -> Bool {
+  lenders = plan.lenders else return true
+  lenders.size == plan.pages.size
+    and lenders.all(lender => lender is not some(index) or index < plan.entries.size)
 }
 
 fn holds(boards: [Board], place: Place, cell: Cell) -> Bool {

@@ -64,3 +64,9 @@ test "a plan needs a home page, a way back to it and few enough turns" {
   expect Layout.of(Plan { ..sample(), home_square: each(none, 0, 4) }) is none
   expect Layout.of(Plan { ..sample(), max_turns: 1 }) is none
 }
+
+test "a plan's lenders have to be among its words, with one or none for each page" {
+  expect Layout.of(Plan { ..sample(), lenders: [none, 3, 3] }) is not none
+  expect Layout.of(Plan { ..sample(), lenders: [none, 3, 4] }) is none
+  expect Layout.of(Plan { ..sample(), lenders: [none, 3] }) is none
+}

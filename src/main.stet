@@ -5,6 +5,7 @@ import printf
 import system
 import ./kept { Conflict, Kept }
 import ./layout { Layout }
+import ./links
 import ./pictures { Pictures }
 import ./planner { Refusal }
 import ./reach { Reach, ReachError }
@@ -125,6 +126,10 @@ fn print_summary(layout: Layout, staying: Kept) {
 
   for word in staying.dropped {
     Console.print("No longer in the books: {printf.replace_control_chars(word)}")
+  }
+
+  for link in links.with_changed_pictures(layout, staying.links) {
+    Console.print("The picture on the link to page {link.page + 1} has changed")
   }
 
   for stage in layout.stages() {

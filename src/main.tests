@@ -276,6 +276,52 @@ test "a link keeps to the word that it borrowed from, and a change is reported" 
   })
 }
 
+test "a picture that's lost or gained is reported" with scenarios {
+  with_tool(() => {
+    _ = run_on([happy], "--turns 1")
+    expect run_on(["happy,Feelings,1,5,,"], "--turns 1").contains(picture_changed)
+    expect first_link() == "Feelings page 2"
+    expect run_on([angry, happy], "--turns 1").contains(picture_changed)
+    expect first_link() == "Feelings 😠 page 2"
+  })
+}
+
+test "a link's picture file is in a book that its word has been put off from" with scenarios {
+  with_tool(() => {
+    write_file("art/happy.gif", "GIF89a")
+    _ = run_on(["happy,Feelings,1,5,,happy.gif", angry], "--turns 1 --pictures art")
+    printed = run_on(["happy,Feelings,2,5,,happy.gif", angry], "--turns 1 --pictures art")
+    expect not printed.contains(picture_changed)
+    first = read_file("books/stage-1.html") else panic("there's a first book")
+    expect first.count("<image href=\"data:image/gif;base64,R0lGODlh\"") == 1
+    expect first.count("<use href=\"#picture-0\"") == 1
+    expect first_link() == "Feelings page 2"
+  })
+}
+
+// This was saved before plans had lenders or earliest stages.
+const old_plan = `{"reach": {"columns": 4, "efforts": [1, 2, 3, 4]}, "max_turns": 1,`
+  + `"home_square": 3, "pages": [{}, {"topic": "Feelings", "link": {"page": 0, "square": 0}}],`
+  + `"entries": [{"word": {"text": "angry", "topic": "Feelings", "stage": 1, "frequency": 4,`
+  + `"is_urgent": false, "picture": "😠"}, "place": {"page": 1, "square": 1}},`
+  + `{"word": {"text": "happy", "topic": "Feelings", "stage": 1, "frequency": 5,`
+  + `"is_urgent": false, "picture": "😀"}, "place": {"page": 1, "square": 0}}]}`
+
+test "an old folder keeps its places and its link pictures" with scenarios {
+  with_tool(() => {
+    write_file("books/layout.json", old_plan)
+    for count in [2, 3] {
+      printed = run_on([afraid, happy, "ANGRY,feelings,2,4,,😠"], "--turns 1 --taught 1")
+      expect printed.starts_with("Kept {count} words in place from the last run\nstage-1.html")
+      expect book_at(2, one_row).values()
+        == ["Feelings 😠 page 2", "happy 😀", "ANGRY 😠", "afraid 😨", "page 1"]
+    }
+
+    write_file("books/layout.json", old_plan)
+    expect run_on([happy], "--turns 1").contains(picture_changed)
+  })
+}
+
 const small_grid = "2 1\n3 2"
 
 // Returns the lines that a run prints before the stages, and its last book, or none if the words

@@ -2,6 +2,7 @@
 import ./draft { Draft }
 import ./kept { Kept, KeptWord }
 import ./layout { Entry, Layout, Place, Plan }
+import ./links
 import ./reach { Reach }
 import ./vocabulary { Word, topic_key }
 
@@ -61,7 +62,8 @@ pub fn lay_out(words: [Word], reach: Reach, max_turns: u8, kept: Kept = Kept {})
     }
   })
 
-  Layout.of(Plan { reach, max_turns, home_square, pages, entries })
+  lenders = links.choose_lenders(pages, entries, kept.links)
+  Layout.of(Plan { reach, max_turns, home_square, pages, entries, lenders })
     else panic("the plan keeps the rules")
 }
 

@@ -8,7 +8,7 @@ test "a topic's pages are numbered, and share its color" {
   layout = planner.lay_out(words, reach.parse("1 2 3"), 2)
   expect for_pages(layout).map(sign => (sign.title, sign.topic_number))
     == [("Home page", 0), ("Food", 1), ("Food 2", 1), ("More words", 0)]
-  expect route(layout, 2) == [1, 2] and route(layout, 0) == []
+  expect links.route(layout.plan.pages, 2) == [1, 2] and links.route(layout.plan.pages, 0) == []
 }
 
 test "a link has the first picture of the earliest stage behind it" {

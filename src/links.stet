@@ -1,0 +1,67 @@
+// The links between pages, and their pictures. A link borrows its picture from a word behind it,
+// which is its lender. A pupil who can't read knows the link by that picture.
+import ./layout { Entry, Layout, Page }
+import ./vocabulary { Word }
+
+// The link to a page, with a kept word behind it. `lender` is as the last run had it.
+pub data LearnedLink { page: Size, lender: Word? }
+
+// Returns the pages to turn to, in order, to get from the home page to this one.
+pub fn route(pages: [Page], page: Size) -> List<Size> {
+  link = pages[page].link else return []
+  route(pages, link.page) + [page]
+}
+
+// Returns the lender for the link to each page, as a position in `entries`.
+pub fn choose_lenders(pages: [Page], entries: [Entry], learned: [LearnedLink]) -> List<Size?> {
+  var behind = List.filled(pages.size, List<Size>())
+  for index, entry in entries {
+    for page in route(pages, entry.place.page) { behind[page].push(index) }
+  }
+
+  var chosen = behind.map(indexes => first_lender(entries, indexes))
+  for link in learned {
+    lender = link.lender else continue
+    if same_lender(entries, behind[link.page], lender) is some(index) { chosen[link.page] = index }
+  }
+
+  chosen
+}
+
+fn first_lender(entries: [Entry], behind: [Size]) -> Size? {
+  first_stage = try behind.map(index => entries[index].word.stage).min()
+  behind.first_where(index => {
+    word = entries[index].word
+    word.picture is not none and word.stage == first_stage
+  })
+}
+
+fn same_lender(entries: [Entry], behind: [Size], lender: Word) -> Size? {
+  key = lender.key()
+  behind.first_where(index => {
+    word = entries[index].word
+    word.picture is not none and word.key() == key
+  })
+}
+
+// Returns the lender for the link to each page.
+pub fn lenders(layout: Layout) -> List<Word?> {
+  plan = layout.plan
+
+  // An old plan's entries are in the order of its rows, so they give the lenders that it had.
+  chosen = plan.lenders else choose_lenders(plan.pages, plan.entries, [])
+  chosen.map(lender => lender.map(index => plan.entries[index].word))
+}
+
+// Returns the links on the way to the pages that have kept words, in page order.
+pub fn learned_in(earlier: Layout, kept_pages: Set<Size>) -> List<LearnedLink> {
+  pages = Set.of(kept_pages.keys().flat_map(page => route(earlier.plan.pages, page)))
+  by_page = lenders(earlier)
+  pages.keys().sorted().map(page => LearnedLink { page, lender: by_page[page] })
+}
+
+// Returns the links that no longer have the picture that they were learned with.
+pub fn with_changed_pictures(layout: Layout, learned: [LearnedLink]) -> List<LearnedLink> {
+  by_page = lenders(layout)
+  learned.filter(link => by_page[link.page]?.picture != link.lender?.picture)
+}
