@@ -299,6 +299,20 @@ test "a link's picture file is in a book that its word has been put off from" wi
   })
 }
 
+test "sorting the rows doesn't push an untaught lender from behind its link" with scenarios {
+  with_tool(() => {
+    // These tie, and the page behind the link has room for angry and two of them.
+    tied: List<Str> = ["happy,Feelings,2,1,,😀", "sad,Feelings,2,1,,😢", "tired,Feelings,2,1,,😴"]
+    _ = run_on(tied + ["angry,Feelings,2,4,,😠"], "--turns 1")
+    _ = run_on(tied + [angry], "--turns 1")
+    for rows in [tied, tied.reversed(), tied.reversed()] {
+      printed = run_on(rows + [angry], "--turns 1 --taught 1")
+      expect first_link() == "Feelings 😀 page 2"
+      expect not printed.contains(picture_changed)
+    }
+  })
+}
+
 // This was saved before plans had lenders or earliest stages.
 const old_plan = `{"reach": {"columns": 4, "efforts": [1, 2, 3, 4]}, "max_turns": 1,`
   + `"home_square": 3, "pages": [{}, {"topic": "Feelings", "link": {"page": 0, "square": 0}}],`
