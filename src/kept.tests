@@ -1,7 +1,8 @@
+import random
 import ./layout { Plan }
 import ./planner { Refusal, lay_out }
 import ./reach
-import ./samples { Efforts, Few, Sample, Samples, Turns, reach_of, topic_of, words_of }
+import ./samples { Efforts, Few, Sample, Samples, Turns, Twelfth, reach_of, topic_of, words_of }
 
 fn grid() -> Reach { reach.parse("1 2 3 4") }
 
@@ -113,4 +114,35 @@ test "a book grows a few words at a time, and none of them moves" (batches: List
     expect layout.plan.entries[..earlier.plan.entries.size] == earlier.plan.entries
     expect layout.plan.pages[..earlier.plan.pages.size] == earlier.plan.pages
   }
+}
+
+// Returns, for each learned link, whether it still borrows from the same word.
+fn lenders_stay(earlier: Layout, words: [Word]) -> List<Bool> {
+  Plan { reach, max_turns, .. } = earlier.plan
+  kept = keep(earlier, 1, words, reach, max_turns)
+  lenders = links.lenders(lay_out(words, reach, max_turns, kept))
+  kept.links.map(link => lenders[link.page]?.text == link.lender?.text)
+}
+
+type Tied { topic: Twelfth?, is_taught: Bool }
+type TiedWords = List<Tied> where 5 <= it.size <= 16
+
+// The lenders are chosen before any word is brought forward, so many of them are left untaught.
+test "whether a link keeps its lender doesn't depend on the order of the rows" (
+  tied: TiedWords,
+  seed: u64,
+) {
+  var words = List.filled_by(tied.size, index => {
+    Word { text: "w{index}", topic: tied[index].topic.map(n => "t{n}"), stage: 2, picture: "*" }
+  })
+
+  first = lay_out(words, grid(), 3)
+  for index, edit word in words {
+    if tied[index].is_taught { word.stage = 1 }
+  }
+
+  earlier = grown(first, 2, words)
+  var shuffled = copy words, rng = random.new(seed)
+  rng.shuffle(edit shuffled)
+  expect lenders_stay(earlier, shuffled) == lenders_stay(earlier, words)
 }
