@@ -14,7 +14,8 @@ pub data Kept {
   home_square: Size? = none,
   words: Map<WordKey, KeptWord> = Map(),
   links: List<LearnedLink> = [],
-  dropped: List<Text> = [],  // Taught words that the list no longer has.
+  tie_ranks: Map<WordKey, Size>? = none,  // See `Kept.tie_order`.
+  dropped: List<Text> = [],               // Taught words that the list no longer has.
 }
 
 pub type Conflict =
@@ -82,9 +83,25 @@ pub fn keep(earlier: Layout, taught: Int, words: [Word], reach: Reach, max_turns
   pages = copy earlier.plan.pages[..last_page + 1]
   home_square = if last_page > 0 { earlier.plan.home_square } else { none }
   learned = links.learned_in(earlier, word_pages)
-  kept = Kept { pages, home_square, words: staying, links: learned, dropped }
+  lenders = learned.filter_map(link => link.lender?.key())
+  may_lender_move = lenders.any(key => listed.has(key) and not staying.has(key))
+  tie_ranks = if may_lender_move { ranks_by_place(earlier, last_page) } else { none }
+  kept = Kept { pages, home_square, words: staying, links: learned, tie_ranks, dropped }
   refuse_new_limits(earlier, kept, reach, max_turns)
   kept
+}
+
+// Ranks the words in the order that the planner would fill their places, with the kept pages first.
+fn ranks_by_place(earlier: Layout, last_kept_page: Size) -> Map<WordKey, Size> {
+  ranked = earlier.plan.entries.sorted_by(entry => {
+    Place { page, square } = entry.place
+    effort = earlier.plan.reach.efforts[square] else panic("a layout's words are in reach")
+    (page > last_kept_page, earlier.boards[page].turns, page, effort, square)
+  })
+
+  var ranks = Map<WordKey, Size>()
+  for rank, entry in ranked { ranks[entry.word.key()] = rank }
+  ranks
 }
 
 // A word that's dropped from one topic and new in another is the same word to the pupil.
@@ -111,6 +128,20 @@ fn refuse_new_limits(earlier: Layout, kept: Kept, reach: Reach, max_turns: u8) {
 
   deepest = earlier.boards[..kept.pages.size].map(board => board.turns).max()
   if deepest is some(turns) and turns > max_turns { fail Conflict.too_few_turns(turns) }
+}
+
+// Returns the positions in `words`, in the order that settles a tie for a place. That's the order
+// of the rows, unless a tie could take a learned link's lender from behind it. Then it's the order
+// of the last run's places, with new words last.
+pub fn Kept.tie_order(self, words: [Word]) -> List<Size> {
+  rows = List<Size>.filled_by(words.size, index => index)
+  ranks = @tie_ranks else return rows
+  keys = words.map(word => {
+    key = word.key()
+    (ranks.get(key) else ranks.size, key.spelling, key.topic else "")
+  })
+
+  rows.sorted_by(index => keys[index])
 }
 
 // Returns the places of the words and links that stay.

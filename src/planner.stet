@@ -48,7 +48,7 @@ pub fn lay_out(words: [Word], reach: Reach, max_turns: u8, kept: Kept = Kept {})
   })
 
   var draft = Draft(words, max_turns, page_squares, kept.pages, free)
-  (core, topics) = by_topic(words, places)
+  (core, topics) = by_topic(words, kept, places)
   if not draft.add(core, topics) { fail Refusal.no_room }
   pages = kept.pages + draft.finish(edit places)
 
@@ -94,7 +94,7 @@ fn place_urgent_words(
   kept: Kept,
   edit places: List<Place?>,
 ) -> List<Size> {
-  urgent = unplaced(words, places).filter(index => words[index].is_urgent)
+  urgent = unplaced(words, kept, places).filter(index => words[index].is_urgent)
   squares = reach.easiest_first()
   taken = kept.squares()
   free = squares.filter(square => not taken.has(square))
@@ -110,17 +110,16 @@ fn place_urgent_words(
 }
 
 // Returns the words that have no place yet, most frequent first, and then earliest.
-fn unplaced(words: [Word], places: [Place?]) -> List<Size> {
-  List<Size>
-    .filled_by(words.size, index => index)
+fn unplaced(words: [Word], kept: Kept, places: [Place?]) -> List<Size> {
+  kept.tie_order(words)
     .filter(index => places[index] is none)
     .sorted_by(index => (-words[index].frequency, words[index].stage))
 }
 
 // Sorts the words that have no place yet into the core words and each topic's.
-fn by_topic(words: [Word], places: [Place?]) -> (List<Size>, List<(Text, List<Size>)>) {
+fn by_topic(words: [Word], kept: Kept, places: [Place?]) -> (List<Size>, List<(Text, List<Size>)>) {
   var core = List<Size>(), topics = Map<Text?, (Text, List<Size>)>()
-  for index in unplaced(words, places) {
+  for index in unplaced(words, kept, places) {
     if words[index].topic is some(name) {
       topics.get_or_insert(topic_key(name), (name, [])).1.push(index)
     } else {
