@@ -1,6 +1,7 @@
 // These tests run the real main on a simulated machine.
 import server/scenarios {
-  CommandResult, check_all_or_nothing, check_concurrent, read_file, run_command, write_file,
+  CommandResult, check_all_or_nothing, check_concurrent, main_host, read_file, run_command,
+  write_file,
 }
 import ./reading { Spot, read_book }
 import ./revisions { FirstWords, Pupil, Revision, Revisions, pictured_words, row_of }
@@ -310,6 +311,20 @@ test "sorting the rows doesn't push an untaught lender from behind its link" wit
       expect first_link() == "Feelings 😀 page 2"
       expect not printed.contains(picture_changed)
     }
+  })
+}
+
+test "a changed picture is reported even if the run is cut short" with scenarios {
+  with_tool(() => {
+    _ = run_on([happy, angry], "--turns 1")
+    write_file("words.csv", headings + angry)
+    main_host().edit_disk(disk => { disk.denied = ["books/word-finder.html"] })
+    stopped = run_command(make)
+    expect stopped.exit_code == 2 and first_link() == "Feelings 😠 page 2"
+    main_host().edit_disk(disk => { disk.denied = [] })
+    expect (stopped.stdout + run_on([angry], "--turns 1")).count(
+      "No longer in the books: happy\n{picture_changed}\n"
+    ) == 1
   })
 }
 
