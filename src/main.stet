@@ -119,19 +119,26 @@ fn explain(refusal: Refusal, words: [Word], grid: Reach, max_turns: u8, staying:
   "{problem}. To let the words move that haven't been taught, give the pupil's stage with --taught"
 }
 
-fn print_summary(layout: Layout, staying: Kept) {
+fn print_changes(layout: Layout, staying: Kept) {
+  claim if succeeds { io.write_stdout returned _ }
+
+  var lines = ""
   if not staying.words.is_empty() {
-    Console.print("Kept {staying.words.size.with_noun("word", "words")} in place from the last run")
+    lines.add("Kept {staying.words.size.with_noun("word", "words")} in place from the last run\n")
   }
 
   for word in staying.dropped {
-    Console.print("No longer in the books: {printf.replace_control_chars(word)}")
+    lines.add("No longer in the books: {printf.replace_control_chars(word)}\n")
   }
 
   for link in links.with_changed_pictures(layout, staying.links) {
-    Console.print("The picture on the link to page {link.page + 1} has changed")
+    lines.add("The picture on the link to page {link.page + 1} has changed\n")
   }
 
+  io.write_stdout(lines)  // This isn't buffered, so a kill can't lose it.
+}
+
+fn print_summary(layout: Layout) {
   for stage in layout.stages() {
     words = layout.plan.entries.count(entry => entry.word.stage <= stage)
     pages = layout.pages_at(stage)
@@ -144,6 +151,9 @@ fn print_summary(layout: Layout, staying: Kept) {
 }
 
 fn run(options: Options) {
+  // Once the plan is saved, no later run can tell what this one changed.
+  claim before shelf.save(_, saved, _) { print_changes(layout: saved) returned _ }
+
   words = read_words(options.words)
   grid = read_reach(options.reach)
   files = read_pictures(words, options.pictures)
@@ -157,7 +167,8 @@ fn run(options: Options) {
   }
 
   shelf.save(folder, layout, files)
-  print_summary(layout, staying)
+  print_changes(layout, staying)
+  print_summary(layout)
 }
 
 fn main() -> u8 {
