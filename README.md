@@ -49,7 +49,7 @@ The exit code is 1 if the input is refused, and 2 for a wrong command line or a 
 - The links that are shown lead to every word within the limit on turns. None leads to a missing page, and each page has a way home.
 - Nothing is on a square that's out of reach.
 
-**Also proved.** Given the last run's layout, a taught word that's still listed, with the same topic and urgency, gets the page and square that it had. If a later run is repeated on the same files, no word moves that it kept, or that the list has in a taught stage. The layout is saved before any book is written. Reading it back is only tested.
+**Also proved.** Given the last run's layout, a taught word that's still listed, with the same topic and urgency, gets the page and square that it had. If a later run is repeated on the same files, no word moves that it kept, or that the list has in a taught stage. A run prints its report of changes before it saves anything, and saves the layout before any book. Reading the layout back, and what the report says, are only tested.
 
 **Only tested:**
 - Reading the two input files.
@@ -57,7 +57,7 @@ The exit code is 1 if the input is refused, and 2 for a wrong command line or a 
 - That what's needed more has the easier square on its page, and that behind a topic's link a rarer word is never fewer turns away. The total of page turns is kept low, but may not be the least possible.
 - That a first run only refuses words which can't fit with each topic on its own pages.
 - That links keep their places from run to run, and that a taught word's change of topic or urgency is refused.
-- That links keep their pictures, also in folders that an older version made, and that a change is reported.
+- That links keep their pictures, whatever the order of the rows and also in folders that an older version made, and that a change is reported.
 - That a run which is cut short can be run again, and that two at once take turns.
 
 **Not tested:** how a browser breaks the pages when it prints, and how emoji look, which depends on the computer's fonts.

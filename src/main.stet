@@ -166,8 +166,8 @@ fn run(options: Options) {
     fail Problem { message: explain(refusal, words, grid, options.turns, staying) }
   }
 
-  shelf.save(folder, layout, files)
   print_changes(layout, staying)
+  shelf.save(folder, layout, files)
   print_summary(layout)
 }
 
