@@ -29,11 +29,7 @@ pub fn moves_no_taught_word(
 
   entry = first.plan.entries[index]
   prove entry.word.key() == key
-  prove entry.earliest_stage() <= taught
   again = kept.keep(first, taught, words, reach, turns)
-  prove again.words.has(key)
-  prove again.words.get(key) is some(word) and word.place == entry.place
   second = planner.lay_out(words, reach, turns, again)
-  prove second.plan.entries[index].word.key() == key
   second.plan.entries[index].place == entry.place
 }
