@@ -1,14 +1,19 @@
 import ./planner { Refusal }
 import ./reach
 import ./reading { Spot, destination, read_book, turns_by_page }
-import ./samples { Efforts, Samples, Turns, reach_of, words_of }
+import ./samples { Columns, Efforts, Samples, Turns, folded, reach_of, words_of }
 
 fn html_of(layout: Layout, stage: Stage) -> Text {
   render(layout, signs.for_pages(layout), Map(), stage).into_text()
 }
 
-test "the printed books keep the rules" (samples: Samples, efforts: Efforts, max_turns: Turns) {
-  (words, reach) = (words_of(samples), reach_of(efforts))
+test "the printed books keep the rules" (
+  samples: Samples,
+  efforts: Efforts,
+  columns: Columns,
+  max_turns: Turns,
+) {
+  (words, reach) = (words_of(samples), folded(reach_of(efforts), columns))
   layout = planner.lay_out(words, reach, max_turns) catch Refusal(_) { return }
   var earlier = Map<Spot, Text>()
   for stage in layout.stages() {
@@ -36,4 +41,14 @@ test "a word is printed as it's written, with its symbol" {
   grid = reach.parse("1")
   layout = planner.lay_out([Word { text: "<b>&", picture: "☺" }], grid, 0)
   expect read_book(html_of(layout, 1), grid).values() == ["&lt;b&gt;&amp; ☺"]
+}
+
+test "each word is printed in its own row and column, on a grid of any shape" {
+  (rows, columns) = (each(1, 4, 5, 12), each(1, 6, 12))
+  grid = reach.parse(("1 ".repeat(columns) + "\n").repeat(rows))
+  words =
+    List.filled_by(rows * columns, at => Word { text: "{at / columns + 1}-{at % columns + 1}" })
+  squares = read_book(html_of(planner.lay_out(words, grid, 0), 1), grid)
+  expect squares.size == words.size
+  expect squares.all(((page, row, column), text) => page == 1 and text == "{row}-{column}")
 }

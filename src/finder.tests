@@ -2,7 +2,7 @@ import ./book
 import ./planner { Refusal }
 import ./reach
 import ./reading { between, destination, read_book }
-import ./samples { Efforts, Samples, Turns, reach_of, words_of }
+import ./samples { Columns, Efforts, Samples, Turns, folded, reach_of, words_of }
 import ./vocabulary { Word }
 
 // Returns the cells of the table of words, and of the table of stages.
@@ -38,9 +38,10 @@ test "words are in alphabetical order, whatever their capitals and accents" {
 test "its directions lead to each word in the book" (
   samples: Samples,
   efforts: Efforts,
+  columns: Columns,
   turns: Turns,
 ) {
-  (words, grid) = (words_of(samples), reach_of(efforts))
+  (words, grid) = (words_of(samples), folded(reach_of(efforts), columns))
   layout = planner.lay_out(words, grid, turns) catch Refusal(_) { return }
   books = Map.of(layout.stages(), stage => (Int(stage), read_book(html_of(layout, stage), grid)))
   rows = tables(layout)[0]

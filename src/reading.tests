@@ -15,21 +15,44 @@ fn lettering_in(svg: Str) -> Text {
 
 fn number(text: Str?) -> Int { text?.to_int() else panic("the book has a number here") }
 
-// Returns the text on each square that has any.
+fn attribute(tag: Str, name: Str) -> Text? { between(tag, " {name}=\"", "\"").first() }
+
+// Returns the text on each square that has any. Each sheet has to be a whole grid, with every
+// square that's in reach drawn once, and no other.
 pub fn read_book(html: Str, reach: Reach) -> Map<Spot, Text> {
-  var squares = Map<Spot, Text>()
-  for sheet in html.split_text("<svg class=\"sheet\"").list()[1..] {
+  rows = reach.efforts.size / reach.columns
+  (width, height) = (2560 / reach.columns, 1750 / rows)
+  in_reach =
+    List.filled_by(reach.efforts.size, at => at).filter(at => reach.efforts[at] is not none)
+
+  var squares = Map<Spot, Text>(), last_page = 0
+  for sheet in html.split_text("<svg class=\"sheet\" viewBox=\"0 0 2560 1860\"").list()[1..] {
     page = number(lettering_in(sheet.cut_text("<g ").0).cut_last(' ').1)
-    for square in between(sheet, "<g transform=\"translate(", "</g>") {
-      (x, y) = square.cut(')').0.cut(' ')
-      row = (number(y) - 110) / (1750 / reach.rows()) + 1
-      spot = (page, row, number(x) / (2560 / reach.columns) + 1)
-      if squares.has(spot) { panic("two things are printed on one square") }
-      if lettering_in(square) != "" { squares[spot] = lettering_in(square) }
+    expect page > last_page
+    last_page = page
+
+    drawings = between(sheet, "<g transform=\"translate(", "</g>")
+    expect drawings.size == in_reach.size
+    for index, drawing in drawings {
+      (row, column) = (in_reach[index] / reach.columns, in_reach[index] % reach.columns)
+      expect drawing.cut(')').0 == "{column * width} {110 + row * height}"
+      expect_inside(drawing, width, height)
+      text = lettering_in(drawing)
+      if text != "" { squares[(page, row + 1, column + 1)] = text }
     }
   }
 
   squares
+}
+
+// Nothing that's drawn for a square may stray onto another. A label only has its middle checked.
+fn expect_inside(drawing: Str, width: Int, height: Int) {
+  for tag in between(drawing, "<", ">") {
+    x = number(attribute(tag, "x") else continue)
+    y = number(attribute(tag, "y"))
+    expect 0 <= x <= x + number(attribute(tag, "width") else "0") <= width
+    expect 0 <= y <= y + number(attribute(tag, "height") else "0") <= height
+  }
 }
 
 // Returns the page that a square with this text leads to, or none if it's a word.

@@ -36,6 +36,15 @@ pub fn reach_of(efforts: Efforts) -> Reach {
   Reach { columns: efforts.size, efforts: efforts + efforts.reversed() }
 }
 
+pub type Columns = Int where 1 <= it <= 10
+
+// The same squares in rows of another length, with the last row padded by ones out of reach.
+pub fn folded(reach: Reach, columns: Columns) -> Reach {
+  var efforts = copy reach.efforts
+  efforts.grow_to(efforts.size.round_up(columns), none)
+  Reach { columns, efforts }
+}
+
 // Words that get rarer, named like Food0, Food1 and so on.
 pub fn topic_of(name: Str, count: Size) -> List<Word> {
   List.filled_by(count, index => Word {
