@@ -3,7 +3,7 @@ import server/scenarios {
   CommandResult, check_all_or_nothing, check_concurrent, main_host, read_file, run_command,
   write_file,
 }
-import ./reading { Spot, read_book }
+import ./reading { Spot, gif_named, read_book }
 import ./revisions { FirstWords, Pupil, Revision, Revisions, pictured_words, row_of }
 
 const list = """
@@ -296,7 +296,35 @@ test "a link's picture file is in a book that its word has been put off from" wi
     first = read_file("books/stage-1.html") else panic("there's a first book")
     expect first.count("<image href=\"data:image/gif;base64,R0lGODlh\"") == 1
     expect first.count("<use href=\"#picture-0\"") == 1
-    expect first_link() == "Feelings page 2"
+    expect first_link() == "Feelings GIF89a page 2"
+  })
+}
+
+test "each square shows its own picture file, and a link shows its lender's" with scenarios {
+  with_tool(() => {
+    for name in ["cup", "hand", "jam", "people/mum"] {
+      write_file("art/{name}.gif", gif_named(name))
+    }
+
+    rows: List<Str> = [
+      "jam,Food,2,9,,jam.gif",
+      "stop,,1,1,yes,hand.gif",
+      "tea,Food,1,5,,cup.gif",
+      "Mum,,1,2,,people/mum.gif",
+      "drink,,2,1,,cup.gif",
+    ]
+    _ = run_on(rows, "--turns 1 --pictures art")
+    first: List<(Spot, Text)> = [
+      ((1, 1, 1), "stop GIF89a:hand"),
+      ((1, 1, 2), "Food GIF89a:cup page 2"),
+      ((1, 1, 3), "Mum GIF89a:people/mum"),
+      ((2, 1, 1), "stop GIF89a:hand"),
+      ((2, 1, 3), "tea GIF89a:cup"),
+      ((2, 1, 4), "page 1"),
+    ]
+    expect book_at(1, one_row) == Map.of_pairs(first)
+    expect book_at(2, one_row)
+      == Map.of_pairs(first + [((1, 1, 4), "drink GIF89a:cup"), ((2, 1, 2), "jam GIF89a:jam")])
   })
 }
 
@@ -358,8 +386,12 @@ const small_grid = "2 1\n3 2"
 fn make_books(words: [Word], taught: Int?) -> (List<Text>, Map<Spot, Text>)? {
   write_file("words.csv", headings + words.map(word => row_of(word)).join("\n"))
   write_file("reach.txt", small_grid)
+  for name in words.filter_map(word => word.picture).filter(name => name.ends_with(".gif")) {
+    write_file("art/{name}", gif_named(name))
+  }
+
   option = if taught is some(stage) { "--taught {stage}" } else { "" }
-  outcome = run_command("words.csv reach.txt --turns 3 --out books {option}")
+  outcome = run_command("words.csv reach.txt --turns 3 --out books --pictures art {option}")
   if outcome.exit_code != 0 {
     expect outcome.exit_code == 1
     expect ["the words don't fit", "urgent word"].any(reason => outcome.stderr.contains(reason))

@@ -1,4 +1,5 @@
 // Reads a book back from its HTML, by what's printed on it and where.
+import codec
 import ./reach { Reach }
 
 // A page's number, and a square's row and column, all from 1.
@@ -9,9 +10,33 @@ pub fn between(text: Str, start: Str, end: Str) -> List<Text> {
   text.split_text(start).list()[1..].map(part => "{part.cut_text(end).0}")
 }
 
-fn lettering_in(svg: Str) -> Text {
-  between(svg, "<text ", "</text>").map(text => "{text.cut('>').1 else ""}").join(" ")
+// Returns the labels and pictures in the order that they're drawn. A picture file reads as its
+// contents, which `files` has by their ids.
+fn contents_of(svg: Str, files: Map<Text, Text>) -> Text {
+  parts = between(svg, "<", "<").filter_map(element => {
+    (tag, text) = element.cut('>')
+    if tag.starts_with("text ") { return text.map(label => "{label}") }
+    id = try attribute(tag, "href")
+    files.get(id) else panic("the book has each picture that it shows")
+  })
+
+  parts.join(" ")
 }
+
+fn picture_files(html: Str) -> Map<Text, Text> {
+  var files = Map<Text, Text>()
+  for symbol in between(html, "<symbol", "</symbol>") {
+    id = "#{attribute(symbol, "id") else ""}"
+    expect not files.has(id)
+    encoded = between(symbol, ";base64,", "\"")[0]
+    files[id] = codec.from_base64(encoded)?.into_text() else panic("the tests' pictures are text")
+  }
+
+  files
+}
+
+// What the tests put in a picture file, so that the books show which one it is.
+pub fn gif_named(name: Str) -> Text { "GIF89a:{name}" }
 
 fn number(text: Str?) -> Int { text?.to_int() else panic("the book has a number here") }
 
@@ -25,9 +50,10 @@ pub fn read_book(html: Str, reach: Reach) -> Map<Spot, Text> {
   in_reach =
     List.filled_by(reach.efforts.size, at => at).filter(at => reach.efforts[at] is not none)
 
+  files = picture_files(html)
   var squares = Map<Spot, Text>(), last_page = 0
   for sheet in html.split_text("<svg class=\"sheet\" viewBox=\"0 0 2560 1860\"").list()[1..] {
-    page = number(lettering_in(sheet.cut_text("<g ").0).cut_last(' ').1)
+    page = number(contents_of(sheet.cut_text("<g ").0, files).cut_last(' ').1)
     expect page > last_page
     last_page = page
 
@@ -37,7 +63,7 @@ pub fn read_book(html: Str, reach: Reach) -> Map<Spot, Text> {
       (row, column) = (in_reach[index] / reach.columns, in_reach[index] % reach.columns)
       expect drawing.cut(')').0 == "{column * width} {110 + row * height}"
       expect_inside(drawing, width, height)
-      text = lettering_in(drawing)
+      text = contents_of(drawing, files)
       if text != "" { squares[(page, row + 1, column + 1)] = text }
     }
   }

@@ -1,6 +1,6 @@
 // Generated edits of a teacher's list, and a plain model of what the pupil has learned meanwhile.
 // The model goes by the lists and the printed books alone, and never sees a plan.
-import ./reading { Spot, destination }
+import ./reading { Spot, destination, gif_named }
 import ./samples { Few, Sample, words_of }
 import ./vocabulary { Word }
 
@@ -21,9 +21,19 @@ pub data Revision { changes: Changes, taught: Taught? }
 pub type Revisions = List<Revision> where 2 <= it.size <= 5
 pub type FirstWords = List<Sample> where 3 <= it.size <= 12
 
-// Every picture here starts with a star, which tells it from a label.
+// Every picture here has a star, which tells it from a label. About half of them are files.
+fn picture_named(name: Str, choice: Int) -> Text {
+  if choice % 2 == 0 { "*{name}.gif" } else { "*{name}" }
+}
+
+fn Word.printed_picture(self) -> Text? {
+  @picture.map(name => if name.ends_with(".gif") { gif_named(name) } else { copy name })
+}
+
 pub fn pictured_words(samples: [Sample], prefix: Str = "w") -> List<Word> {
-  words_of(samples, prefix).map(word => Word { ..word, picture: "*{word.text}" })
+  var words = words_of(samples, prefix)
+  for index, edit word in words { word.picture = picture_named(word.text, index) }
+  words
 }
 
 pub fn Revision.apply(self, edit words: List<Word>, round: Int) {
@@ -34,7 +44,8 @@ pub fn Revision.apply(self, edit words: List<Word>, round: Int) {
       :remove(row) => if count > 1 { _ = words.remove(Int(row) % count) }
       :set_stage(row, stage) => words[Int(row) % count].stage = stage
       :set_frequency(row, frequency) => words[Int(row) % count].frequency = frequency.pow(3)
-      :set_picture(row, choice) => words[Int(row) % count].picture = choice.map(n => "*{n}")
+      :set_picture(row, choice) =>
+        words[Int(row) % count].picture = choice.map(n => picture_named("{n}", n))
       :put_all_off => for edit word in words { word.stage += 1 }
       :move_to_top(row) => {
         word = words.remove(Int(row) % count)
@@ -72,6 +83,7 @@ pub fn Pupil.receive(
   @words = Map()
   for word in words {
     var known = Known { spot: spot_of(book, word), stages: [word.stage] }
+    expect picture_on(book[known.spot]) == word.printed_picture()
     if learned.get(word.text) is some(before) {
       expect known.spot == before.spot
       known.stages += before.stages
@@ -98,7 +110,7 @@ pub fn Pupil.receive(
     pictured = behind.filter(word => word.picture is not none)
     lender = pictured.first_where(word => is_learned and word.text == before?.text)
       else pictured.first_where(word => behind.all(other => word.stage <= other.stage))
-    expect picture_on_link(book, page) == lender?.picture
+    expect picture_on(book[link_to(book, page)]) == lender?.printed_picture()
     if lender is some(word) { @lenders[page] = word }
     if is_learned and lender?.picture != before?.picture {
       lines.push("The picture on the link to page {page} has changed")
@@ -112,9 +124,7 @@ fn link_to(book: Map<Spot, Text>, page: Int) -> Spot {
   book.keys().first_where(spot => destination(book[spot]) == page) else panic("a link leads there")
 }
 
-fn picture_on_link(book: Map<Spot, Text>, page: Int) -> Text? {
-  book[link_to(book, page)].words().first_where(part => part.starts_with("*"))
-}
+fn picture_on(square: Str) -> Text? { square.words().first_where(part => part.contains("*")) }
 
 fn is_behind(book: Map<Spot, Text>, spot: Spot, page: Int) -> Bool {
   spot.0 == page or (spot.0 > 1 and is_behind(book, link_to(book, spot.0), page))
