@@ -1,16 +1,12 @@
 import ./book
 import ./planner { Refusal }
 import ./reach
-import ./reading { between, destination, read_book }
+import ./reading { between, destination, read_book, read_finder }
 import ./samples { Columns, Efforts, Samples, Turns, folded, reach_of, words_of }
 import ./vocabulary { Word }
 
-// Returns the cells of the table of words, and of the table of stages.
 fn tables(layout: Layout) -> List<List<List<Text>>> {
-  html = render(layout, signs.for_pages(layout)).into_text()
-  between(html, "</thead>", "</table>").map(body => {
-    between(body, "<tr>", "</tr>").map(row => between(row, "<td>", "</td>"))
-  })
+  read_finder(render(layout, signs.for_pages(layout)).into_text())
 }
 
 fn html_of(layout: Layout, stage: Stage) -> Text {

@@ -3,7 +3,8 @@ import server/scenarios {
   CommandResult, check_all_or_nothing, check_concurrent, main_host, read_file, run_command,
   write_file,
 }
-import ./reading { Spot, gif_named, read_book }
+import ./binder { Binder }
+import ./reading { Spot, gif_named, read_book, read_finder }
 import ./revisions { FirstWords, Pupil, Revision, Revisions, pictured_words, row_of }
 
 const list = """
@@ -25,6 +26,19 @@ fn with_tool(scene: fn()) {
 
 fn book_at(stage: Int, drawing: Str = grid) -> Map<Spot, Text> {
   read_book(read_file("books/stage-{stage}.html") else panic("no such book"), reach.parse(drawing))
+}
+
+// No test has a later stage than this.
+const last_stage = 50
+
+fn read_binder(drawing: Str) -> Binder {
+  var books = Map<Int, Map<Spot, Text>>()
+  for stage in 1..=last_stage {
+    if read_file("books/stage-{stage}.html") is not none { books[stage] = book_at(stage, drawing) }
+  }
+
+  finder = read_file("books/word-finder.html") else panic("there's a word finder")
+  Binder { books, finder: read_finder(finder) }
 }
 
 fn refused(message: Str) -> CommandResult {
@@ -53,6 +67,26 @@ test "writes a book for each stage, and a word finder" with scenarios {
     expect book_at(3).get((3, 1, 2)) == "ball"
     finder = read_file("books/word-finder.html") else panic("there's a word finder")
     expect finder.contains("<td>jam</td><td>2</td><td>Food</td><td>2</td><td>1</td><td>3</td>")
+  })
+}
+
+const example_words: Str = embed "../example/words.csv"
+const example_reach: Str = embed "../example/reach.txt"
+
+test "the example's books and word finder agree with its list" with scenarios {
+  with_tool(() => {
+    write_file("words.csv", example_words)
+    write_file("reach.txt", example_reach)
+    outcome = run_command("words.csv reach.txt --turns 2 --out books")
+    (words, papers) = (vocabulary.parse(example_words), read_binder(example_reach))
+    book = papers.last_book()
+    spots = words.map(word => {
+      book.keys().first_where(spot => book[spot] == binder.printed(word))
+        else panic("the last book has every word")
+    })
+
+    expect outcome == CommandResult { stdout: report(papers.check(words, spots, 2)) }
+    expect words.size == 80 and spots[..4] == [(1, 3, 3), (1, 3, 4), (1, 3, 5), (1, 4, 3)]
   })
 }
 
@@ -379,13 +413,14 @@ test "an old folder keeps its places and its link pictures" with scenarios {
   })
 }
 
-const small_grid = "2 1\n3 2"
+table SmallGrid | drawing: Str {
+  square        | "2 1\n3 2"
+  tall          | "x 2\n1 x\n3 x\n2 4"
+}
 
-// Returns the lines that a run prints before the stages, and its last book, or none if the words
-// don't fit.
-fn make_books(words: [Word], taught: Int?) -> (List<Text>, Map<Spot, Text>)? {
+// Returns what the run printed, or none if the words don't fit.
+fn make_books(words: [Word], taught: Int?) -> Text? {
   write_file("words.csv", headings + words.map(word => row_of(word)).join("\n"))
-  write_file("reach.txt", small_grid)
   for name in words.filter_map(word => word.picture).filter(name => name.ends_with(".gif")) {
     write_file("art/{name}", gif_named(name))
   }
@@ -398,25 +433,27 @@ fn make_books(words: [Word], taught: Int?) -> (List<Text>, Map<Spot, Text>)? {
     return none
   }
 
-  last = words.map(word => word.stage).max() else panic("the list has a word")
-  (outcome.stdout.cut_text("stage-").0.lines().map(line => "{line}"), book_at(last, small_grid))
+  outcome.stdout
 }
 
 test "later runs keep all that the pupil has learned, and nothing else" (
   first: FirstWords,
   later: Revisions,
+  small: SmallGrid,
 ) with scenarios {
   with_tool(() => {
+    write_file("reach.txt", small.drawing)
     var words = pictured_words(first), pupil = Pupil()
     for round, revision in [Revision { changes: [], taught: 0 }] + later {
       revision.apply(edit words, round)
-      (lines, book) = make_books(words, revision.taught) else {
+      printed = make_books(words, revision.taught) else {
         if round == 0 { break }
         continue
       }
 
-      expected = pupil.receive(book, words, revision.taught)
-      expect lines == expected
+      papers = read_binder(small.drawing)
+      changes = pupil.receive(papers.last_book(), words, revision.taught)
+      expect printed == report(changes + papers.check(words, pupil.spots(), 3))
     }
   })
 }

@@ -100,3 +100,19 @@ pub fn turns_by_page(squares: Map<Spot, Text>) -> Map<Int, Int> {
 
   turns
 }
+
+pub fn link_to(book: Map<Spot, Text>, page: Int) -> Spot {
+  book.keys().first_where(spot => destination(book[spot]) == page) else panic("a link leads there")
+}
+
+// Whether the way from page 1 to this spot has the page on it.
+pub fn is_behind(book: Map<Spot, Text>, spot: Spot, page: Int) -> Bool {
+  spot.0 == page or (spot.0 > 1 and is_behind(book, link_to(book, spot.0), page))
+}
+
+// Returns the cells of the word finder's table of words, and of its table of stages.
+pub fn read_finder(html: Str) -> List<List<List<Text>>> {
+  between(html, "</thead>", "</table>").map(body => {
+    between(body, "<tr>", "</tr>").map(row => between(row, "<td>", "</td>"))
+  })
+}

@@ -1,6 +1,7 @@
 // Generated edits of a teacher's list, and a plain model of what the pupil has learned meanwhile.
 // The model goes by the lists and the printed books alone, and never sees a plan.
-import ./reading { Spot, destination, gif_named }
+import ./binder { printed_picture }
+import ./reading { Spot, destination, is_behind, link_to }
 import ./samples { Few, Sample, words_of }
 import ./vocabulary { Word }
 
@@ -24,10 +25,6 @@ pub type FirstWords = List<Sample> where 3 <= it.size <= 12
 // Every picture here has a star, which tells it from a label. About half of them are files.
 fn picture_named(name: Str, choice: Int) -> Text {
   if choice % 2 == 0 { "*{name}.gif" } else { "*{name}" }
-}
-
-fn Word.printed_picture(self) -> Text? {
-  @picture.map(name => if name.ends_with(".gif") { gif_named(name) } else { copy name })
 }
 
 pub fn pictured_words(samples: [Sample], prefix: Str = "w") -> List<Word> {
@@ -83,7 +80,6 @@ pub fn Pupil.receive(
   @words = Map()
   for word in words {
     var known = Known { spot: spot_of(book, word), stages: [word.stage] }
-    expect picture_on(book[known.spot]) == word.printed_picture()
     if learned.get(word.text) is some(before) {
       expect known.spot == before.spot
       known.stages += before.stages
@@ -110,7 +106,8 @@ pub fn Pupil.receive(
     pictured = behind.filter(word => word.picture is not none)
     lender = pictured.first_where(word => is_learned and word.text == before?.text)
       else pictured.first_where(word => behind.all(other => word.stage <= other.stage))
-    expect picture_on(book[link_to(book, page)]) == lender?.printed_picture()
+    expect picture_on(book[link_to(book, page)])
+      == (if lender is some(word) { printed_picture(word) } else { none })
     if lender is some(word) { @lenders[page] = word }
     if is_learned and lender?.picture != before?.picture {
       lines.push("The picture on the link to page {page} has changed")
@@ -120,15 +117,10 @@ pub fn Pupil.receive(
   lines
 }
 
-fn link_to(book: Map<Spot, Text>, page: Int) -> Spot {
-  book.keys().first_where(spot => destination(book[spot]) == page) else panic("a link leads there")
-}
+// Returns where each word was in the last book that was received, in the order of its list.
+pub fn Pupil.spots(self) -> List<Spot> { @words.values().map(known => known.spot) }
 
 fn picture_on(square: Str) -> Text? { square.words().first_where(part => part.contains("*")) }
-
-fn is_behind(book: Map<Spot, Text>, spot: Spot, page: Int) -> Bool {
-  spot.0 == page or (spot.0 > 1 and is_behind(book, link_to(book, spot.0), page))
-}
 
 fn spot_of(book: Map<Spot, Text>, word: Word) -> Spot {
   book.keys().first_where(spot => book[spot].cut(' ').0 == word.text)
