@@ -5,7 +5,7 @@ import server/scenarios {
 }
 import ./binder { Binder }
 import ./reading { Spot, gif_named, read_book, read_finder }
-import ./revisions { FirstWords, Pupil, Revision, Revisions, pictured_words, row_of }
+import ./revisions { Changes, FirstWords, Pupil, Revision, Revisions, pictured_words, row_of }
 
 const list = """
   word,topic,stage,frequency,urgent,picture
@@ -418,42 +418,57 @@ table SmallGrid | drawing: Str {
   tall          | "x 2\n1 x\n3 x\n2 4"
 }
 
-// Returns what the run printed, or none if the words don't fit.
-fn make_books(words: [Word], taught: Int?) -> Text? {
+// A run that's refused has to leave the folder as it was.
+fn make_books(words: [Word], taught: Int?) -> CommandResult {
   write_file("words.csv", headings + words.map(word => row_of(word)).join("\n"))
   for name in words.filter_map(word => word.picture).filter(name => name.ends_with(".gif")) {
     write_file("art/{name}", gif_named(name))
   }
 
+  before = folder_contents()
   option = if taught is some(stage) { "--taught {stage}" } else { "" }
   outcome = run_command("words.csv reach.txt --turns 3 --out books --pictures art {option}")
-  if outcome.exit_code != 0 {
-    expect outcome.exit_code == 1
-    expect ["the words don't fit", "urgent word"].any(reason => outcome.stderr.contains(reason))
-    return none
-  }
+  if outcome.exit_code != 0 { expect folder_contents() == before }
+  outcome
+}
 
-  outcome.stdout
+fn folder_contents() -> List<Text?> {
+  names = List.filled_by(last_stage, index => "stage-{index + 1}.html")
+  (names + ["layout.json", "word-finder.html"]).map(name => read_file("books/{name}"))
 }
 
 test "later runs keep all that the pupil has learned, and nothing else" (
   first: FirstWords,
+  first_changes: Changes,
   later: Revisions,
   small: SmallGrid,
 ) with scenarios {
   with_tool(() => {
     write_file("reach.txt", small.drawing)
     var words = pictured_words(first), pupil = Pupil()
-    for round, revision in [Revision { changes: [], taught: 0 }] + later {
+    for round, revision in [Revision { changes: first_changes, taught: 0 }] + later {
       revision.apply(edit words, round)
-      printed = make_books(words, revision.taught) else {
+
+      // The teacher gets past this refusal by spelling the word another way.
+      while pupil.moved_row(words, revision.taught) is some(row) {
+        expect make_books(words, revision.taught) == refused(
+          "\"{words[row].text}\" would move, since its topic or urgency has changed. To start over, use --taught 0"
+        )
+        words[row].text.add("r{round}")
+      }
+
+      outcome = make_books(words, revision.taught)
+      if outcome.exit_code != 0 {
+        expect outcome.exit_code == 1
+        expect ["the words don't fit", "urgent word"].any(reason => outcome.stderr.contains(reason))
         if round == 0 { break }
         continue
       }
 
       papers = read_binder(small.drawing)
       changes = pupil.receive(papers.last_book(), words, revision.taught)
-      expect printed == report(changes + papers.check(words, pupil.spots(), 3))
+      expect outcome
+        == CommandResult { stdout: report(changes + papers.check(words, pupil.spots(), 3)) }
     }
   })
 }

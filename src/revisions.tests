@@ -1,14 +1,18 @@
 // Generated edits of a teacher's list, and a plain model of what the pupil has learned meanwhile.
 // The model goes by the lists and the printed books alone, and never sees a plan.
-import ./binder { printed_picture }
+import ./binder { printed, printed_picture }
 import ./reading { Spot, destination, is_behind, link_to }
-import ./samples { Few, Sample, words_of }
+import ./samples { Few, Sample, Topic, words_of }
 import ./vocabulary { Word }
 
 // A u8 picks a row.
 pub type Change =
   | add(Sample)
+  | add_namesake(u8, Sample)
   | remove(u8)
+  | set_topic(u8, Topic)
+  | flip_urgency(u8)
+  | flip_capitals(u8)
   | set_stage(u8, Few)
   | set_frequency(u8, Few)
   | set_picture(u8, Few?)
@@ -33,12 +37,28 @@ pub fn pictured_words(samples: [Sample], prefix: Str = "w") -> List<Word> {
   words
 }
 
+// A change that would list a word twice is left out, since such a list is refused as it's read.
 pub fn Revision.apply(self, edit words: List<Word>, round: Int) {
   for number, change in @changes {
+    before = copy words
     count = words.size
     match change {
       :add(sample) => words += pictured_words([sample], "new{round}-{number}-")
+      :add_namesake(row, sample) => {
+        added = pictured_words([sample], "new{round}-{number}-")[0]
+        words.push(Word { ..added, text: words[Int(row) % count].text })
+      }
       :remove(row) => if count > 1 { _ = words.remove(Int(row) % count) }
+      :set_topic(row, topic) => words[Int(row) % count].topic = topic.title
+      :flip_urgency(row) => {
+        edit word = words[Int(row) % count]
+        word.is_urgent = not word.is_urgent
+      }
+      :flip_capitals(row) => {
+        edit word = words[Int(row) % count]
+        word.text = flipped(word.text)
+        word.topic = word.topic.map(name => flipped(name))
+      }
       :set_stage(row, stage) => words[Int(row) % count].stage = stage
       :set_frequency(row, frequency) => words[Int(row) % count].frequency = frequency.pow(3)
       :set_picture(row, choice) =>
@@ -50,7 +70,28 @@ pub fn Revision.apply(self, edit words: List<Word>, round: Int) {
       }
       :reverse_rows => words.reverse()
     }
+
+    if words.any(word => words.count(other => is_repeat(word, other)) > 1) { words = before }
   }
+}
+
+fn flipped(text: Str) -> Text {
+  if text == text.upper_ascii() { text.lower_ascii() } else { text.upper_ascii() }
+}
+
+// A word's spelling, and the pages that it belongs on. This stands in for `Word.key`.
+type Identity = (Text, Text)
+
+fn identity(word: Word) -> Identity {
+  (
+    word.text.lower_ascii(),
+    if word.is_urgent { "every page" } else { (word.topic else "").lower_ascii() },
+  )
+}
+
+fn is_repeat(word: Word, other: Word) -> Bool {
+  identity(word).0 == identity(other).0
+    and (word.is_urgent or other.is_urgent or identity(word) == identity(other))
 }
 
 pub fn row_of(word: Word) -> Text {
@@ -59,12 +100,26 @@ pub fn row_of(word: Word) -> Text {
 }
 
 // `stages` are all that the word has had since it was last laid out afresh.
-type Known { spot: Spot, stages: List<Int> }
+type Known { text: Text, spot: Spot, stages: List<Int> }
 
 // `lenders` has the word whose picture is on each link, by the page that it leads to.
-pub type Pupil { words: Map<Text, Known> = Map(), lenders: Map<Int, Word> = Map() }
+pub type Pupil { words: Map<Identity, Known> = Map(), lenders: Map<Int, Word> = Map() }
 
 pub fn Pupil.new() -> Pupil { Pupil {} }
+
+fn Pupil.learned(self, taught: Taught?) -> Map<Identity, Known> {
+  var learned = copy @words
+  learned.retain((_, known) => taught is not some(last) or known.stages.any(stage => stage <= last))
+  learned
+}
+
+// Returns the first row that's new, and has the spelling of a learned word whose own row has gone.
+pub fn Pupil.moved_row(self, words: [Word], taught: Taught?) -> Size? {
+  gone = @learned(taught).keys().filter(known => not words.any(word => identity(word) == known))
+  words.find_where(word => {
+    not @words.has(identity(word)) and gone.any(known => known.0 == identity(word).0)
+  })
+}
 
 // Checks a run's last book against what had been learned, and then learns it. Returns the lines
 // that the run should have printed before the stages.
@@ -74,38 +129,37 @@ pub fn Pupil.receive(
   words: [Word],
   taught: Taught?,
 ) -> List<Text> {
-  var learned = copy @words
-  learned.retain((_, known) => taught is not some(last) or known.stages.any(stage => stage <= last))
-
+  learned = @learned(taught)
+  kept = words.filter(word => learned.has(identity(word)))
+  taken = kept.map(word => learned[identity(word)].spot)
   @words = Map()
   for word in words {
-    var known = Known { spot: spot_of(book, word), stages: [word.stage] }
-    if learned.get(word.text) is some(before) {
-      expect known.spot == before.spot
-      known.stages += before.stages
+    @words[identity(word)] = if learned.get(identity(word)) is some(before) {
+      expect book.get(before.spot) == printed(word)
+      Known { text: word.text, spot: before.spot, stages: before.stages + [word.stage] }
+    } else {
+      Known { text: word.text, spot: new_spot(book, word, taken), stages: [word.stage] }
     }
-
-    @words[word.text] = known
   }
 
-  kept = words.filter(word => learned.has(word.text))
   var lines = List<Text>()
   if not kept.is_empty() {
     lines.push("Kept {kept.size.with_noun("word", "words")} in place from the last run")
   }
 
-  for text, _ in learned {
-    if not @words.has(text) { lines.push("No longer in the books: {text}") }
+  for key, known in learned {
+    if not @words.has(key) { lines.push("No longer in the books: {known.text}") }
   }
 
   learned_lenders = replace(edit @lenders, Map())
   for page in book.values().filter_map(text => destination(text)).filter(n => n > 1).sorted() {
-    behind = words.filter(word => is_behind(book, spot_of(book, word), page))
-    is_learned = behind.any(word => learned.has(word.text))
+    behind = words.filter(word => is_behind(book, @words[identity(word)].spot, page))
+    is_learned = behind.any(word => learned.has(identity(word)))
     before = learned_lenders.get(page)
     pictured = behind.filter(word => word.picture is not none)
-    lender = pictured.first_where(word => is_learned and word.text == before?.text)
-      else pictured.first_where(word => behind.all(other => word.stage <= other.stage))
+    lender = pictured.first_where(
+      word => is_learned and identity(word) == before.map(old_word => identity(old_word))
+    ) else pictured.first_where(word => behind.all(other => word.stage <= other.stage))
     expect picture_on(book[link_to(book, page)])
       == (if lender is some(word) { printed_picture(word) } else { none })
     if lender is some(word) { @lenders[page] = word }
@@ -122,7 +176,26 @@ pub fn Pupil.spots(self) -> List<Spot> { @words.values().map(known => known.spot
 
 fn picture_on(square: Str) -> Text? { square.words().first_where(part => part.contains("*")) }
 
-fn spot_of(book: Map<Spot, Text>, word: Word) -> Spot {
-  book.keys().first_where(spot => book[spot].cut(' ').0 == word.text)
-    else panic("the last book has every word")
+// Finds a word that has just been laid out. It's on a page of its topic, which tells it from a
+// namesake, unless the book is a single board.
+fn new_spot(book: Map<Spot, Text>, word: Word, taken: [Spot]) -> Spot {
+  is_single_board = book.all((spot, _) => spot.0 == 1)
+  spots = book.keys().filter(spot => {
+    is_on_its_page = if word.is_urgent or is_single_board {
+      spot.0 == 1
+    } else {
+      topic_of_page(book, spot.0) == identity(word).1
+    }
+
+    book[spot] == printed(word) and is_on_its_page and not taken.has(spot)
+  })
+
+  expect spots.size == 1
+  spots[0]
+}
+
+fn topic_of_page(book: Map<Spot, Text>, page: Int) -> Text {
+  if page == 1 { return "" }
+  title = book[link_to(book, page)]
+  if title.starts_with("More words") { "" } else { title.cut(' ').0.lower_ascii() }
 }
