@@ -3,7 +3,7 @@
 // A stage is never laid out by itself. Its book is the final one with later words left blank.
 import json { Json }
 import ./reach { Reach }
-import ./vocabulary { Stage, Word }
+import ./vocabulary { Stage, Word, WordKey }
 
 // Pages are numbered from 0, which is the home page.
 pub data Place { page: Size, square: Size }
@@ -129,18 +129,53 @@ fn is_sound(plan: Plan, boards: [Board]) -> Bool {
   boards.size == plan.pages.size
     and boards.size > 0
     and boards[0].first_stage == 1
-    and has_sound_lenders(plan)
     and every page in 0..boards.size { is_page_sound(plan, boards, page) }
     and every index in 0..plan.entries.size { is_entry_sound(plan.entries[index], index, boards) }
     and every page, board in boards {
       every square, cell in board.cells { is_cell_sound(plan, Place { page, square }, cell) }
     }
+    and has_no_repeats(plan.entries)
+    and has_sound_lenders(plan)
+}
+
+// A later run finds a word's place by its key, so two entries can't have the same one.
+fn has_no_repeats(entries: [Entry]) -> Bool {
+  claim result == every later in 0..entries.size {
+    every first in 0..later { entries[first].word.key() != entries[later].word.key() }
+  }
+
+  var seen = Set<WordKey>()
+  for entry in entries {
+    if not seen.add(entry.word.key()) { return false }
+  }
+
+  true
 }
 
 fn has_sound_lenders(plan: Plan) -> Bool {
   lenders = plan.lenders else return true
   lenders.size == plan.pages.size
-    and lenders.all(lender => lender is not some(index) or index < plan.entries.size)
+    and every page, lender in lenders { lender is not some(index) or can_lend(plan, index, page) }
+}
+
+fn can_lend(plan: Plan, index: Size, page: Size) -> Bool {
+  entry = plan.entries.get(index) else return false
+  page > 0 and entry.word.picture is not none and is_behind(plan.pages, entry.place.page, page)
+}
+
+// Whether `page` is `target`, or the way to it from the home page goes through `target`.
+fn is_behind(pages: [Page], page: Size, target: Size) -> Bool {
+  claim never panics
+  claim terminates
+
+  var at = page
+  while at > target {
+    link = pages.get(at)?.link else return false
+    if link.page >= at { return false }
+    at = link.page
+  }
+
+  at == target
 }
 
 fn holds(boards: [Board], place: Place, cell: Cell) -> Bool {
@@ -164,6 +199,8 @@ fn is_page_sound(plan: Plan, boards: [Board], page: Size) -> Bool {
 fn is_entry_sound(entry: Entry, index: Size, boards: [Board]) -> Bool {
   holds(boards, entry.place, :word(index))
     and is_due(boards[entry.place.page].first_stage, entry.word.stage)
+    and entry.earliest_stage() <= entry.word.stage
+    and (not entry.word.is_urgent or entry.place.page == 0)
     and (not entry.word.is_urgent or every page in 0..boards.size {
       holds(boards, Place { page, square: entry.place.square }, :word(index))
     })
@@ -172,8 +209,8 @@ fn is_entry_sound(entry: Entry, index: Size, boards: [Board]) -> Bool {
 fn is_cell_sound(plan: Plan, place: Place, cell: Cell) -> Bool {
   match cell {
     :blank => true
-    :home => plan.reach.allows(place.square)
-    :link(target) => plan.reach.allows(place.square) and target < plan.pages.size
+    :home => plan.reach.allows(place.square) and place.page > 0 and plan.home_square == place.square
+    :link(target) => plan.reach.allows(place.square) and plan.pages.get(target)?.link == place
     :word(index) => plan.reach.allows(place.square)
       and plan.entries.get(index) is some(entry)
       and entry.place.square == place.square

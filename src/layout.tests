@@ -18,8 +18,8 @@ fn sample() -> Plan {
     entries: [
       entry(Word { text: "stop", is_urgent: true }, 0, 0),
       entry(Word { text: "want", stage: 2 }, 0, 1),
-      entry(Word { text: "tea", topic: "Food", stage: 5 }, 1, 1),
-      entry(Word { text: "jam", topic: "Food", stage: 2 }, 2, 1),
+      entry(Word { text: "tea", topic: "Food", stage: 5, picture: "T" }, 1, 1),
+      entry(Word { text: "jam", topic: "Food", stage: 2, picture: "J" }, 2, 1),
     ],
   }
 }
@@ -69,4 +69,48 @@ test "a plan's lenders have to be among its words, with one or none for each pag
   expect Layout.of(Plan { ..sample(), lenders: [none, 3, 3] }) is not none
   expect Layout.of(Plan { ..sample(), lenders: [none, 3, 4] }) is none
   expect Layout.of(Plan { ..sample(), lenders: [none, 3] }) is none
+}
+
+test "a lender has to be behind its link, and have a picture" {
+  var plan = Plan { ..sample(), lenders: [none, 2, 3] }
+  for edit pictured in plan.entries { pictured.word.picture = "P" }
+  expect Layout.of(plan) is not none
+  expect Layout.of(Plan { ..plan, lenders: [none, 2, each(0, 1, 2)] }) is none
+  expect Layout.of(Plan { ..plan, lenders: [each(1, 2), 2, 3] }) is none
+  plan.entries[3].word.picture = none
+  expect Layout.of(plan) is none
+}
+
+test "a plan can have a spelling in two topics, but not twice in one" {
+  var plan = sample()
+  plan.entries[1].word.text = "tea"
+  expect Layout.of(plan) is not none
+  plan.entries[3].word = Word { text: each("tea", "TEA"), topic: each("Food", "food"), stage: 2 }
+  expect Layout.of(plan) is none
+}
+
+// `--taught` goes by the earliest stage, so it would free a word that's in a taught book.
+test "a word can't have been put off from a later stage" {
+  var plan = sample()
+  plan.entries[1].put_off_from = 1
+  expect Layout.of(plan) is not none
+  plan.entries[1].put_off_from = 3
+  expect Layout.of(plan) is none
+}
+
+test "an urgent word's place is on the home page" {
+  var plan = sample()
+  plan.entries[0].place.page = 1
+  expect Layout.of(plan) is none
+}
+
+// `draw` never makes these boards, but the promises rest on the check alone.
+test "a link or a way home can't be on a second square" {
+  plan = sample()
+  var boards = draw(plan) else panic("the sample can be drawn")
+  expect is_sound(plan, boards)
+  (page, square) = each((0, 3), (2, 2))
+  expect boards[page].cells[square] == :blank
+  boards[page].cells[square] = each(Cell.home, :link(0), :link(1), :link(2))
+  expect not is_sound(plan, boards)
 }

@@ -413,6 +413,21 @@ test "an old folder keeps its places and its link pictures" with scenarios {
   })
 }
 
+test "a plan with a word twice, or a lender that isn't behind its link, is damaged" with scenarios {
+  with_tool(() => {
+    _ = run_on([happy, angry, "want,,1,9,,🤲"], "--turns 1")
+    saved = read_file("books/layout.json") else panic("the plan was saved")
+    damaged =
+      each(saved.replace("angry", "Happy"), saved.replace("null,\n    0\n", "null,\n    2\n"))
+    write_file("books/layout.json", damaged)
+    before = folder_contents()
+    expect run_command(make) == refused(
+      "layout.json in books is damaged, so words could move. To start over, use --taught 0"
+    )
+    expect folder_contents() == before
+  })
+}
+
 table SmallGrid | drawing: Str {
   square        | "2 1\n3 2"
   tall          | "x 2\n1 x\n3 x\n2 4"

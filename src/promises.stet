@@ -1,5 +1,5 @@
 // What a pupil can count on in the books of any Layout, stated by what their squares show.
-import ./layout { Layout }
+import ./layout { Layout, Place }
 import ./vocabulary { Stage }
 
 // Whatever a square shows, be it a word or a link, it shows in every later book.
@@ -23,6 +23,23 @@ pub proof fn words_never_stray(layout: Layout, stage: Stage, page: Size, square:
     entry.word.stage <= stage
       and entry.place.square == square
       and (entry.word.is_urgent or entry.place.page == page)
+  }
+}
+
+// Nor is a word there under two entries, as it would be with other capitals.
+pub proof fn words_are_listed_once(layout: Layout, first: Size, later: Size) {
+  require first < later < layout.plan.entries.size
+  claim layout.plan.entries[first].word.key() != layout.plan.entries[later].word.key()
+}
+
+// A page has one link to it. The way home is on one square, and never on the home page.
+pub proof fn links_never_stray(layout: Layout, stage: Stage, page: Size, square: Size) {
+  claim if layout.shown(stage, page, square) is :link(target) {
+    layout.plan.pages[target].link == Place { page, square }
+  }
+
+  claim if layout.shown(stage, page, square) == :home {
+    page > 0 and layout.plan.home_square == square
   }
 }
 

@@ -77,7 +77,18 @@ fn Row.cell(self, headings: [Text], name: Str) -> Text? {
   if cell.is_empty() { none } else { cell }
 }
 
+pub spec fn are_distinct(words: [Word]) -> Bool {
+  every later in 0..words.size {
+    every first in 0..later {
+      if words[first].key() returns key and words[later].key() returns other { key != other }
+    }
+  }
+}
+
 pub fn parse(text: Str) -> List<Word> {
+  // A layout can't have a word twice, so the list has to be refused before it gets that far.
+  claim if succeeds { are_distinct(result) }
+
   rows = read_rows(text)
   header = rows.first() else fail ListError { line: 1, mistake: :no_words }
   headings = parse_headings(header)
@@ -85,10 +96,25 @@ pub fn parse(text: Str) -> List<Word> {
 
   var words = List<Word>(), earlier = Map<Text, List<(Word, Int)>>()
   for row in rows[1..] {
+    invariant are_distinct(words)
+    invariant every listed in words {
+      if listed.key() returns key {
+        earlier.get(key.spelling) is some(group) and any pair in group { pair.0 == listed }
+      }
+    }
+
     word = parse_word(row, headings)
     edit namesakes = earlier.get_or_insert(unicode.name_key(word.text), [])
     for (other, line) in namesakes {
       if is_repeat(word, other) { fail row.error(:repeated_word(word.text, line)) }
+    }
+
+    prove every pair in namesakes {
+      if pair.0.key() returns key and word.key() returns other { key != other }
+    }
+
+    prove every listed in words {
+      if listed.key() returns key and word.key() returns other { key != other }
     }
 
     namesakes.push((word, row.line))

@@ -1,3 +1,5 @@
+import ./samples { Topic }
+
 const header = "word,topic,stage,frequency,urgent\n"
 
 test "reads each column" {
@@ -64,4 +66,31 @@ test "a damaged list is read or refused, and never crashes" (position: u8, damag
   at = Int(position) % rows.size
   words = parse(header + rows[..at] + damage + rows[at..]) catch ListError(_) { return }
   expect words.all(word => not word.text.is_blank())
+}
+
+table Spelling | cell: Str {
+  tea          | "tea"
+  shouted_tea  | " TEA"
+  jam          | "jam"
+}
+
+type Rows = List<(Spelling, Topic, Bool)> where 1 <= it.size <= 4
+
+test "a list is refused just when a page could get a word twice" (rows: Rows) {
+  var text = copy header, has_repeat = false
+  for at, (spelling, topic, is_urgent) in rows {
+    text.add("{spelling.cell},{topic.title else ""},1,1,{is_urgent}\n")
+    for (other, other_topic, is_other_urgent) in rows[..at] {
+      is_same_topic = topic.title?.lower_ascii() == other_topic.title?.lower_ascii()
+      if (spelling == :jam) == (other == :jam) and (is_urgent or is_other_urgent or is_same_topic) {
+        has_repeat = true
+      }
+    }
+  }
+
+  if has_repeat {
+    expect parse(text) fails ListError { mistake: :repeated_word(_, _), .. }
+  } else {
+    expect parse(text).size == rows.size
+  }
 }
