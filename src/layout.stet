@@ -43,10 +43,14 @@ pub data Board { cells: List<Cell>, turns: Size, first_stage: Stage? }
 
 pub type Layout { pub readonly plan: Plan, pub readonly boards: List<Board> }
   claim is_sound(@plan, @boards)
+  claim draw(@plan) == some(@boards)  // So the plan is all that has to be saved.
 
 // Returns none if the plan breaks a rule.
 pub fn Layout.of(take plan: Plan) -> Layout? {
   claim if result is some(layout) { layout.plan == old plan }
+  claim every layout: Layout {
+    if layout.plan == old plan { result == some(layout) }
+  }
 
   boards = try draw(plan)
   if is_sound(plan, boards) { Layout { plan, boards } } else { none }

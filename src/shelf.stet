@@ -21,27 +21,73 @@ fn is_book_name(name: Str) -> Bool {
 // The folder has had books, but there's no telling where their words are.
 pub type LostPlan = missing | damaged
 
+fn plan_path(folder: Path) -> Path { "{folder}/{plan_name}" }
+
+// Whether these are the contents of a file that has this layout's plan.
+pub spec fn records(contents: [u8], layout: Layout) -> Bool {
+  text = json.unmarked(contents)
+  is_utf8(text) and json.means_as_saved(text, layout.plan)
+}
+
 // Returns the layout of the last run, or none if there hasn't been one.
 pub fn load(folder: Path) -> Layout? {
-  saved = io.read("{folder}/{plan_name}") catch io.Error { reason: :missing, .. } {
+  claim never uses files except [files.read]
+  claim before io.read(path, _) { path == plan_path(folder) }
+
+  // A layout that was saved reads back the same. It's never missed, or taken for a damaged one.
+  claim every io.read(_, _) returned contents {
+    every layout: Layout {
+      if records(contents, layout) { succeeds and result == some(layout) }
+    }
+  }
+
+  claim if succeeds { (result is none) == io.read failed _ }
+  claim io.read called
+
+  saved = io.read(plan_path(folder)) catch io.Error { reason: :missing, .. } {
     if io.list_names(folder).any(name => is_book_name(name)) { fail LostPlan.missing }
     return none
   }
 
-  plan = json.decode_saved<Plan>(saved) catch json.Error(_) { fail LostPlan.damaged }
-  Layout.of(plan) else fail LostPlan.damaged
+  decode(saved) else fail LostPlan.damaged
+}
+
+// Returns none if the file is damaged.
+fn decode(contents: [u8]) -> Layout? {
+  claim every layout: Layout {
+    if records(contents, layout) { result == some(layout) }
+  }
+
+  plan = json.decode_saved<Plan>(contents) catch json.Error(_) { return none }
+  Layout.of(plan)
+}
+
+fn encode(layout: Layout) -> Text {
+  claim records(result, layout)
+
+  json.pretty(json.encode(layout.plan)) + "\n"
 }
 
 pub fn save(folder: Path, layout: Layout, files: Pictures) {
   // However a run ends, no book has places that the next run doesn't know about.
   claim before save_books(_, printed, _) { save_plan(layout: printed) returned _ }
+  claim before save_plan(to, saved) { to == folder and saved == layout }
+  claim if succeeds {
+    save_books(folder: folder, layout: layout, files: files) returned _
+  }
 
   save_plan(folder, layout)
   save_books(folder, layout, files)
 }
 
 fn save_plan(folder: Path, layout: Layout) {
-  io.save("{folder}/{plan_name}", json.pretty(json.encode(layout.plan)) + "\n")
+  claim if succeeds {
+    any io.save(path, contents, _) returned _ {
+      path == plan_path(folder) and records(contents, layout)
+    }
+  }
+
+  io.save(plan_path(folder), encode(layout))
 }
 
 fn save_books(folder: Path, layout: Layout, files: Pictures) {
