@@ -9,8 +9,12 @@ import ./links
 import ./pictures { Pictures }
 import ./planner { Refusal }
 import ./reach { Reach, ReachError }
+import ./rerun
 import ./shelf { LostPlan }
 import ./vocabulary { ListError, Word }
+
+// So the claims of `run` cover all that's ever written.
+claim never uses files except [files.read, run]
 
 // Makes a printable communication book for each teaching stage, in which no word ever moves.
 data Options {
@@ -153,6 +157,32 @@ fn print_summary(layout: Layout) {
 fn run(options: Options) {
   // Once the plan is saved, no later run can tell what this one changed.
   claim before shelf.save(_, saved, _) { print_changes(layout: saved) returned _ }
+
+  // A run that succeeds has saved one layout, in the teacher's folder, and in no other way.
+  claim never uses files except [files.read, io.make_folders, io.lock, shelf.save]
+  claim shelf.save.calls.size <= 1
+  claim before shelf.save(to, _, _) { to == options.out.path() }
+  claim if succeeds { shelf.save returned _ }
+
+  // It has the teacher's words, and was checked against the teacher's limits.
+  claim before shelf.save(_, saved, _) {
+    saved.plan.max_turns == options.turns
+      and read_reach(options.reach) returned saved.plan.reach
+      and any read_words(file) returned listed {
+        file == options.words
+          and saved.plan.entries.size == listed.size
+          and every index in 0..listed.size { saved.plan.entries[index].word == listed[index] }
+      }
+  }
+
+  // Unless the teacher starts over, it keeps to the layout that was in that folder.
+  claim before shelf.save(to, saved, _) {
+    options.taught == 0 or any shelf.load(from) returned found {
+      from == to
+        and (found is not some(earlier)
+          or rerun.keeps_to(earlier, saved, options.taught else Int.max_value()))
+    }
+  }
 
   words = read_words(options.words)
   grid = read_reach(options.reach)

@@ -1,9 +1,20 @@
-// What a pupil can count on when the same command is run twice. Nothing calls this.
+// What a pupil can count on from one run to the next.
 import ./kept
 import ./layout { Layout }
 import ./planner
 import ./reach { Reach }
 import ./vocabulary { Word }
+
+// `main.run` claims this of the layout that it loads and the one that it saves.
+pub spec fn keeps_to(earlier: Layout, later: Layout, taught: Int) -> Bool {
+  every was in earlier.plan.entries {
+    every now in later.plan.entries {
+      if was.earliest_stage() <= taught and now.word.key() == was.word.key() {
+        now.place == was.place and now.earliest_stage() <= was.earliest_stage()
+      }
+    }
+  }
+}
 
 // The second run moves no word that the first one kept, and none that the list has in a taught
 // stage.
