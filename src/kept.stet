@@ -63,6 +63,20 @@ pub fn keep(earlier: Layout, taught: Int, words: [Word], reach: Reach, max_turns
     every _, word in result.words { word.earliest_stage <= taught }
   }
 
+  // So are the grid, the pages up to each kept word's, and the way home from there.
+  claim if succeeds and not result.words.is_empty() {
+    reach.columns == earlier.plan.reach.columns
+      and reach.rows() == earlier.plan.reach.rows()
+      and result.pages == earlier.plan.pages[..result.pages.size]
+  }
+
+  claim if succeeds {
+    every _, word in result.words {
+      word.place.page < result.pages.size
+        and (word.place.page == 0 or result.home_square == earlier.plan.home_square)
+    }
+  }
+
   listed = Set.of(words.map(word => word.key()))
   var staying = Map<WordKey, KeptWord>(), dropped = List<Text>()
   for entry in earlier.plan.entries {
@@ -116,6 +130,10 @@ fn refuse_moves(earlier: Layout, words: [Word], dropped: [Text]) {
 }
 
 fn refuse_new_limits(earlier: Layout, kept: Kept, reach: Reach, max_turns: u8) {
+  claim if succeeds {
+    reach.columns == earlier.plan.reach.columns and reach.rows() == earlier.plan.reach.rows()
+  }
+
   grid = earlier.plan.reach
   if grid.columns != reach.columns or grid.rows() != reach.rows() {
     fail Conflict.grid_changed(grid.rows(), grid.columns)

@@ -33,6 +33,7 @@ pub fn lay_out(words: [Word], reach: Reach, max_turns: u8, kept: Kept = Kept {})
   }
 
   claim if succeeds { result.plan.pages[..kept.pages.size] == kept.pages }
+  claim if succeeds and kept.home_square is not none { result.plan.home_square == kept.home_square }
 
   kept_words = words.map(word => kept.words.get(word.key()))
   var places = kept_words.map(word => word?.place)

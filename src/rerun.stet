@@ -10,10 +10,23 @@ pub spec fn keeps_to(earlier: Layout, later: Layout, taught: Int) -> Bool {
   every was in earlier.plan.entries {
     every now in later.plan.entries {
       if was.earliest_stage() <= taught and now.word.key() == was.word.key() {
-        now.place == was.place and now.earliest_stage() <= was.earliest_stage()
+        now.place == was.place
+          and now.earliest_stage() <= was.earliest_stage()
+          and has_same_way_to(earlier, later, was.place.page)
       }
     }
   }
+}
+
+// A square's number only means the same on the same grid. The pages up to this one have their
+// topics and their links, and the way back from it is where it was.
+spec fn has_same_way_to(earlier: Layout, later: Layout, page: Size) -> Bool {
+  later.plan.reach.columns == earlier.plan.reach.columns
+    and later.plan.reach.rows() == earlier.plan.reach.rows()
+    and page < earlier.plan.pages.size
+    and page < later.plan.pages.size
+    and every number in 0..=page { later.plan.pages[number] == earlier.plan.pages[number] }
+    and (page == 0 or later.plan.home_square == earlier.plan.home_square)
 }
 
 // The second run moves no word that the first one kept, and none that the list has in a taught
