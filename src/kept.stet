@@ -77,6 +77,27 @@ pub fn keep(earlier: Layout, taught: Int, words: [Word], reach: Reach, max_turns
     }
   }
 
+  // A taught word's change of topic or urgency is refused.
+  claim if succeeds {
+    every entry in earlier.plan.entries {
+      every word in words {
+        if entry.earliest_stage() <= taught and word.key().spelling == entry.word.key().spelling {
+          words.any(other => other.key() == entry.word.key())
+            or earlier.plan.entries.any(other => other.word.key() == word.key())
+        }
+      }
+    }
+  }
+
+  // Any taught word that isn't kept is among those that are reported.
+  claim if succeeds {
+    every entry in earlier.plan.entries {
+      if entry.earliest_stage() <= taught {
+        result.words.has(entry.word.key()) or result.dropped.has(entry.word.text)
+      }
+    }
+  }
+
   listed = Set.of(words.map(word => word.key()))
   var staying = Map<WordKey, KeptWord>(), dropped = List<Text>()
   for entry in earlier.plan.entries {
@@ -90,6 +111,13 @@ pub fn keep(earlier: Layout, taught: Int, words: [Word], reach: Reach, max_turns
   }
 
   refuse_moves(earlier, words, dropped)
+  prove every entry in earlier.plan.entries {
+    if entry.earliest_stage() <= taught and entry.word.key() returns key {
+      listed.has(key) or dropped.has(entry.word.text)
+    }
+  }
+
+  prove every key in listed { words.any(other => other.key() == key) }
   word_pages = Set.of(staying.values().map(word => word.place.page))
   last_page = word_pages.keys().max() else return Kept { dropped }
 
@@ -120,6 +148,16 @@ fn ranks_by_place(earlier: Layout, last_kept_page: Size) -> Map<WordKey, Size> {
 
 // A word that's dropped from one topic and new in another is the same word to the pupil.
 fn refuse_moves(earlier: Layout, words: [Word], dropped: [Text]) {
+  claim if succeeds {
+    every text in dropped {
+      every word in words {
+        if word.key().spelling == unicode.name_key(text) {
+          earlier.plan.entries.any(entry => entry.word.key() == word.key())
+        }
+      }
+    }
+  }
+
   known = Set.of(earlier.plan.entries.map(entry => entry.word.key()))
   spellings = Set.of(dropped.map(text => unicode.name_key(text)))
   for word in words {

@@ -3,10 +3,14 @@ import ./kept
 import ./layout { Layout }
 import ./planner
 import ./reach { Reach }
-import ./vocabulary { Word }
+import ./vocabulary { Word, WordKey }
 
 // `main.run` claims this of the layout that it loads and the one that it saves.
 pub spec fn keeps_to(earlier: Layout, later: Layout, taught: Int) -> Bool {
+  keeps_places(earlier, later, taught) and keeps_topics(earlier, later, taught)
+}
+
+spec fn keeps_places(earlier: Layout, later: Layout, taught: Int) -> Bool {
   every was in earlier.plan.entries {
     every now in later.plan.entries {
       if was.earliest_stage() <= taught and now.word.key() == was.word.key() {
@@ -16,6 +20,22 @@ pub spec fn keeps_to(earlier: Layout, later: Layout, taught: Int) -> Bool {
       }
     }
   }
+}
+
+// A taught word can't get around that by turning up under a new key. Its spelling only gains a
+// topic or an urgency if the taught word is still there too.
+spec fn keeps_topics(earlier: Layout, later: Layout, taught: Int) -> Bool {
+  every was in earlier.plan.entries {
+    every now in later.plan.entries {
+      if was.earliest_stage() <= taught and now.word.key().spelling == was.word.key().spelling {
+        has_key(later, was.word.key()) or has_key(earlier, now.word.key())
+      }
+    }
+  }
+}
+
+spec fn has_key(layout: Layout, key: WordKey) -> Bool {
+  any entry in layout.plan.entries { entry.word.key() == key }
 }
 
 // A square's number only means the same on the same grid. The pages up to this one have their

@@ -25,6 +25,15 @@ pub fn topic_key(topic: Str?) -> Text? { topic.map(name => unicode.name_key(name
 pub data WordKey { spelling: Text, topic: Text?, is_urgent: Bool }
 
 pub fn Word.key(self) -> WordKey {
+  // The claims about later runs go by this, so it mustn't depend on what a teacher may change
+  // freely, such as the stage, the frequency or the picture.
+  claim result.spelling == unicode.name_key(@text) and result.is_urgent == @is_urgent
+  claim if @topic is some(name) and not @is_urgent {
+    result.topic == unicode.name_key(name)
+  } else {
+    result.topic is none
+  }
+
   topic = if @is_urgent { none } else { topic_key(@topic) }
   WordKey { spelling: unicode.name_key(@text), topic, is_urgent: @is_urgent }
 }
