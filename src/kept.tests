@@ -146,3 +146,20 @@ test "whether a link keeps its lender doesn't depend on the order of the rows" (
   rng.shuffle(edit shuffled)
   expect lenders_stay(earlier, shuffled) == lenders_stay(earlier, words)
 }
+
+// The proofs would hold if every later run were refused.
+test "a run that has worked can be repeated, and moves no taught word" (
+  samples: Samples,
+  added: Additions,
+  efforts: Efforts,
+  turns: Turns,
+  taught: Few,
+) {
+  earlier = lay_out(words_of(samples), reach_of(efforts), turns) catch Refusal(_) { return }
+  words = words_of(added, "new") + words_of(samples)
+  first = grown(earlier, taught, words) catch Refusal(_) { return }
+  second = grown(first, taught, words)
+  for index, word in words {
+    if word.stage <= taught { expect places(second)[index] == places(first)[index] }
+  }
+}

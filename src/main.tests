@@ -452,6 +452,19 @@ fn folder_contents() -> List<Text?> {
   (names + ["layout.json", "word-finder.html"]).map(name => read_file("books/{name}"))
 }
 
+fn check_run(
+  outcome: CommandResult,
+  edit pupil: Pupil,
+  words: [Word],
+  taught: revisions.Taught?,
+  small: SmallGrid,
+) {
+  expect (outcome.exit_code, outcome.stderr) == (0, "")
+  papers = read_binder(small.drawing)
+  changes = pupil.receive(papers.last_book(), words, taught)
+  expect outcome.stdout == report(changes + papers.check(words, pupil.spots(), 3))
+}
+
 test "later runs keep all that the pupil has learned, and nothing else" (
   first: FirstWords,
   first_changes: Changes,
@@ -461,7 +474,8 @@ test "later runs keep all that the pupil has learned, and nothing else" (
   with_tool(() => {
     write_file("reach.txt", small.drawing)
     var words = pictured_words(first), pupil = Pupil()
-    for round, revision in [Revision { changes: first_changes, taught: 0 }] + later {
+    for round, revision in [Revision { changes: first_changes, taught: 0, is_repeated: false }]
+        + later {
       revision.apply(edit words, round)
 
       // The teacher gets past this refusal by spelling the word another way.
@@ -480,10 +494,12 @@ test "later runs keep all that the pupil has learned, and nothing else" (
         continue
       }
 
-      papers = read_binder(small.drawing)
-      changes = pupil.receive(papers.last_book(), words, revision.taught)
-      expect outcome
-        == CommandResult { stdout: report(changes + papers.check(words, pupil.spots(), 3)) }
+      check_run(outcome, edit pupil, words, revision.taught, small)
+
+      // A command that has worked once can't be refused the second time.
+      if revision.is_repeated {
+        check_run(make_books(words, revision.taught), edit pupil, words, revision.taught, small)
+      }
     }
   })
 }

@@ -1,9 +1,6 @@
 // What a pupil can count on from one run to the next.
-import ./kept
 import ./layout { Layout }
-import ./planner
-import ./reach { Reach }
-import ./vocabulary { Word, WordKey }
+import ./vocabulary { Stage, WordKey }
 
 // `main.run` claims this of the layout that it loads and the one that it saves.
 pub spec fn keeps_to(earlier: Layout, later: Layout, taught: Int) -> Bool {
@@ -49,31 +46,48 @@ spec fn has_same_way_to(earlier: Layout, later: Layout, page: Size) -> Bool {
     and (page == 0 or later.plan.home_square == earlier.plan.home_square)
 }
 
-// The second run moves no word that the first one kept, and none that the list has in a taught
-// stage.
-pub fn moves_no_taught_word(
+// A word that a taught book showed on a square is on that square of the new books, from the stage
+// that it now has. An urgent word may have fewer pages to be on.
+pub proof fn learned_words_stay(
   earlier: Layout,
+  later: Layout,
+  taught: Stage,
+  page: Size,
+  square: Size,
+) {
+  require keeps_to(earlier, later, taught)
+
+  claim if earlier.shown(taught, page, square) is :word(was) {
+    every now, entry in later.plan.entries {
+      every stage: Stage {
+        if entry.word.key() == earlier.plan.entries[was].word.key()
+            and entry.word.stage <= stage
+            and (not entry.word.is_urgent or later.has_page(stage, page)) {
+          later.shown(stage, page, square) == :word(now)
+        }
+      }
+    }
+  }
+}
+
+// When the same command is run twice, the second run moves no word that the first one kept, and
+// none that the list has in a taught stage.
+pub proof fn moves_no_taught_word(
+  earlier: Layout,
+  first: Layout,
+  second: Layout,
   taught: Int,
-  words: [Word],
-  reach: Reach,
-  turns: u8,
   index: Size,
-) -> Bool {
-  require index < words.size
-  require every other in 0..words.size {
-    other == index or words[other].key() != words[index].key()
+) {
+  require keeps_to(earlier, first, taught), keeps_to(first, second, taught)
+  require index < first.plan.entries.size, index < second.plan.entries.size
+
+  spec entry = first.plan.entries[index]
+
+  require second.plan.entries[index].word == entry.word
+  require entry.word.stage <= taught or any was in earlier.plan.entries {
+    was.earliest_stage() <= taught and was.word.key() == entry.word.key()
   }
 
-  claim if succeeds { result }
-
-  staying = kept.keep(earlier, taught, words, reach, turns)
-  first = planner.lay_out(words, reach, turns, staying)
-  key = words[index].key()
-  if not staying.words.has(key) and words[index].stage > taught { return true }
-
-  entry = first.plan.entries[index]
-  prove entry.word.key() == key
-  again = kept.keep(first, taught, words, reach, turns)
-  second = planner.lay_out(words, reach, turns, again)
-  second.plan.entries[index].place == entry.place
+  claim second.plan.entries[index].place == entry.place
 }

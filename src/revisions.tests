@@ -22,7 +22,7 @@ pub type Change =
 
 pub type Changes = List<Change> where it.size <= 8
 pub type Taught = Int where 0 <= it <= 3
-pub data Revision { changes: Changes, taught: Taught? }
+pub data Revision { changes: Changes, taught: Taught?, is_repeated: Bool }
 pub type Revisions = List<Revision> where 2 <= it.size <= 5
 pub type FirstWords = List<Sample> where 3 <= it.size <= 12
 
