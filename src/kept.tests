@@ -163,3 +163,34 @@ test "a run that has worked can be repeated, and moves no taught word" (
     if word.stage <= taught { expect places(second)[index] == places(first)[index] }
   }
 }
+
+// Returns how often each thing that isn't kept is pointed at, from the page's easiest square to
+// its hardest. A blank counts as never.
+fn new_demands(layout: Layout, kept: Kept, page: Size) -> List<Int> {
+  entries = layout.plan.entries
+  layout.plan.reach.easiest_first().filter_map(square => match layout.boards[page].cells[square] {
+    :blank => 0
+    :word(index)
+      if not entries[index].word.is_urgent and not kept.words.has(entries[index].word.key()) =>
+        Int(entries[index].word.frequency)
+    :link(target) if target >= kept.pages.size => entries
+      .filter(entry => links.route(layout.plan.pages, entry.place.page).has(target))
+      .sum(entry => Int(entry.word.frequency))
+    else => none
+  })
+}
+
+test "in a later run, what's needed more has the easier of the squares that were free" (
+  samples: Samples,
+  added: Additions,
+  efforts: Efforts,
+  taught: Few,
+) {
+  (words, reach) = (words_of(added, "new") + words_of(samples), reach_of(efforts))
+  earlier = lay_out(words[added.size..], reach, 2) catch Refusal(_) { return }
+  kept = keep(earlier, taught, words, reach, 3)
+  layout = lay_out(words, reach, 3, kept) catch Refusal(_) { return }
+  for page in 0..layout.boards.size {
+    expect new_demands(layout, kept, page).reversed().is_sorted()
+  }
+}

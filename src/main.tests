@@ -207,6 +207,23 @@ test "a change that can't keep the places is refused, and the books stay" with s
   })
 }
 
+test "a grid or a limit that the earlier books don't fit is refused" with scenarios {
+  with_tool(() => {
+    expect run_command(make).exit_code == 0
+    before = folder_contents()
+    expect run_command("words.csv reach.txt --turns 0 --out books")
+      == refused("the earlier books need --turns 1. To start over, use --taught 0")
+    write_file("reach.txt", each("1 2\n3 4\n5 x", grid + "1 1 1", "1 2 3 4\n1 2 3 4"))
+    expect run_command(make)
+      == refused("the earlier books have a grid of 2 by 3. To start over, use --taught 0")
+    write_file("reach.txt", "1 2 x\n4 5 6")
+    expect run_command(make) == refused(
+      "the earlier books use row 1, column 3, which is now out of reach. To start over, use --taught 0"
+    )
+    expect folder_contents() == before
+  })
+}
+
 test "books whose plan is lost are only replaced on request" with scenarios {
   with_tool(() => {
     expect run_command("{make} --taught 1")
