@@ -46,8 +46,9 @@ test "a change that would move a taught word is refused" {
     Word { ..tea, topic: "Drinks" },
     Word { ..tea, topic: none },
     Word { ..tea, is_urgent: true },
+    Word { ..tea, text: "TEA", topic: "Drinks" },
   )
-  expect keep(earlier, 1, [changed], grid(), 1) fails :word_would_move("tea")
+  expect keep(earlier, 1, [changed], grid(), 1) fails :word_would_move(changed.text)
   expect keep(earlier, 0, [changed], reach.parse("1"), 0) == Kept {}
   expect keep(earlier, 1, [tea], reach.parse("1 2\n3 4"), 1) fails :grid_changed(1, 4)
   expect keep(earlier, 1, [tea], reach.parse("x 2 3 4"), 1) fails :out_of_reach(0, 0)
@@ -145,6 +146,13 @@ test "whether a link keeps its lender doesn't depend on the order of the rows" (
   var shuffled = copy words, rng = random.new(seed)
   rng.shuffle(edit shuffled)
   expect lenders_stay(earlier, shuffled) == lenders_stay(earlier, words)
+}
+
+test "where the rows can't settle a tie, new namesakes go by their topics" {
+  words = [Word { text: "orange", topic: "Food" }, Word { text: "orange", topic: "Colors" }]
+  kept = Kept { tie_ranks: Map() }
+  expect kept.tie_order(words) == [1, 0]
+  expect kept.tie_order(words.reversed()) == [0, 1]
 }
 
 // The proofs would hold if every later run were refused.
