@@ -1,7 +1,7 @@
 import ./planner { Refusal }
 import ./reach
-import ./reading { Spot, destination, read_book, turns_by_page }
-import ./samples { Columns, Efforts, Samples, Turns, folded, reach_of, words_of }
+import ./reading { Spot, destination, read_book, read_markings, turns_by_page }
+import ./samples { Columns, Efforts, Samples, Turns, folded, reach_of, topic_of, words_of }
 
 fn html_of(layout: Layout, stage: Stage) -> Text {
   render(layout, signs.for_pages(layout), Map(), stage).into_text()
@@ -51,4 +51,14 @@ test "each word is printed in its own row and column, on a grid of any shape" {
   squares = read_book(html_of(planner.lay_out(words, grid, 0), 1), grid)
   expect squares.size == words.size
   expect squares.all(((page, row, column), text) => page == 1 and text == "{row}-{column}")
+}
+
+test "a page is headed by its topic, and the link to it has the same title and color" {
+  words = topic_of("Food", 5) + topic_of("Play", 2) + [Word { text: "want" }]
+  layout = planner.lay_out(words, reach.parse("1 2 3 4"), 2)
+  (headings, links) = read_markings(html_of(layout, 1))
+  expect headings.values().map(page => page.title) == ["Home page", "Food", "Food 2", "Play"]
+  expect links == Map.of_pairs([2, 3, 4].map(page => (page, headings[page])))
+  expect headings[2].color == headings[3].color
+  expect Set.of(headings.values().map(page => page.color)).size == 3
 }

@@ -71,6 +71,25 @@ pub fn read_book(html: Str, reach: Reach) -> Map<Spot, Text> {
   squares
 }
 
+// How a page is known: by its title and its color.
+pub data Marking { title: Text, color: Text }
+
+// Returns the page that this heading or link names, with what it says of it.
+fn marking(svg: Str) -> (Int, Marking)? {
+  text = contents_of(svg, Map())
+  page = try text.cut_last(' ').1?.to_int()
+  color = between(svg, " stroke=\"", "\"")[0]
+  (page, Marking { title: text.trim_suffix(" page {page}"), color })
+}
+
+// Returns the marking on each sheet, and on each link but the ways home, by their pages. The book
+// mustn't have picture files.
+pub fn read_markings(html: Str) -> (Map<Int, Marking>, Map<Int, Marking>) {
+  headings = between(html, "<svg class=\"sheet\"", "<g ").filter_map(svg => marking(svg))
+  links = between(html, "<g ", "</g>").filter_map(svg => marking(svg))
+  (Map.of_pairs(headings), Map.of_pairs(links.filter(((page, _)) => page > 1)))
+}
+
 // Nothing that's drawn for a square may stray onto another. A label only has its middle checked.
 fn expect_inside(drawing: Str, width: Int, height: Int) {
   for tag in between(drawing, "<", ">") {
