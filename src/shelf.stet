@@ -41,7 +41,10 @@ pub fn load(folder: Path) -> Layout? {
     }
   }
 
-  claim if succeeds { (result is none) == io.read failed _ }
+  claim if succeeds {
+    (result is none) == io.read failed io.Error { reason: :missing, .. }
+  }
+
   claim io.read called
 
   saved = io.read(plan_path(folder)) catch io.Error { reason: :missing, .. } {
