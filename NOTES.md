@@ -3,6 +3,7 @@
 ## Open questions
 - **May the order of the rows pick a link's next picture?** When a link loses its word, or had no picture, it takes the first-listed word, as the ticket's rule says. So rule 10 is read as: row order never causes a change, though it can decide what the picture changes to.
 - **Should `--taught` hold on to an untaught word that a learned link borrows from?** It doesn't. That word is laid out afresh like any other, so more frequent words can push it from behind the link. The picture then changes, and that's reported.
+- **Is a picture file with new contents a changed picture, under rule 10?** It isn't today. Pictures are compared by their emoji or file name, so a file that's replaced under the same name changes the link with no report.
 
 ## Rules that must always hold
 1. A word that my pupil has learned is on the same page and square in every later book.
@@ -31,8 +32,10 @@
 - Capitals don't tell words or topics apart. A word may be in two topics, but not twice in one, and an urgent word is listed only once.
 - A stage that introduces no word has no book, and a run removes the book of a stage that has gone.
 - A taught word that's taken off the list is reported, and its square may go to another word. It isn't remembered after that run. A change of spelling counts as one word taken off and another added.
+- A taught word's spelling can't leave one topic and be new in another in the same run. If it was in both already, either can be taken off, and that's reported as "No longer in the books" though the other stays.
 - What's kept, what has gone and which pictures change are printed before anything is saved. So a run that then fails has printed them too, and one that can't print them saves nothing.
 - `--taught` goes by the stages that a word had in earlier runs. One that this run's list first brings forward to a taught stage is laid out afresh, and kept from then on.
 - `--taught` is refused if there was no last run, unless it's 0.
 - A later run is refused if the grid has another size, if a kept square is out of reach, if a kept page is past the limit on turns, or if the folder has books and no usable layout.json.
+- layout.json is called damaged if it isn't a layout, if it breaks one of rules 2 to 5, or if it has a word twice in one topic, a word put off from a later stage than its own, or a link that borrows from a word that has no picture or isn't behind it.
 - `--turns` is at most 255, and a frequency is at most a billion.

@@ -43,21 +43,44 @@ A link borrows the picture of the first-listed word that has one, among those of
 The exit code is 1 if the input is refused, and 2 for a wrong command line or a file that can't be read or written.
 
 ## How sure it is
-**Checked on every run.** Before anything is written, the layout has to pass a check, which it always has in tests. It's **proved** that a layout which passes has exactly the words that were read, and that in each of its stages:
+### Checked on every run
+Each layout has to pass a check before anything is written. That the planner's layouts always pass is only tested, and the run would stop if one didn't. The last run's layout has to pass it too, or layout.json is called damaged.
+
+It's **proved** that in each stage of a layout which passes:
 - Whatever a square shows, it shows in every later stage.
-- A word is shown from its stage on, never earlier, and in one place. An urgent word is on one square of every page.
-- The links that are shown lead to every word within the limit on turns. None leads to a missing page, and each page has a way home.
+- A word is shown from its stage on, never earlier, and in one place. An urgent word is on one square of every page. No word is there twice in one topic.
+- The links that are shown lead to every word within the limit on turns. None leads to a missing page.
+- Each page but the home page has a way home, always on the same square. No page has two links to it.
 - Nothing is on a square that's out of reach.
 
-**Also proved.** Given the last run's layout, a taught word that's still listed, with the same topic and urgency, gets the page and square that it had. If a later run is repeated on the same files, no word moves that it kept, or that the list has in a taught stage. A run prints its report of changes before it saves anything, and saves the layout before any book. Reading the layout back, and what the report says, are only tested.
+The check also sees that a link only borrows its picture from a word that's behind it.
 
-**Only tested:**
-- Reading the two input files.
-- That the HTML books and the word finder show the layout. The tests read them back and follow their links.
-- That what's needed more has the easier square on its page, and that behind a topic's link a rarer word is never fewer turns away. The total of page turns is kept low, but may not be the least possible.
-- That a first run only refuses words which can't fit with each topic on its own pages.
-- That links keep their places from run to run, and that a taught word's change of topic or urgency is refused.
-- That links keep their pictures, whatever the order of the rows and also in folders that an older version made, and that a change is reported.
-- That a run which is cut short can be run again, and that two at once take turns.
+### Proved of the command
+- A run that succeeds saves one layout, in the `--out` folder. It has exactly the words, the reach and the limit on turns that were read.
+- A saved layout reads back the same, and isn't called damaged. A run only goes ahead as the first if layout.json is missing, or with `--taught 0`.
+- Unless it's given `--taught 0`, a run keeps to the layout that it read back. A taught word that's still listed has the page and square that it had, on a grid of the same size. The links that lead to it, and the way home, are where they were.
+- No layout is saved in which a taught word has changed its topic or urgency.
+- If a later run is repeated on the same files, no word moves that it kept, or that the list has in a taught stage.
+- A run prints its report of changes before it saves anything. It saves the layout before any book, and draws the books from that layout.
 
-**Not tested:** how a browser breaks the pages when it prints, and how emoji look, which depends on the computer's fonts.
+The claims are in `src/promises.stet`, `src/rerun.stet`, `src/shelf.stet` and `run` in `src/main.stet`.
+
+### Where the proofs stop
+- They're about the layout. They start from the words and the reach as they were read, and end before the HTML is drawn.
+- They'd all hold if every run were refused. That good input is accepted is only tested.
+- They take it that nothing else changes layout.json between runs. An edit that leaves a layout which passes the check isn't noticed, and the next run keeps to the edited one.
+- They don't show that a run can't crash or hang. In particular, the proof of reading back assumes that the check finishes.
+- Which capitals count as the same is left to Stet's `unicode.name_key`.
+
+### Only tested
+- Reading the two input files. It's proved only that a list which is accepted has no word twice in one topic.
+- That the books and the word finder show the layout. The tests read back where each square is printed and which picture it shows, and follow the links and the finder's directions. They do so for every stage, also after later runs in which the list was edited.
+- That what's needed more has the easier of the free squares on its page, and that in a first run a rarer word is never fewer turns away behind a topic's link. The total of page turns is kept low, but may not be the least possible.
+- That a first run only refuses words which can't fit with each topic on its own pages, and that a command which has worked can be repeated.
+- That a link isn't printed before any word behind it.
+- Which word a link borrows its picture from. That includes keeping it whatever the order of the rows, and in folders that an older version made.
+- What the report says.
+- That a refused run leaves the books as they were, that one which is cut short can be run again, and that two at once take turns.
+
+### Not tested
+How a browser breaks the pages when it prints, and how emoji look, which depends on the computer's fonts.
