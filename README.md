@@ -59,7 +59,7 @@ The check also sees that a link only borrows its picture from a word that's behi
 - A run that succeeds saves one layout, in the `--out` folder. It has exactly the words, the reach and the limit on turns that were read.
 - A saved layout reads back the same, and isn't called damaged. A run only goes ahead as the first if layout.json is missing, or with `--taught 0`.
 - Unless it's given `--taught 0`, a run keeps to the layout that it read back. A taught word that's still listed has the page and square that it had, on a grid of the same size. The links that lead to it, and the way home, are where they were.
-- No layout is saved in which a taught word has changed its topic or urgency.
+- No layout is saved in which a taught word has changed its topic or urgency. That's judged by spelling: the word's row has gone, and one with its spelling is new.
 - If a later run is repeated on the same files, no word moves that it kept, or that the list has in a taught stage.
 - A run prints its report of changes before it saves anything. It saves the layout before any book, and draws the books from that layout.
 
