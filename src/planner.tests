@@ -29,6 +29,12 @@ test "a topic that's too deep for the limit gets several links" {
     == [">1 >2 .", "f0 f1 home", "f2 . home"]
 }
 
+test "a topic with several links has its most frequent words nearest" {
+  layout = lay_out(topic_of("f", 13), reach.parse("1 2 3 4"), 2)
+  turns = layout.plan.entries.map(entry => layout.boards[entry.place.page].turns)
+  expect turns == [1, 1, 2, 2, 2, 2, 2, 2, 2, 2, 2, 2, 2]
+}
+
 test "with no turns, every topic is on the one page" {
   expect pages_of(lay_out(topic_of("f", 2) + [stop], reach.parse("1 2 3"), 0)) == ["stop f0 f1"]
 }
