@@ -2,7 +2,10 @@ import random
 import ./layout { Plan }
 import ./planner { Refusal, lay_out }
 import ./reach
-import ./samples { Efforts, Few, Sample, Samples, Turns, Twelfth, reach_of, topic_of, words_of }
+import ./samples {
+  Efforts, Few, Sample, Samples, Turns, Twelfth, expect_rarer_never_nearer, reach_of, topic_of,
+  words_of,
+}
 
 fn grid() -> Reach { reach.parse("1 2 3 4") }
 
@@ -201,4 +204,35 @@ test "in a later run, what's needed more has the easier of the squares that were
   for page in 0..layout.boards.size {
     expect new_demands(layout, kept, page).reversed().is_sorted()
   }
+}
+
+type FoodCount = Int where 1 <= it <= 30
+
+// Narrow pages and a single topic make for several links, each with pages behind it.
+test "in any run, a topic's rarer new words are never nearer" (
+  first: FoodCount,
+  added: FoodCount,
+  squares: Few,
+  turns: Turns,
+) {
+  row = reach.parse("1 ".repeat(squares + 2))
+  words = topic_of("Food", first + added)
+  earlier = lay_out(words[added..], row, turns) catch Refusal(_) { return }
+  expect_rarer_never_nearer(earlier, earlier.plan.entries)
+  layout = grown(earlier, 1, words) catch Refusal(_) { return }
+  expect_rarer_never_nearer(layout, layout.plan.entries[..added])
+}
+
+test "in a later run, a topic's rarer words are never nearer than others that were free to move" (
+  samples: Samples,
+  added: Additions,
+  efforts: Efforts,
+  taught: Few,
+) {
+  (words, reach) = (words_of(added, "new") + words_of(samples), reach_of(efforts))
+  earlier = lay_out(words[added.size..], reach, 2) catch Refusal(_) { return }
+  kept = keep(earlier, taught, words, reach, 2)
+  layout = lay_out(words, reach, 2, kept) catch Refusal(_) { return }
+  free = layout.plan.entries.filter(entry => not kept.words.has(entry.word.key()))
+  expect_rarer_never_nearer(layout, free)
 }

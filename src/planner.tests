@@ -1,6 +1,8 @@
 import ./layout { Cell }
 import ./reach
-import ./samples { Efforts, Samples, Turns, reach_of, topic_of, words_of }
+import ./samples {
+  Efforts, Samples, Turns, expect_rarer_never_nearer, reach_of, topic_of, words_of,
+}
 
 fn pages_of(layout: Layout) -> List<Text> {
   layout.boards.map(
@@ -96,26 +98,9 @@ test "what's needed more has the easier square" (samples: Samples, efforts: Effo
   }
 }
 
-test "behind a topic's link, rarer words are never nearer" (
-  samples: Samples,
-  efforts: Efforts,
-  turns: Turns,
-) {
+test "in a topic, rarer words are never nearer" (samples: Samples, efforts: Efforts, turns: Turns) {
   layout = lay_out(words_of(samples), reach_of(efforts), turns) catch Refusal(_) { return }
-  entries = layout.plan.entries.filter(entry => not entry.word.is_urgent)
-  for a in entries {
-    for b in entries.filter(b => b.word.frequency < a.word.frequency) {
-      if topic_start(layout, a.place.page) == topic_start(layout, b.place.page) {
-        expect layout.boards[a.place.page].turns <= layout.boards[b.place.page].turns
-      }
-    }
-  }
-}
-
-fn topic_start(layout: Layout, page: Size) -> Size {
-  link = layout.plan.pages[page].link else return page
-  pages = layout.plan.pages
-  if pages[link.page].topic == pages[page].topic { topic_start(layout, link.page) } else { page }
+  expect_rarer_never_nearer(layout, layout.plan.entries)
 }
 
 test "pages keep to a topic, and are added at the back" (

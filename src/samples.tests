@@ -1,6 +1,7 @@
 // Small generated classes, in which pages are crowded and frequencies often tie.
+import ./layout { Entry, Layout }
 import ./reach { Effort, Reach }
-import ./vocabulary { Word }
+import ./vocabulary { Word, topic_key }
 
 pub type Few = Int where 1 <= it <= 4
 pub type Turns = u8 where it <= 3
@@ -52,4 +53,16 @@ pub fn topic_of(name: Str, count: Size) -> List<Word> {
     topic: name,
     frequency: count - index,
   })
+}
+
+// Of any two of these words that have one topic, the rarer takes at least as many page turns.
+pub fn expect_rarer_never_nearer(layout: Layout, entries: [Entry]) {
+  ordinary = entries.filter(entry => not entry.word.is_urgent)
+  for a in ordinary {
+    for b in ordinary.filter(b => b.word.frequency < a.word.frequency) {
+      if topic_key(a.word.topic) == topic_key(b.word.topic) {
+        expect layout.boards[a.place.page].turns <= layout.boards[b.place.page].turns
+      }
+    }
+  }
 }
