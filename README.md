@@ -75,7 +75,7 @@ The claims are in `src/promises.stet`, `src/rerun.stet`, `src/shelf.stet` and `r
 ### Only tested
 - Reading the two input files. It's proved only that a list which is accepted has no word twice in one topic.
 - That the books and the word finder show the layout. The tests read back where each square is printed and which picture it shows, and follow the links and the finder's directions. They do so for every stage, also after later runs in which the list was edited.
-- That what's needed more has the easier of the free squares on its page, and that in a first run a rarer word is never fewer turns away behind a topic's link. The total of page turns is kept low, but may not be the least possible.
+- That what's needed more has the easier of the free squares on its page, and that of two words which a run places in one topic, the rarer is never fewer turns away. The total of page turns is kept low, but may not be the least possible.
 - That a first run only refuses words which can't fit with each topic on its own pages, and that a command which has worked can be repeated.
 - That a link isn't printed before any word behind it.
 - Which word a link borrows its picture from. That includes keeping it whatever the order of the rows, and in folders that an older version made.

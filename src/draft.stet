@@ -181,6 +181,40 @@ fn Draft.first_stage(self, tenant: Tenant) -> Stage {
   }
 }
 
+// Where a word is in the draft. `at` is its position in the page's things.
+type Seat { word: Size, turns: Size, page: Size, at: Size }
+
+// A topic with several links is settled one link at a time, which can leave a rare word nearer
+// than a frequent one. This has such words trade pages, and leaves the rest where they are.
+pub fn Draft.bring_frequent_words_nearer(edit self) {
+  for seats in @seats_by_topic() {
+    nearest = seats.sorted_by(seat => seat.turns)
+    heaviest = nearest.sorted_by(seat => -@words[seat.word].frequency)
+    var misplaced = List<Seat>()
+    for rank, seat in heaviest {
+      if seat.turns != nearest[rank].turns { misplaced.push(seat) }
+    }
+
+    for rank, seat in misplaced.sorted_by(seat => (seat.turns, seat.page, seat.at)) {
+      @pages[seat.page].things[seat.at] = :word(misplaced[rank].word)
+    }
+  }
+}
+
+fn Draft.seats_by_topic(self) -> List<List<Seat>> {
+  var by_topic = Map<Text?, List<Seat>>()
+  for number, page in @pages {
+    edit seats = by_topic.get_or_insert(topic_key(page.topic), [])
+    for at, thing in page.things {
+      if thing is :word(word) {
+        seats.push(Seat { word, turns: page.turns, page: number, at })
+      }
+    }
+  }
+
+  by_topic.values()
+}
+
 // How often a thing is pointed at, and from which stage.
 type Demand { weight: Int = 0, first_stage: Stage? = none }
 

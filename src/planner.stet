@@ -51,6 +51,7 @@ pub fn lay_out(words: [Word], reach: Reach, max_turns: u8, kept: Kept = Kept {})
   var draft = Draft(words, max_turns, page_squares, kept.pages, free)
   (core, topics) = by_topic(words, kept, places)
   if not draft.add(core, topics) { fail Refusal.no_room }
+  draft.bring_frequent_words_nearer()
   pages = kept.pages + draft.finish(edit places)
 
   entries = List.filled_by(words.size, index => {
