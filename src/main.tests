@@ -393,6 +393,20 @@ test "sorting the rows doesn't push an untaught lender from behind its link" wit
   })
 }
 
+test "sorting the rows doesn't give a picture to a link that was learned without one"
+    with scenarios {
+  with_tool(() => {
+    // These tie, and the page behind the link has room for cross and two of them.
+    tied: List<Str> = ["sad,Feelings,2,1,,", "tired,Feelings,2,1,,", "happy,Feelings,2,1,,😀"]
+    _ = run_on(tied + ["cross,Feelings,1,4,,"], "--turns 1")
+    for rows in [tied, tied.reversed(), tied.reversed()] {
+      printed = run_on(rows + ["cross,Feelings,2,4,,"], "--turns 1 --taught 1")
+      expect book_at(2, one_row).get((1, 1, 1)) == "Feelings page 2"
+      expect not printed.contains(picture_changed)
+    }
+  })
+}
+
 test "a changed picture is reported even if the run is cut short" with scenarios {
   with_tool(() => {
     _ = run_on([happy, angry], "--turns 1")
