@@ -151,6 +151,39 @@ test "whether a link keeps its lender doesn't depend on the order of the rows" (
   expect lenders_stay(earlier, shuffled) == lenders_stay(earlier, words)
 }
 
+// Returns the pages whose links a run with `--taught 1` would report, or none if it's refused.
+fn changed_pictures(earlier: Layout, words: [Word]) -> List<Size>? {
+  Plan { reach, max_turns, .. } = earlier.plan
+  kept = keep(earlier, 1, words, reach, max_turns)
+  layout = lay_out(words, reach, max_turns, kept) catch Refusal(_) { return none }
+  links.with_changed_pictures(layout, kept.links).map(link => link.page)
+}
+
+type Restaged { is_core: Bool, has_picture: Bool, was: Few, now: Few }
+type RestagedWords = List<Restaged> where 5 <= it.size <= 16
+
+// Some links have no picture, and words are both put off and brought forward.
+test "which links' pictures change doesn't depend on the order of the rows" (
+  restaged: RestagedWords,
+  seed: u64,
+) {
+  var words = List.filled_by(restaged.size, index => Word {
+    text: "w{index}",
+    topic: if restaged[index].is_core { none } else { "Food" },
+    stage: min(restaged[index].was, 2),
+    picture: if restaged[index].has_picture { "*{index}" } else { none },
+  })
+
+  earlier = lay_out(words, grid(), 3)
+  for index, edit word in words { word.stage = restaged[index].now }
+
+  var shuffled = copy words, rng = random.new(seed)
+  for _ in 0..4 {
+    rng.shuffle(edit shuffled)
+    expect changed_pictures(earlier, shuffled) == changed_pictures(earlier, words)
+  }
+}
+
 test "where the rows can't settle a tie, new namesakes go by their topics" {
   words = [Word { text: "orange", topic: "Food" }, Word { text: "orange", topic: "Colors" }]
   kept = Kept { tie_ranks: Map() }
