@@ -25,7 +25,7 @@
 - A link ranks by the total frequency of the words behind it, and is printed once one of them has been introduced.
 - A link has the same picture in every book, even one that's too early for the word that it borrows from.
 - A link with no kept word behind it chooses its picture afresh, and that isn't reported.
-- Words that tie in frequency and stage are placed in the order of their rows. But when `--taught` frees a word that a learned link borrows from, ties go by the last run's places, and then by spelling.
+- Words that tie in frequency and stage are placed in the order of their rows. But when `--taught` frees a word that a learned link borrows from, or one that could decide whether such a link gains a picture, ties go by the last run's places, and then by spelling.
 - Squares that are equally easy are filled in reading order.
 - Pages are numbered in the order that the stages need them, so a book grows at the back. Words that are added in a later run can leave gaps in an early book's page numbers.
 - A topic that can't fit behind one link within the limit gets several, such as Food and Food 2. Topics only share a page when the book is a single board, as with `--turns 0`.

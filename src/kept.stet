@@ -125,12 +125,32 @@ pub fn keep(earlier: Layout, taught: Int, words: [Word], reach: Reach, max_turns
   pages = copy earlier.plan.pages[..last_page + 1]
   home_square = if last_page > 0 { earlier.plan.home_square } else { none }
   learned = links.learned_in(earlier, word_pages)
-  lenders = learned.filter_map(link => link.lender?.key())
-  may_lender_move = lenders.any(key => listed.has(key) and not staying.has(key))
-  tie_ranks = if may_lender_move { ranks_by_place(earlier, last_page) } else { none }
+  is_at_stake = may_tie_change_picture(earlier, words, staying, learned)
+  tie_ranks = if is_at_stake { ranks_by_place(earlier, last_page) } else { none }
   kept = Kept { pages, home_square, words: staying, links: learned, tie_ranks, dropped }
   refuse_new_limits(earlier, kept, reach, max_turns)
   kept
+}
+
+// Whether a tie among the words that `--taught` frees could decide a learned link's picture.
+fn may_tie_change_picture(
+  earlier: Layout,
+  words: [Word],
+  staying: Map<WordKey, KeptWord>,
+  learned: [LearnedLink],
+) -> Bool {
+  known = Set.of(earlier.plan.entries.map(entry => entry.word.key()))
+  freed = words.filter(word => known.has(word.key()) and not staying.has(word.key()))
+  lenders = Set.of(learned.filter_map(link => link.lender?.key()))
+  if freed.any(word => lenders.has(word.key())) { return true }
+
+  // A link with no picture chooses among the earliest words behind it. A freed word can only be one
+  // of those if it's as early as a kept word.
+  last_kept_stage = words.filter(word => staying.has(word.key())).map(word => word.stage).max()
+  learned.any(link => link.lender is none)
+    and words.any(word => word.picture is not none)
+    and last_kept_stage is some(stage)
+    and freed.any(word => word.stage <= stage)
 }
 
 // Ranks the words in the order that the planner would fill their places, with the kept pages first.
@@ -187,8 +207,8 @@ fn refuse_new_limits(earlier: Layout, kept: Kept, reach: Reach, max_turns: u8) {
 }
 
 // Returns the positions in `words`, in the order that settles a tie for a place. That's the order
-// of the rows, unless a tie could take a learned link's lender from behind it. Then it's the order
-// of the last run's places, with new words last.
+// of the rows, unless a tie could decide a learned link's picture. Then it's the order of the last
+// run's places, with new words last.
 pub fn Kept.tie_order(self, words: [Word]) -> List<Size> {
   rows = List<Size>.filled_by(words.size, index => index)
   ranks = @tie_ranks else return rows
