@@ -142,6 +142,17 @@ test "a picture file is written once, in the books that show it" with scenarios 
   })
 }
 
+test "a picture file is found by its exact name, whatever spaces it has" with scenarios {
+  with_tool(() => {
+    // A Mac puts a narrow space before the AM in a screenshot's name.
+    name = each("my  cup.gif", "Screenshot at 9.41\u{202f}AM.gif")
+    write_file("art/{name}", gif_named("right"))
+    write_file("art/my cup.gif", gif_named("wrong"))
+    _ = run_on(["cup,,1,1,, {name} "], "--turns 0 --pictures art")
+    expect book_at(1, one_row).values() == ["cup GIF89a:right"]
+  })
+}
+
 test "a picture that can't be used is refused" with scenarios {
   with_tool(() => {
     write_file("art/cup.svg", "<svg/>")
