@@ -94,3 +94,22 @@ test "a list is refused just when a page could get a word twice" (rows: Rows) {
     expect parse(text).size == rows.size
   }
 }
+
+table NamePart   | text: Str {
+  letter         | "é"
+  capital        | "A"
+  space          | " "
+  tab            | "\t"
+  no_break_space | "\u{a0}"
+  narrow_space   | "\u{202f}"
+  wide_space     | "\u{3000}"
+  comma          | ","
+  quote          | "\""
+  dot            | "."
+}
+
+test "a picture file's name is read just as it's written" (parts: List<NamePart>) {
+  name = "a{parts.map(part => part.text).join("")}.png"
+  list = "word,topic,stage,frequency,urgent,picture\ncup,,1,1,,\" {name.replace("\"", "\"\"")} \""
+  expect parse(list)[0].picture == name
+}
