@@ -1,6 +1,7 @@
 // The teacher's word list, which is a CSV file from a spreadsheet.
 import csv
 import unicode
+import ./pictures
 
 pub type Stage = Int where it >= 1
 
@@ -81,9 +82,20 @@ type Row { line: Int, cells: List<Text> }
 fn Row.error(self, take mistake: Mistake) -> ListError { ListError { line: @line, mistake } }
 
 // Returns the cell under this heading, or none if it's blank or was left off the end of the row.
-fn Row.cell(self, headings: [Text], name: Str) -> Text? {
+fn Row.exact_cell(self, headings: [Text], name: Str) -> Text? {
   cell = try @cells.get(try headings.find_where(heading => heading == name))
   if cell.is_empty() { none } else { cell }
+}
+
+// The same, with one plain space between its words.
+fn Row.cell(self, headings: [Text], name: Str) -> Text? {
+  @exact_cell(headings, name).map(cell => unicode.words(cell).join(" "))
+}
+
+// With other spaces, a file's name would be that of another file.
+fn Row.picture(self, headings: [Text]) -> Text? {
+  exact = try @exact_cell(headings, "picture")
+  if pictures.is_file_name(exact) { exact } else { @cell(headings, "picture") }
 }
 
 pub spec fn are_distinct(words: [Word]) -> Bool {
@@ -138,7 +150,7 @@ fn is_repeat(word: Word, namesake: Word) -> Bool {
   word.is_urgent or namesake.is_urgent or word.key() == namesake.key()
 }
 
-// Returns the rows that aren't blank, with the spaces in their cells tidied.
+// Returns the rows that aren't blank, without the spaces around their cells.
 fn read_rows(text: Str) -> List<Row> {
   separator = csv.guess_separator(text)
   repaired =
@@ -150,7 +162,7 @@ fn read_rows(text: Str) -> List<Row> {
     }
 
     if not has_row { return rows }
-    cells = reader.row.map(cell => unicode.words(cell).join(" "))
+    cells = reader.row.map(cell => copy unicode.trim(cell))
     if cells.any(cell => not cell.is_empty()) { rows.push(Row { line: reader.line, cells }) }
   }
 }
@@ -186,7 +198,7 @@ fn parse_word(row: Row, headings: [Text]) -> Word {
   }
 
   topic = row.cell(headings, "topic")
-  Word { text, topic, stage, frequency, is_urgent, picture: row.cell(headings, "picture") }
+  Word { text, topic, stage, frequency, is_urgent, picture: row.picture(headings) }
 }
 
 fn parse_stage(cell: Str) -> Stage? { Stage.of(try cell.to_int()) }
