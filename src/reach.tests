@@ -12,3 +12,7 @@ test "a mistake is refused with its line" {
   expect parse("1 easy") fails :bad_mark(1, "easy")
   expect parse(each("", "# nothing", "x x\nx x")) fails :nothing_in_reach
 }
+
+test "a drawing that was saved with an old Mac's line endings keeps its rows" {
+  expect parse("1 2\r3 4\r") == Reach { columns: 2, efforts: [1, 2, 3, 4] }
+}
