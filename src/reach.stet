@@ -26,7 +26,8 @@ pub ReachError is Shown {
 // Reads a drawing of the grid, with a line for each row and a mark for each square.
 pub fn parse(text: Str) -> Reach {
   var columns: Size = 0, efforts = List<Effort?>()
-  for index, line in text.trim_prefix("\u{feff}").lines() {
+  plain = text.trim_prefix("\u{feff}").replace("\r\n", "\n")
+  for index, line in unicode.split_where(plain, c => is_line_break(c)) {
     (drawing, _) = line.cut('#')
     marks = unicode.words(drawing)
     if marks.is_empty() { continue }
@@ -38,6 +39,9 @@ pub fn parse(text: Str) -> Reach {
   if efforts.all(effort => effort is none) { fail ReachError.nothing_in_reach }
   Reach { columns, efforts }
 }
+
+// `Str.lines` only splits at LF, and the others would then pass for spaces within one row.
+fn is_line_break(c: Char) -> Bool { c is '\n'..='\r' | '\u{85}' | '\u{2028}' | '\u{2029}' }
 
 fn parse_mark(mark: Str, line: Int) -> Effort? {
   if mark is "x" | "X" { return none }
