@@ -339,6 +339,14 @@ test "a link keeps to the word that it borrowed from, and a change is reported" 
   })
 }
 
+test "a topic's capitals can be corrected in a later run" with scenarios {
+  with_tool(() => {
+    _ = run_on(["happy,fEELINGS,1,5,,😀"], "--turns 1")
+    expect run_on([happy], "--turns 1").starts_with("Kept 1 word in place from the last run\nstage")
+    expect first_link() == "Feelings 😀 page 2"
+  })
+}
+
 test "a picture that's lost or gained is reported" with scenarios {
   with_tool(() => {
     _ = run_on([happy], "--turns 1")
