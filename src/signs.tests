@@ -1,6 +1,7 @@
-import ./planner
+import ./kept
+import ./planner { Refusal }
 import ./reach
-import ./samples { topic_of }
+import ./samples { Efforts, Few, Samples, reach_of, topic_of, words_of }
 import ./vocabulary { Word }
 
 test "a topic's pages are numbered, and share its color" {
@@ -19,4 +20,27 @@ test "a link has the first picture of the earliest stage behind it" {
     Word { text: "bread", topic: "Food", frequency: 5, picture: "B" },
   ]
   expect for_pages(planner.lay_out(words, reach.parse("1 1 1 1 1"), 1))[1].picture == "A"
+}
+
+test "after a later run, a topic's pages spell it as the list now does" (
+  samples: Samples,
+  efforts: Efforts,
+  taught: Few,
+  respelled: Few,
+) {
+  var words = words_of(samples), grid = reach_of(efforts)
+  earlier = planner.lay_out(words, grid, 2) catch Refusal(_) { return }
+  for index, edit word in words {
+    if index % respelled == 0 { word.topic = word.topic.map(name => name.lower_ascii()) }
+  }
+
+  staying = kept.keep(earlier, taught, words, grid, 2)
+  layout = planner.lay_out(words, grid, 2, staying) catch Refusal(_) { return }
+  page_signs = for_pages(layout)
+  for entry in layout.plan.entries {
+    if entry.place.page == 0 or entry.word.topic is none { continue }
+    name = page_signs[entry.place.page].title.cut(' ').0
+    expect topic_key(name) == topic_key(entry.word.topic)
+    expect words.any(word => word.topic == name and not word.is_urgent)
+  }
 }
