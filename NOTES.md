@@ -29,7 +29,7 @@
 - Squares that are equally easy are filled in reading order.
 - Pages are numbered in the order that the stages need them, so a book grows at the back. Words that are added in a later run can leave gaps in an early book's page numbers.
 - A topic that can't fit behind one link within the limit gets several, such as Food and Food 2. Topics only share a page when the book is a single board, as with `--turns 0`.
-- Capitals don't tell words or topics apart. A word may be in two topics, but not twice in one, and an urgent word is listed only once.
+- Capitals don't tell words or topics apart. A word may be in two topics, but not twice in one, and an urgent word is listed only once. A page keeps its topic's capitals until no row has them, and then takes the first row's.
 - Spaces around a cell are ignored, and a run of them inside it counts as one, except in a picture file's name.
 - A picture counts as a file's name if it ends in a dot and three or more letters. Anything else is printed as a symbol, so `cup` without its `.png` prints as those letters.
 - A stage that introduces no word has no book, and a run removes the book of a stage that has gone.

@@ -1,5 +1,5 @@
 // How each page is known to the people who use it, on the page and on the link that leads there.
-import ./layout { Layout }
+import ./layout { Entry, Layout }
 import ./links
 import ./vocabulary { topic_key }
 
@@ -8,16 +8,38 @@ pub data Sign { title: Text, topic_number: Size, picture: Text? }
 
 pub fn for_pages(layout: Layout) -> List<Sign> {
   lenders = links.lenders(layout)
+  spellings = spellings_by_topic(layout)
   var signs = List<Sign>(), topics = Map<Text?, (Size, Int)>()
   for number, page in layout.plan.pages {
     next_number = topics.size
     edit seen = topics.get_or_insert(topic_key(page.topic), (next_number, 0))
     seen.1 += 1
     picture = lenders[number]?.picture
-    signs.push(Sign { title: title(page.topic, seen.1), topic_number: seen.0, picture })
+    topic = page.topic.map(name => as_listed(name, spellings))
+    signs.push(Sign { title: title(topic, seen.1), topic_number: seen.0, picture })
   }
 
   signs
+}
+
+// The ways that the list writes each topic, by `topic_key`.
+type Spellings = Map<Text?, List<Text>>
+
+fn spellings_by_topic(layout: Layout) -> Spellings {
+  var spellings: Spellings = Map()
+  for Entry { word, .. } in layout.plan.entries {
+    if not word.is_urgent and word.topic is some(name) {
+      spellings.get_or_insert(topic_key(name), []).push_unique(name)
+    }
+  }
+
+  spellings
+}
+
+// A kept page has its topic as an earlier list wrote it. That stays unless no row has it now.
+fn as_listed(name: Str, spellings: Spellings) -> Text {
+  listed = spellings.get(topic_key(name)) else return name
+  if listed.any(spelling => spelling == name) { name } else { listed[0] }
 }
 
 // `count` is 1 for a topic's first page.
