@@ -159,6 +159,22 @@ fn changed_pictures(earlier: Layout, words: [Word]) -> List<Size>? {
   links.with_changed_pictures(layout, kept.links).map(link => link.page)
 }
 
+test "a repeated run leaves the pictures, where a topic goes on from a kept page and a new link" {
+  var words = [
+    Word { text: "want", stage: 2, picture: "W" },
+    Word { text: "rice", topic: "Food", stage: 2 },
+    Word { text: "soup", topic: "Food", stage: 2 },
+    Word { text: "cake", topic: "Food", stage: 2, picture: "C" },
+    Word { text: "kite", topic: "Play", stage: 2 },
+    Word { text: "fish", topic: "Food", stage: 2 },
+    Word { text: "milk", topic: "Food" },
+    Word { text: "ball", topic: "Play" },
+  ]
+  earlier = lay_out(words, reach.parse("1 2 3"), 2)
+  for edit word in words { word.stage = 2 }
+  expect changed_pictures(grown(earlier, 1, words), words) == some([])
+}
+
 type Restaged { is_core: Bool, has_picture: Bool, was: Few, now: Few }
 type RestagedWords = List<Restaged> where 5 <= it.size <= 16
 
