@@ -200,6 +200,34 @@ test "which links' pictures change doesn't depend on the order of the rows" (
   }
 }
 
+type Crowded { topic: Few, has_picture: Bool }
+type CrowdedWords = List<Crowded> where 6 <= it.size <= 12
+
+// Every word ends up in one stage, so they all tie, and any of them can become a lender.
+test "a repeated run changes no picture, whatever the order of the rows" (
+  crowded: CrowdedWords,
+  seed: u64,
+) {
+  var words = List.filled_by(crowded.size, index => Word {
+    text: "w{index}",
+    topic: if crowded[index].topic == 4 { "Play" } else { "Food" },
+    picture: if crowded[index].has_picture { "*{index}" } else { none },
+  })
+
+  var rng = random.new(seed), row = reach.parse(each("1 2 3", "1 2 3 4"))
+  for taught in 1..=3 {
+    for index, edit word in words {
+      word.stage = if index < taught { 1 } else { 2 }
+    }
+
+    earlier = lay_out(words, row, 2) catch Refusal(_) { return }
+    for edit word in words { word.stage = 2 }
+    first = grown(earlier, 1, words) catch Refusal(_) { return }
+    rng.shuffle(edit words)
+    expect changed_pictures(first, words) == some([])
+  }
+}
+
 test "where the rows can't settle a tie, new namesakes go by their topics" {
   words = [Word { text: "orange", topic: "Food" }, Word { text: "orange", topic: "Colors" }]
   kept = Kept { tie_ranks: Map() }
