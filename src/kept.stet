@@ -126,7 +126,7 @@ pub fn keep(earlier: Layout, taught: Int, words: [Word], reach: Reach, max_turns
   home_square = if last_page > 0 { earlier.plan.home_square } else { none }
   learned = links.learned_in(earlier, word_pages)
   is_at_stake = may_tie_change_picture(earlier, words, staying, learned)
-  tie_ranks = if is_at_stake { ranks_by_place(earlier, last_page) } else { none }
+  tie_ranks = if is_at_stake { ranks_by_place(earlier) } else { none }
   kept = Kept { pages, home_square, words: staying, links: learned, tie_ranks, dropped }
   refuse_new_limits(earlier, kept, reach, max_turns)
   kept
@@ -153,14 +153,9 @@ fn may_tie_change_picture(
     and freed.any(word => word.stage <= stage)
 }
 
-// Ranks the words in the order that the planner would fill their places, with the kept pages first.
-fn ranks_by_place(earlier: Layout, last_kept_page: Size) -> Map<WordKey, Size> {
-  ranked = earlier.plan.entries.sorted_by(entry => {
-    Place { page, square } = entry.place
-    effort = earlier.plan.reach.efforts[square] else panic("a layout's words are in reach")
-    (page > last_kept_page, earlier.boards[page].turns, page, effort, square)
-  })
-
+// Ranks the words by where the last run put them.
+fn ranks_by_place(earlier: Layout) -> Map<WordKey, Size> {
+  ranked = earlier.plan.entries.sorted_by(entry => entry.place.order(earlier.plan.reach))
   var ranks = Map<WordKey, Size>()
   for rank, entry in ranked { ranks[entry.word.key()] = rank }
   ranks

@@ -8,6 +8,11 @@ import ./vocabulary { Stage, Word, WordKey }
 // Pages are numbered from 0, which is the home page.
 pub data Place { page: Size, square: Size }
 
+// Sorts places by page, and then from the easiest square.
+pub fn Place.order(self, reach: Reach) -> (Size, Int, Size) {
+  (@page, reach.efforts[@square] else panic("words are only put in reach"), @square)
+}
+
 // `link` is the square on an earlier page that leads here. The home page has none.
 pub data Page { topic: Text?, link: Place? }
 

@@ -49,10 +49,12 @@ pub fn lay_out(words: [Word], reach: Reach, max_turns: u8, kept: Kept = Kept {})
   })
 
   var draft = Draft(words, max_turns, page_squares, kept.pages, free)
-  (core, topics) = by_topic(words, kept, places)
+  newcomers = unplaced(words, kept, places)
+  (core, topics) = by_topic(words, newcomers)
   if not draft.add(core, topics) { fail Refusal.no_room }
   draft.bring_frequent_words_nearer()
   pages = kept.pages + draft.finish(edit places)
+  if kept.tie_ranks is not none { restore_ties(words, newcomers, reach, edit places) }
 
   entries = List.filled_by(words.size, index => {
     word = words[index]
@@ -118,10 +120,26 @@ fn unplaced(words: [Word], kept: Kept, places: [Place?]) -> List<Size> {
     .sorted_by(index => (-words[index].frequency, words[index].stage))
 }
 
-// Sorts the words that have no place yet into the core words and each topic's.
-fn by_topic(words: [Word], kept: Kept, places: [Place?]) -> (List<Size>, List<(Text, List<Size>)>) {
+// Words that tie can trade places without changing anything else. This deals theirs out in the
+// order that `Kept.tie_order` ranks them by, so if they're the same places, each gets its own back.
+fn restore_ties(words: [Word], newcomers: [Size], reach: Reach, edit places: List<Place?>) {
+  ties = newcomers.group_by(index => {
+    word = words[index]
+    (topic_key(word.topic), word.frequency, word.stage)
+  })
+
+  for _, tied in ties {
+    dealt = tied
+      .map(index => places[index] else panic("every word was given a place"))
+      .sorted_by(place => place.order(reach))
+    for rank, index in tied { places[index] = dealt[rank] }
+  }
+}
+
+// Sorts the newcomers into the core words and each topic's.
+fn by_topic(words: [Word], newcomers: [Size]) -> (List<Size>, List<(Text, List<Size>)>) {
   var core = List<Size>(), topics = Map<Text?, (Text, List<Size>)>()
-  for index in unplaced(words, kept, places) {
+  for index in newcomers {
     if words[index].topic is some(name) {
       topics.get_or_insert(topic_key(name), (name, [])).1.push(index)
     } else {
