@@ -61,12 +61,12 @@ The check also sees that a link only borrows its picture from a word that's behi
 - Unless it's given `--taught 0`, a run keeps to the layout that it read back. A taught word that's still listed has the page and square that it had, on a grid of the same size. The links that lead to it, and the way home, are where they were.
 - No layout is saved in which a taught word has changed its topic or urgency. That's judged by spelling: the word's row has gone, and one with its spelling is new.
 - If a later run is repeated on the same files, no word moves that it kept, or that the list has in a taught stage.
-- A run prints its report of changes before it saves anything. It saves the layout before any book, and draws the books from that layout.
+- A run prints its report of changes before it saves anything. It saves the layout, and only then hands that same layout on to be drawn.
 
 The claims are in `src/promises.stet`, `src/rerun.stet`, `src/shelf.stet` and `run` in `src/main.stet`.
 
 ### Where the proofs stop
-- They're about the layout. They start from the words and the reach as they were read, and end before the HTML is drawn.
+- They're about the layout. They start from the words and the reach as they were read, and end before the books are drawn, written or removed.
 - They'd all hold if every run were refused. That good input is accepted is only tested.
 - They take it that nothing else changes layout.json between runs. An edit that leaves a layout which passes the check isn't noticed, and the next run keeps to the edited one.
 - They don't show that a run can't crash or hang. In particular, the proof of reading back assumes that the check finishes.
@@ -80,6 +80,7 @@ The claims are in `src/promises.stet`, `src/rerun.stet`, `src/shelf.stet` and `r
 - That a link isn't printed before any word behind it.
 - Which word a link borrows its picture from. That includes keeping it whatever the order of the rows, and in folders that an older version made.
 - What the report says.
+- That writing the books, and removing old ones, leaves layout.json and your other files alone.
 - That a refused run leaves the books as they were, that one which is cut short can be run again, and that two at once take turns.
 
 ### Not tested
