@@ -1,9 +1,6 @@
 # Notes
 
 ## Open questions
-- **May the order of the rows pick a link's next picture?** When a link loses its word, or had no picture, it takes the first-listed word, as the ticket's rule says. So rule 10 is read as: row order never causes a change, though it can decide what the picture changes to, and which of two new words gets behind a link that has none.
-- **Should `--taught` hold on to an untaught word that a learned link borrows from?** It doesn't. That word is laid out afresh like any other, so more frequent words can push it from behind the link. The picture then changes, and that's reported. Rarely, just repeating a command does it, if the run before added a word to a taught stage. Holding that word in place would stop both, and might cost a more frequent word its square.
-- **Is a picture file with new contents a changed picture, under rule 10?** It isn't today. Pictures are compared by their emoji or file name, so a file that's replaced under the same name changes the link with no report. Saving a checksum of each file would catch it.
 - **Should a topic that's taken off the list free its link's square?** It doesn't, unless its pages come after every kept word's, since pages keep their numbers. The square stays blank, so on a full home page a new topic is refused, and only `--taught 0` gets it in. A new topic could take over the empty page and its link.
 - **Should taking taught words off need the teacher's say-so?** It doesn't. A run on the wrong list, or on one that was cut short, reports them and forgets their places, so going back to the right list lays them out afresh. It could refuse without a flag, or remember them.
 - **Should "No longer in the books" name the topic?** If orange is taken off Food and stays in Colors, it says "No longer in the books: orange". It could say "orange (Food)".
@@ -30,6 +27,8 @@
 - A topic that needs every turn gets its link on the home page however rare its words are, even if that puts a core word behind "More words".
 - A link ranks by the total frequency of the words behind it, and is printed once one of them has been introduced.
 - A link has the same picture in every book, even one that's too early for the word that it borrows from.
+- The order of the rows may decide what a link's picture changes to, but never that it changes.
+- `--taught` frees an untaught word even if a learned link borrows from it. If that changes the link's picture, it's reported. Rarely, just repeating a command does it, if the run before added a word to a taught stage.
 - A link with no kept word behind it chooses its picture afresh, and that isn't reported.
 - Words that tie in frequency and stage are placed in the order of their rows. But when `--taught` frees a word that a learned link borrows from, or one that could decide whether such a link gains a picture, ties go by the last run's places, and then by spelling.
 - Squares that are equally easy are filled in reading order.

@@ -40,6 +40,8 @@ A link borrows the picture of the first-listed word that has one, among those of
 
     The picture on the link to page 2 has changed
 
+**Replacing a picture file's contents isn't reported,** since a picture is known by its emoji or its file name. The books just show the new one. To be told, give the new file another name.
+
 The exit code is 1 if the input is refused, and 2 for a wrong command line or a file that can't be read or written.
 
 ## How sure it is
