@@ -339,6 +339,20 @@ test "a link keeps to the word that it borrowed from, and a change is reported" 
   })
 }
 
+test "a word that has gone is reported with the topic that it had" with scenarios {
+  with_tool(() => {
+    color = "orange,Colors,1,3,,"
+    _ = run_on(["orange,Food,1,5,,", color, "go,,1,1,,", "stop,Play,1,1,yes,"], "--turns 1")
+    expect run_on([color], "--turns 1") == report([
+      "Kept 1 word in place from the last run",
+      "No longer in the books: orange (Food)",
+      "No longer in the books: go (no topic)",
+      "No longer in the books: stop (no topic)",
+      "stage-1.html: 1 word on 2 pages, within 1 turn",
+    ])
+  })
+}
+
 test "a topic's capitals can be corrected in a later run" with scenarios {
   with_tool(() => {
     _ = run_on(["happy,fEELINGS,1,5,,😀"], "--turns 1")
