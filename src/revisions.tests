@@ -94,13 +94,18 @@ fn is_repeat(word: Word, other: Word) -> Bool {
     and (word.is_urgent or other.is_urgent or identity(word) == identity(other))
 }
 
+fn with_topic(word: Word) -> Text {
+  if word.topic is some(name) and not word.is_urgent { return "{word.text} ({name})" }
+  "{word.text} (no topic)"
+}
+
 pub fn row_of(word: Word) -> Text {
   Word { text, topic, stage, frequency, is_urgent, picture } = word
   "{text},{topic else ""},{stage},{frequency},{is_urgent},{picture else ""}"
 }
 
 // `stages` are all that the word has had since it was last laid out afresh.
-type Known { text: Text, spot: Spot, stages: List<Int> }
+type Known { word: Word, spot: Spot, stages: List<Int> }
 
 // `lenders` has the word whose picture is on each link, by the page that it leads to.
 pub type Pupil { words: Map<Identity, Known> = Map(), lenders: Map<Int, Word> = Map() }
@@ -136,9 +141,9 @@ pub fn Pupil.receive(
   for word in words {
     @words[identity(word)] = if learned.get(identity(word)) is some(before) {
       expect book.get(before.spot) == printed(word)
-      Known { text: word.text, spot: before.spot, stages: before.stages + [word.stage] }
+      Known { word, spot: before.spot, stages: before.stages + [word.stage] }
     } else {
-      Known { text: word.text, spot: new_spot(book, word, taken), stages: [word.stage] }
+      Known { word, spot: new_spot(book, word, taken), stages: [word.stage] }
     }
   }
 
@@ -148,7 +153,9 @@ pub fn Pupil.receive(
   }
 
   for key, known in learned {
-    if not @words.has(key) { lines.push("No longer in the books: {known.text}") }
+    if not @words.has(key) {
+      lines.push("No longer in the books: {with_topic(known.word)}")
+    }
   }
 
   learned_lenders = replace(edit @lenders, Map())
