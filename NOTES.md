@@ -3,7 +3,6 @@
 ## Open questions
 - **Should a topic that's taken off the list free its link's square?** It doesn't, unless its pages come after every kept word's, since pages keep their numbers. The square stays blank, so on a full home page a new topic is refused, and only `--taught 0` gets it in. A new topic could take over the empty page and its link.
 - **Should taking taught words off need the teacher's say-so?** It doesn't. A run on the wrong list, or on one that was cut short, reports them and forgets their places, so going back to the right list lays them out afresh. It could refuse without a flag, or remember them.
-- **Should "No longer in the books" name the topic?** If orange is taken off Food and stays in Colors, it says "No longer in the books: orange". It could say "orange (Food)".
 - **What should a topic's second page be called if another topic has that name?** With the topics Food and Food 2, two links can both read "Food 2", and only the page numbers on them and in the word finder tell them apart. Renaming either would change books that are in use.
 
 ## Rules that must always hold
@@ -39,7 +38,8 @@
 - A picture counts as a file's name if it ends in a dot and three or more letters. Anything else is printed as a symbol, so `cup` without its `.png` prints as those letters.
 - A stage that introduces no word has no book, and a run removes the book of a stage that has gone.
 - A taught word that's taken off the list is reported, and its square may go to another word. It isn't remembered after that run. A change of spelling counts as one word taken off and another added.
-- A taught word's spelling can't leave one topic and be new in another in the same run. If it was in both already, either can be taken off, and that's reported as "No longer in the books" though the other stays.
+- A taught word's spelling can't leave one topic and be new in another in the same run. If it was in both already, either can be taken off.
+- A word that has gone is named with the topic that its row had, as in "No longer in the books: orange (Food)". A core or urgent word gets "(no topic)".
 - What's kept, what has gone and which pictures change are printed before anything is saved. So a run that then fails has printed them too, and one that can't print them saves nothing.
 - `--taught` goes by the stages that a word had in earlier runs. One that this run's list first brings forward to a taught stage is laid out afresh, and kept from then on.
 - `--taught` is refused if there was no last run, unless it's 0.

@@ -15,7 +15,7 @@ pub data Kept {
   words: Map<WordKey, KeptWord> = Map(),
   links: List<LearnedLink> = [],
   tie_ranks: Map<WordKey, Size>? = none,  // See `Kept.tie_order`.
-  dropped: List<Text> = [],               // Taught words that the list no longer has.
+  dropped: List<Word> = [],               // Taught words that the list no longer has.
 }
 
 pub type Conflict =
@@ -93,27 +93,27 @@ pub fn keep(earlier: Layout, taught: Int, words: [Word], reach: Reach, max_turns
   claim if succeeds {
     every entry in earlier.plan.entries {
       if entry.earliest_stage() <= taught {
-        result.words.has(entry.word.key()) or result.dropped.has(entry.word.text)
+        result.words.has(entry.word.key()) or result.dropped.has(entry.word)
       }
     }
   }
 
   listed = Set.of(words.map(word => word.key()))
-  var staying = Map<WordKey, KeptWord>(), dropped = List<Text>()
+  var staying = Map<WordKey, KeptWord>(), dropped = List<Word>()
   for entry in earlier.plan.entries {
     if entry.earliest_stage() > taught { continue }
     key = entry.word.key()
     if listed.has(key) {
       staying[key] = KeptWord { place: entry.place, earliest_stage: entry.earliest_stage() }
     } else {
-      dropped.push(entry.word.text)
+      dropped.push(entry.word)
     }
   }
 
   refuse_moves(earlier, words, dropped)
   prove every entry in earlier.plan.entries {
     if entry.earliest_stage() <= taught and entry.word.key() returns key {
-      listed.has(key) or dropped.has(entry.word.text)
+      listed.has(key) or dropped.has(entry.word)
     }
   }
 
@@ -162,11 +162,11 @@ fn ranks_by_place(earlier: Layout) -> Map<WordKey, Size> {
 }
 
 // A word that's dropped from one topic and new in another is the same word to the pupil.
-fn refuse_moves(earlier: Layout, words: [Word], dropped: [Text]) {
+fn refuse_moves(earlier: Layout, words: [Word], dropped: [Word]) {
   claim if succeeds {
-    every text in dropped {
+    every gone in dropped {
       every word in words {
-        if word.key().spelling == unicode.name_key(text) {
+        if word.key().spelling == unicode.name_key(gone.text) {
           earlier.plan.entries.any(entry => entry.word.key() == word.key())
         }
       }
@@ -174,7 +174,7 @@ fn refuse_moves(earlier: Layout, words: [Word], dropped: [Text]) {
   }
 
   known = Set.of(earlier.plan.entries.map(entry => entry.word.key()))
-  spellings = Set.of(dropped.map(text => unicode.name_key(text)))
+  spellings = Set.of(dropped.map(gone => unicode.name_key(gone.text)))
   for word in words {
     if spellings.has(word.key().spelling) and not known.has(word.key()) {
       fail Conflict.word_would_move(word.text)

@@ -62,7 +62,7 @@ test "a change that would move a taught word is refused" {
 test "a word that's left out is reported, and frees its square" {
   earlier = lay_out([Word { text: "tee" }, Word { text: "jam" }], grid(), 0)
   words = [Word { text: "JAM", frequency: 9 }, Word { text: "tea" }]
-  expect keep(earlier, 1, words, grid(), 0).dropped == ["tee"]
+  expect keep(earlier, 1, words, grid(), 0).dropped == [Word { text: "tee" }]
   expect places(grown(earlier, 1, words)) == [(0, 1), (0, 0)]
 }
 

@@ -132,7 +132,7 @@ fn print_changes(layout: Layout, staying: Kept) {
   }
 
   for word in staying.dropped {
-    lines.add("No longer in the books: {printf.replace_control_chars(word)}\n")
+    lines.add("No longer in the books: {printf.replace_control_chars(word.with_topic())}\n")
   }
 
   for link in links.with_changed_pictures(layout, staying.links) {

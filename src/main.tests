@@ -192,7 +192,7 @@ test "a stage that has gone loses its book, and other files are left alone" with
     expect run_command(make).exit_code == 0
     write_file("books/stage-3 notes.html", "mine")
     write_file("words.csv", list.replace("ball,Play,3,2", ""))
-    expect run_command(make).stdout.contains("No longer in the books: ball\n")
+    expect run_command(make).stdout.contains("No longer in the books: ball (Play)\n")
     expect read_file("books/stage-3.html") is none
     expect read_file("books/stage-3 notes.html") == "mine"
   })
@@ -329,7 +329,7 @@ test "a link keeps to the word that it borrowed from, and a change is reported" 
       == report([kept_two, "stage-1.html: 3 words on 2 pages, within 1 turn"])
     expect first_link() == "Feelings 😀 page 2"
     expect run_on([afraid, angry], "--turns 1")
-      == report([kept_two, "No longer in the books: happy", picture_changed, two_words])
+      == report([kept_two, "No longer in the books: happy (Feelings)", picture_changed, two_words])
     expect first_link() == "Feelings 😨 page 2"
     expect run_on([angry, "afraid,Feelings,1,9,,😱"], "--turns 1")
       == report([kept_two, picture_changed, two_words])
@@ -449,7 +449,7 @@ test "a changed picture is reported even if the run is cut short" with scenarios
     expect stopped.exit_code == 2 and first_link() == "Feelings 😠 page 2"
     main_host().edit_disk(disk => { disk.denied = [] })
     expect (stopped.stdout + run_on([angry], "--turns 1")).count(
-      "No longer in the books: happy\n{picture_changed}\n"
+      "No longer in the books: happy (Feelings)\n{picture_changed}\n"
     ) == 1
   })
 }

@@ -39,6 +39,11 @@ pub fn Word.key(self) -> WordKey {
   WordKey { spelling: unicode.name_key(@text), topic, is_urgent: @is_urgent }
 }
 
+// Names the word for the teacher, in a way that tells it from a namesake.
+pub fn Word.with_topic(self) -> Text {
+  if @topic is some(name) and not @is_urgent { "{@text} ({name})" } else { "{@text} (no topic)" }
+}
+
 pub type Mistake =
   | not_csv(Text)
   | missing_column(Text)
