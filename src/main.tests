@@ -90,6 +90,32 @@ test "the example's books and word finder agree with its list" with scenarios {
   })
 }
 
+fn example_up_to(stage: Int) -> Text {
+  rows = vocabulary.parse(example_words).filter(word => word.stage <= stage)
+  headings + rows.map(word => row_of(word)).join("\n")
+}
+
+test "an old list is refused, so going back to the full one moves nothing" with scenarios {
+  with_tool(() => {
+    make_example = "words.csv reach.txt --turns 2 --out books"
+    write_file("reach.txt", example_reach)
+    for stage in 1..=3 {
+      write_file("words.csv", example_up_to(stage))
+      expect run_command(make_example).exit_code == 0
+    }
+
+    before = folder_contents()
+    write_file("words.csv", example_up_to(1))
+    expect run_command(make_example) == refused(
+      "this list takes 61 taught words out of the books: I (no topic), you (no topic), go (no topic), like (no topic), look (no topic), and 56 more. If you mean that, add --drop"
+    )
+    expect folder_contents() == before
+    write_file("words.csv", example_words)
+    expect run_command(make_example).stdout.starts_with("Kept 80 words in place")
+    expect folder_contents() == before
+  })
+}
+
 test "a mistake in a file is reported with its line" with scenarios {
   with_tool(() => {
     write_file("reach.txt", "1 2\n3\n")
