@@ -1,4 +1,4 @@
-// boards WORDS REACH --turns N --out FOLDER [--pictures FOLDER] [--taught STAGE]
+// boards WORDS REACH --turns N --out FOLDER [--pictures FOLDER] [--taught STAGE] [--drop]
 import cli
 import io
 import printf
@@ -26,6 +26,7 @@ data Options {
   pictures: cli.File?,  // the folder of the picture files that WORDS names
   // the last stage that the pupil has used. Later words may move from where the last run put them
   taught: Taught?,
+  drop: Bool,  // let taught words that WORDS no longer has go out of the books
 }
 
 type Taught = Int where it >= 0
@@ -181,6 +182,15 @@ fn run(options: Options) {
       from == to
         and (found is not some(earlier)
           or rerun.keeps_to(earlier, saved, options.taught else Int.max_value()))
+    }
+  }
+
+  // No taught word goes out of the books unless the teacher says so.
+  claim before shelf.save(to, saved, _) {
+    options.drop or options.taught == 0 or any shelf.load(from) returned found {
+      from == to
+        and (found is not some(earlier)
+          or rerun.has_taught_words(earlier, saved, options.taught else Int.max_value()))
     }
   }
 

@@ -524,7 +524,7 @@ table SmallGrid | drawing: Str {
 }
 
 // A run that's refused has to leave the folder as it was.
-fn make_books(words: [Word], taught: Int?) -> CommandResult {
+fn make_books(words: [Word], taught: Int?, flag: Str = "") -> CommandResult {
   write_file("words.csv", headings + words.map(word => row_of(word)).join("\n"))
   for name in words.filter_map(word => word.picture).filter(name => name.ends_with(".gif")) {
     write_file("art/{name}", gif_named(name))
@@ -532,7 +532,7 @@ fn make_books(words: [Word], taught: Int?) -> CommandResult {
 
   before = folder_contents()
   option = if taught is some(stage) { "--taught {stage}" } else { "" }
-  outcome = run_command("words.csv reach.txt --turns 3 --out books --pictures art {option}")
+  outcome = run_command("words.csv reach.txt --turns 3 --out books --pictures art {option} {flag}")
   if outcome.exit_code != 0 { expect folder_contents() == before }
   outcome
 }
@@ -553,6 +553,17 @@ fn check_run(
   papers = read_binder(small.drawing)
   changes = pupil.receive(papers.last_book(), words, taught)
   expect outcome.stdout == report(changes + papers.check(words, pupil.spots(), 3))
+}
+
+fn needs_drop(lost: [Text]) -> CommandResult {
+  count = if lost.size == 1 { "1 taught word" } else { "{lost.size} taught words" }
+  names = if lost.size <= 5 {
+    lost.join(", ")
+  } else {
+    "{lost[..5].join(", ")}, and {lost.size - 5} more"
+  }
+
+  refused("this list takes {count} out of the books: {names}. If you mean that, add --drop")
 }
 
 test "later runs keep all that the pupil has learned, and nothing else" (
@@ -576,7 +587,15 @@ test "later runs keep all that the pupil has learned, and nothing else" (
         words[row].text.add("r{round}")
       }
 
-      outcome = make_books(words, revision.taught)
+      // A run that would lose a learned word needs --drop, but any other refusal comes first.
+      var outcome = make_books(words, revision.taught)
+      lost = pupil.lost(words, revision.taught)
+      flag = if lost.is_empty() { "" } else { "--drop" }
+      if not lost.is_empty() {
+        unasked = replace(edit outcome, make_books(words, revision.taught, flag))
+        expect unasked == if outcome.exit_code == 0 { needs_drop(lost) } else { outcome }
+      }
+
       if outcome.exit_code != 0 {
         expect outcome.exit_code == 1
         expect ["the words don't fit", "urgent word"].any(reason => outcome.stderr.contains(reason))
@@ -588,7 +607,13 @@ test "later runs keep all that the pupil has learned, and nothing else" (
 
       // A command that has worked once can't be refused the second time.
       if revision.is_repeated {
-        check_run(make_books(words, revision.taught), edit pupil, words, revision.taught, small)
+        check_run(
+          make_books(words, revision.taught, flag),
+          edit pupil,
+          words,
+          revision.taught,
+          small,
+        )
       }
     }
   })

@@ -31,6 +31,13 @@ spec fn keeps_topics(earlier: Layout, later: Layout, taught: Int) -> Bool {
   }
 }
 
+// `main.run` claims this too, unless it's given `--drop`.
+pub spec fn has_taught_words(earlier: Layout, later: Layout, taught: Int) -> Bool {
+  every was in earlier.plan.entries {
+    if was.earliest_stage() <= taught { has_key(later, was.word.key()) }
+  }
+}
+
 spec fn has_key(layout: Layout, key: WordKey) -> Bool {
   any entry in layout.plan.entries { entry.word.key() == key }
 }

@@ -126,6 +126,13 @@ pub fn Pupil.moved_row(self, words: [Word], taught: Taught?) -> Size? {
   })
 }
 
+// Names the learned words that the list no longer has.
+pub fn Pupil.lost(self, words: [Word], taught: Taught?) -> List<Text> {
+  @learned(taught).filter_map((key, known) => {
+    if words.any(word => identity(word) == key) { none } else { with_topic(known.word) }
+  })
+}
+
 // Checks a run's last book against what had been learned, and then learns it. Returns the lines
 // that the run should have printed before the stages.
 pub fn Pupil.receive(
@@ -134,7 +141,7 @@ pub fn Pupil.receive(
   words: [Word],
   taught: Taught?,
 ) -> List<Text> {
-  learned = @learned(taught)
+  (learned, lost) = (@learned(taught), @lost(words, taught))
   kept = words.filter(word => learned.has(identity(word)))
   taken = kept.map(word => learned[identity(word)].spot)
   @words = Map()
@@ -152,11 +159,7 @@ pub fn Pupil.receive(
     lines.push("Kept {kept.size.with_noun("word", "words")} in place from the last run")
   }
 
-  for key, known in learned {
-    if not @words.has(key) {
-      lines.push("No longer in the books: {with_topic(known.word)}")
-    }
-  }
+  for name in lost { lines.push("No longer in the books: {name}") }
 
   learned_lenders = replace(edit @lenders, Map())
   for page in book.values().filter_map(text => destination(text)).filter(n => n > 1).sorted() {
