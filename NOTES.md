@@ -2,7 +2,6 @@
 
 ## Open questions
 - **Should a topic that's taken off the list free its link's square?** It doesn't, unless its pages come after every kept word's, since pages keep their numbers. The square stays blank, so on a full home page a new topic is refused, and only `--taught 0` gets it in. A new topic could take over the empty page and its link.
-- **Should taking taught words off need the teacher's say-so?** It doesn't. A run on the wrong list, or on one that was cut short, reports them and forgets their places, so going back to the right list lays them out afresh. It could refuse without a flag, or remember them.
 - **What should a topic's second page be called if another topic has that name?** With the topics Food and Food 2, two links can both read "Food 2", and only the page numbers on them and in the word finder tell them apart. Renaming either would change books that are in use.
 
 ## Rules that must always hold
@@ -16,6 +15,7 @@
 8. A later run keeps the places of the taught words, or is refused.
 9. Running the same command again on the same files never moves a taught word.
 10. The order of my rows never changes the picture on a link that my pupil has learned, and I'm told whenever such a picture does change.
+11. A taught word's place is never forgotten unless I give `--drop` or `--taught 0`.
 
 ## Other rules
 - Page turns count from page 1, the home page. Going back to it after a word isn't counted.
@@ -37,7 +37,8 @@
 - Spaces around a cell are ignored, and a run of them inside it counts as one, except in a picture file's name.
 - A picture counts as a file's name if it ends in a dot and three or more letters. Anything else is printed as a symbol, so `cup` without its `.png` prints as those letters.
 - A stage that introduces no word has no book, and a run removes the book of a stage that has gone.
-- A taught word that's taken off the list is reported, and its square may go to another word. It isn't remembered after that run. A change of spelling counts as one word taken off and another added.
+- A change of spelling counts as one word taken off and another added, so a taught word's needs `--drop`.
+- The refusal that asks for `--drop` comes after all the others. It names five words at most, in the order of the last run's rows.
 - A taught word's spelling can't leave one topic and be new in another in the same run. If it was in both already, either can be taken off.
 - A word that has gone is named with the topic that its row had, as in "No longer in the books: orange (Food)". A core or urgent word gets "(no topic)".
 - What's kept, what has gone and which pictures change are printed before anything is saved. So a run that then fails has printed them too, and one that can't print them saves nothing.

@@ -32,7 +32,11 @@
 ## Changing the list later
 Run it again with the same `--out` folder. The file `layout.json` there remembers every place, so new words only get squares that are free, and a change that would move a word is refused. Then print the pupil's book again.
 
-If only some stages have been taught, say so, and the later words are laid out afresh around them. A word counts by the earliest stage that it has had since it was last laid out afresh, so a taught word that you put off keeps its place, and is shown from its new stage. `--taught 0` starts over, for pictures too, which is what you want while you're still trying things out.
+A list that would take a taught word out of the books is refused too, in case it's the wrong list. If you mean it, add `--drop`. Each such word is then reported, its place is forgotten, and its square may go to another word.
+
+    No longer in the books: orange (Food)
+
+If only some stages have been taught, say so, and the later words are laid out afresh around them, or taken off with no need for `--drop`. A word counts by the earliest stage that it has had since it was last laid out afresh, so a taught word that you put off keeps its place, and is shown from its new stage. `--taught 0` starts over, for pictures too, which is what you want while you're still trying things out.
 
     tmp/boards example/words.csv example/reach.txt --turns 2 --out tmp/books --taught 1
 
@@ -61,6 +65,7 @@ The check also sees that a link only borrows its picture from a word that's behi
 - A run that succeeds saves one layout, in the `--out` folder. It has exactly the words, the reach and the limit on turns that were read.
 - A saved layout reads back the same, and isn't called damaged. A run only goes ahead as the first if layout.json is missing, or with `--taught 0`.
 - Unless it's given `--taught 0`, a run keeps to the layout that it read back. A taught word that's still listed has the page and square that it had, on a grid of the same size. The links that lead to it, and the way home, are where they were.
+- Unless it's given `--drop` or `--taught 0`, the layout that a run saves has every taught word of the one that it read back.
 - No layout is saved in which a taught word has changed its topic or urgency. That's judged by spelling: the word's row has gone, and one with its spelling is new.
 - If a later run is repeated on the same files, no word moves that it kept, or that the list has in a taught stage.
 - A run prints its report of changes before it saves anything. It saves the layout, and only then hands that same layout on to be drawn.

@@ -124,6 +124,18 @@ fn explain(refusal: Refusal, words: [Word], grid: Reach, max_turns: u8, staying:
   "{problem}. To let the words move that haven't been taught, give the pupil's stage with --taught"
 }
 
+const most_named = 5
+
+fn explain_loss(dropped: [Word]) -> Text {
+  count = dropped.size.with_noun("taught word", "taught words")
+  var names = dropped.first_items(most_named).map(word => word.with_topic()).join(", ")
+  if dropped.size > most_named {
+    names.add(", and {(dropped.size - most_named).with_commas()} more")
+  }
+
+  "this list takes {count} out of the books: {names}. If you mean that, add --drop"
+}
+
 fn print_changes(layout: Layout, staying: Kept) {
   claim if succeeds { io.write_stdout returned _ }
 
@@ -204,6 +216,10 @@ fn run(options: Options) {
   staying = read_kept(options, words, grid)
   layout = planner.lay_out(words, grid, options.turns, staying) catch refusal {
     fail Problem { message: explain(refusal, words, grid, options.turns, staying) }
+  }
+
+  if not options.drop and not staying.dropped.is_empty() {
+    fail Problem { message: explain_loss(staying.dropped) }
   }
 
   print_changes(layout, staying)

@@ -218,7 +218,7 @@ test "a stage that has gone loses its book, and other files are left alone" with
     expect run_command(make).exit_code == 0
     write_file("books/stage-3 notes.html", "mine")
     write_file("words.csv", list.replace("ball,Play,3,2", ""))
-    expect run_command(make).stdout.contains("No longer in the books: ball (Play)\n")
+    expect run_command("{make} --drop").stdout.contains("No longer in the books: ball (Play)\n")
     expect read_file("books/stage-3.html") is none
     expect read_file("books/stage-3 notes.html") == "mine"
   })
@@ -288,25 +288,36 @@ test "a run that's cut short is finished by running it again" with scenarios {
   with_tool(() => {
     expect run_command(make).exit_code == 0
     write_file("words.csv", list.replace("ball,Play,3,2", "cake,Food,1,99"))
-    check_all_or_nothing(make, reads: ["--help"])
+    check_all_or_nothing("{make} --drop", reads: ["--help"])
   })
 }
 
 test "two runs at once act as if one ran after the other" with scenarios {
   with_tool(() => {
     write_file("more.csv", list + "cake,Food,4,99\n")
-    check_concurrent(make, "more.csv reach.txt --turns 1 --out books")
+
+    // If this goes second, it takes cake out of the books, or is refused.
+    shorter = each(make, "{make} --drop")
+    check_concurrent(shorter, "more.csv reach.txt --turns 1 --out books")
   })
 }
 
 const headings = "word,topic,stage,frequency,urgent,picture\n"
 const one_row = "1 2 3 4"
 
-// Makes the books of these rows on `one_row`, and returns what the run printed.
-fn run_on(rows: [Str], options: Str) -> Text {
+// Runs the command on these rows. If it's refused, it has to leave the folder as it was.
+fn try_on(rows: [Str], options: Str, drawing: Str = one_row) -> CommandResult {
   write_file("words.csv", headings + rows.join("\n"))
-  write_file("reach.txt", one_row)
+  write_file("reach.txt", drawing)
+  before = folder_contents()
   outcome = run_command("words.csv reach.txt --out books {options}")
+  if outcome.exit_code != 0 { expect folder_contents() == before }
+  outcome
+}
+
+// Makes the books of these rows, and returns what the run printed.
+fn run_on(rows: [Str], options: Str, drawing: Str = one_row) -> Text {
+  outcome = try_on(rows, options, drawing)
   expect (outcome.exit_code, outcome.stderr) == (0, "")
   outcome.stdout
 }
@@ -354,7 +365,7 @@ test "a link keeps to the word that it borrowed from, and a change is reported" 
     expect run_on([afraid, angry, happy], "--turns 1")
       == report([kept_two, "stage-1.html: 3 words on 2 pages, within 1 turn"])
     expect first_link() == "Feelings 😀 page 2"
-    expect run_on([afraid, angry], "--turns 1")
+    expect run_on([afraid, angry], "--turns 1 --drop")
       == report([kept_two, "No longer in the books: happy (Feelings)", picture_changed, two_words])
     expect first_link() == "Feelings 😨 page 2"
     expect run_on([angry, "afraid,Feelings,1,9,,😱"], "--turns 1")
@@ -369,13 +380,56 @@ test "a word that has gone is reported with the topic that it had" with scenario
   with_tool(() => {
     color = "orange,Colors,1,3,,"
     _ = run_on(["orange,Food,1,5,,", color, "go,,1,1,,", "stop,Play,1,1,yes,"], "--turns 1")
-    expect run_on([color], "--turns 1") == report([
+    expect run_on([color], "--turns 1 --drop") == report([
       "Kept 1 word in place from the last run",
       "No longer in the books: orange (Food)",
       "No longer in the books: go (no topic)",
       "No longer in the books: stop (no topic)",
       "stage-1.html: 1 word on 2 pages, within 1 turn",
     ])
+  })
+}
+
+test "the refusal to lose taught words names five at most, even if none would stay" with scenarios {
+  with_tool(() => {
+    (count, message) = each(
+      (1, "1 taught word out of the books: a (Food)"),
+      (5, "5 taught words out of the books: a (Food), b (Food), c (Food), d (Food), e (Food)"),
+      (
+        6,
+        "6 taught words out of the books: a (Food), b (Food), c (Food), d (Food), e (Food), and 1 more",
+      ),
+    )
+    rows = ["a", "b", "c", "d", "e", "f"][..count].map(word => "{word},Food,1,1,,")
+    _ = run_on(rows.map(row => row[..]), "--turns 1")
+    expect try_on([happy], "--turns 1")
+      == refused("this list takes {message}. If you mean that, add --drop")
+  })
+}
+
+test "--drop is only needed for a taught word, and is harmless otherwise" with scenarios {
+  with_tool(() => {
+    first = run_on([happy, angry, "sad,Feelings,2,1,,"], "--turns 1 --drop")
+    before = folder_contents()
+    expect run_on([happy, angry, "sad,Feelings,2,1,,"], "--turns 1 --drop")
+      == "Kept 3 words in place from the last run\n{first}"
+    expect folder_contents() == before
+
+    // A word that's been put off is still a taught one.
+    _ = run_on([happy, "angry,Feelings,2,4,,", "sad,Feelings,2,1,,"], "--turns 1")
+    expect try_on([happy], "--turns 1 --taught 1") == needs_drop(["angry (Feelings)"])
+    expect not run_on([happy, angry], "--turns 1 --taught 1").contains("No longer")
+    expect not run_on([afraid], "--turns 1 --taught 0").contains("No longer")
+  })
+}
+
+test "any other refusal comes before the one for a lost word" with scenarios {
+  with_tool(() => {
+    _ = run_on([happy, angry], "--turns 1")
+    expect try_on([happy], "--turns 0").stderr.contains("the earlier books need --turns 1")
+    expect try_on(["happy,Moods,1,5,,"], "--turns 1").stderr.contains("\"happy\" would move")
+    crowd: List<Str> = [happy, "a,A,1,1,,", "b,B,1,1,,", "c,C,1,1,,", "d,D,1,1,,"]
+    expect try_on(crowd, "--turns 1").stderr.contains("the words don't fit with --turns 1")
   })
 }
 
@@ -471,10 +525,10 @@ test "a changed picture is reported even if the run is cut short" with scenarios
     _ = run_on([happy, angry], "--turns 1")
     write_file("words.csv", headings + angry)
     main_host().edit_disk(disk => { disk.denied = ["books/word-finder.html"] })
-    stopped = run_command(make)
+    stopped = run_command("{make} --drop")
     expect stopped.exit_code == 2 and first_link() == "Feelings 😠 page 2"
     main_host().edit_disk(disk => { disk.denied = [] })
-    expect (stopped.stdout + run_on([angry], "--turns 1")).count(
+    expect (stopped.stdout + run_on([angry], "--turns 1 --drop")).count(
       "No longer in the books: happy (Feelings)\n{picture_changed}\n"
     ) == 1
   })
@@ -499,7 +553,7 @@ test "an old folder keeps its places and its link pictures" with scenarios {
     }
 
     write_file("books/layout.json", old_plan)
-    expect run_on([happy], "--turns 1").contains(picture_changed)
+    expect run_on([happy], "--turns 1 --drop").contains(picture_changed)
   })
 }
 
