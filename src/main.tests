@@ -4,7 +4,7 @@ import server/scenarios {
   write_file,
 }
 import ./binder { Binder }
-import ./reading { Spot, gif_named, read_book, read_finder }
+import ./reading { Spot, gif_named, link_to, read_book, read_finder }
 import ./revisions { Changes, FirstWords, Pupil, Revision, Revisions, pictured_words, row_of }
 
 const list = """
@@ -113,6 +113,25 @@ test "an old list is refused, so going back to the full one moves nothing" with 
     write_file("words.csv", example_words)
     expect run_command(make_example).stdout.starts_with("Kept 80 words in place")
     expect folder_contents() == before
+  })
+}
+
+test "a new topic gets the square of one that's taken off the example" with scenarios {
+  with_tool(() => {
+    make_example = "words.csv reach.txt --turns {each(1, 2)} --out books"
+    write_file("reach.txt", example_reach)
+    write_file("words.csv", example_words)
+    expect run_command(make_example).exit_code == 0
+    before = book_at(3, example_reach)
+
+    rows = example_words.lines().filter(row => not row.contains(",Places,"))
+    write_file("words.csv", rows.join("\n") + "\ncat,Pets,2,9,,\ndog,Pets,2,8,,")
+    expect run_command("{make_example} --drop").stderr == ""
+    after = book_at(3, example_reach)
+    expect after[link_to(before, 6)].starts_with("Pets page ")
+    for spot, text in before {
+      if spot.0 != 6 and spot != link_to(before, 6) { expect after.get(spot) == text }
+    }
   })
 }
 
@@ -306,7 +325,7 @@ const headings = "word,topic,stage,frequency,urgent,picture\n"
 const one_row = "1 2 3 4"
 
 // Runs the command on these rows. If it's refused, it has to leave the folder as it was.
-fn try_on(rows: [Str], options: Str, drawing: Str = one_row) -> CommandResult {
+fn try_on(rows: [Text], options: Str, drawing: Str = one_row) -> CommandResult {
   write_file("words.csv", headings + rows.join("\n"))
   write_file("reach.txt", drawing)
   before = folder_contents()
@@ -316,7 +335,7 @@ fn try_on(rows: [Str], options: Str, drawing: Str = one_row) -> CommandResult {
 }
 
 // Makes the books of these rows, and returns what the run printed.
-fn run_on(rows: [Str], options: Str, drawing: Str = one_row) -> Text {
+fn run_on(rows: [Text], options: Str, drawing: Str = one_row) -> Text {
   outcome = try_on(rows, options, drawing)
   expect (outcome.exit_code, outcome.stderr) == (0, "")
   outcome.stdout
@@ -331,7 +350,7 @@ test "a taught word that's put off stays, however often the command is run" with
       == report(["stage-1.html: 2 words on 1 page, within 0 turns"])
     expect book_at(1, one_row).get((1, 1, 1)) == "go"
 
-    rows = ["go,,2,5,,", "more,,1,4,,", "want,,2,9,,"]
+    rows: List<Text> = ["go,,2,5,,", "more,,1,4,,", "want,,2,9,,"]
     stages = report([
       "stage-1.html: 1 word on 1 page, within 0 turns",
       "stage-2.html: 3 words on 1 page, within 0 turns",
@@ -401,7 +420,7 @@ test "the refusal to lose taught words names five at most, even if none would st
       ),
     )
     rows = ["a", "b", "c", "d", "e", "f"][..count].map(word => "{word},Food,1,1,,")
-    _ = run_on(rows.map(row => row[..]), "--turns 1")
+    _ = run_on(rows, "--turns 1")
     expect try_on([happy], "--turns 1")
       == refused("this list takes {message}. If you mean that, add --drop")
   })
@@ -428,7 +447,7 @@ test "any other refusal comes before the one for a lost word" with scenarios {
     _ = run_on([happy, angry], "--turns 1")
     expect try_on([happy], "--turns 0").stderr.contains("the earlier books need --turns 1")
     expect try_on(["happy,Moods,1,5,,"], "--turns 1").stderr.contains("\"happy\" would move")
-    crowd: List<Str> = [happy, "a,A,1,1,,", "b,B,1,1,,", "c,C,1,1,,", "d,D,1,1,,"]
+    crowd: List<Text> = [happy, "a,A,1,1,,", "b,B,1,1,,", "c,C,1,1,,", "d,D,1,1,,"]
     expect try_on(crowd, "--turns 1").stderr.contains("the words don't fit with --turns 1")
   })
 }
@@ -470,7 +489,7 @@ test "each square shows its own picture file, and a link shows its lender's" wit
       write_file("art/{name}.gif", gif_named(name))
     }
 
-    rows: List<Str> = [
+    rows: List<Text> = [
       "jam,Food,2,9,,jam.gif",
       "stop,,1,1,yes,hand.gif",
       "tea,Food,1,5,,cup.gif",
@@ -495,7 +514,7 @@ test "each square shows its own picture file, and a link shows its lender's" wit
 test "sorting the rows doesn't push an untaught lender from behind its link" with scenarios {
   with_tool(() => {
     // These tie, and the page behind the link has room for angry and two of them.
-    tied: List<Str> = ["happy,Feelings,2,1,,😀", "sad,Feelings,2,1,,😢", "tired,Feelings,2,1,,😴"]
+    tied: List<Text> = ["happy,Feelings,2,1,,😀", "sad,Feelings,2,1,,😢", "tired,Feelings,2,1,,😴"]
     _ = run_on(tied + ["angry,Feelings,2,4,,😠"], "--turns 1")
     _ = run_on(tied + [angry], "--turns 1")
     for rows in [tied, tied.reversed(), tied.reversed()] {
@@ -510,7 +529,7 @@ test "sorting the rows doesn't give a picture to a link that was learned without
     with scenarios {
   with_tool(() => {
     // These tie, and the page behind the link has room for cross and two of them.
-    tied: List<Str> = ["sad,Feelings,2,1,,", "tired,Feelings,2,1,,", "happy,Feelings,2,1,,😀"]
+    tied: List<Text> = ["sad,Feelings,2,1,,", "tired,Feelings,2,1,,", "happy,Feelings,2,1,,😀"]
     _ = run_on(tied + ["cross,Feelings,1,4,,"], "--turns 1")
     for rows in [tied, tied.reversed(), tied.reversed()] {
       printed = run_on(rows + ["cross,Feelings,2,4,,"], "--turns 1 --taught 1")
@@ -531,6 +550,62 @@ test "a changed picture is reported even if the run is cut short" with scenarios
     expect (stopped.stdout + run_on([angry], "--turns 1 --drop")).count(
       "No longer in the books: happy (Feelings)\n{picture_changed}\n"
     ) == 1
+  })
+}
+
+const three_squares = "1 2 3"
+const all_year: List<Text> = ["milk,Food,1,4,,", "orange,Colors,1,3,,", "red,Colors,1,2,,"]
+
+// Returns the titles of the first book's links on the home page, in reading order.
+fn home_links(drawing: Str) -> List<Text> {
+  book_at(1, drawing).filter_map((spot, text) => {
+    (title, page) = text.cut_text(" page ")
+    if spot.0 == 1 and page is not none { "{title}" } else { none }
+  })
+}
+
+test "one topic is swapped for another on a full home page, once it's meant" with scenarios {
+  with_tool(() => {
+    winter = ["snow,Winter,1,9,,", "cold,Winter,1,8,,", "orange,Food,1,5,,"] + all_year
+    summer = ["sun,Summer,1,9,,", "hot,Summer,1,8,,"] + all_year
+    six_words = "stage-1.html: 6 words on 4 pages, within 1 turn"
+    five_words = "stage-1.html: 5 words on 4 pages, within 1 turn"
+    expect run_on(winter, "--turns 1", three_squares) == report([six_words])
+    expect try_on(summer, "--turns 1", three_squares) == refused(
+      "this list takes 3 taught words out of the books: snow (Winter), cold (Winter), orange (Food). If you mean that, add --drop"
+    )
+    expect run_on(winter, "--turns 1", three_squares)
+      == report(["Kept 6 words in place from the last run", six_words])
+    expect run_on(summer, "--turns 1 --drop", three_squares) == report([
+      "Kept 3 words in place from the last run",
+      "No longer in the books: snow (Winter)",
+      "No longer in the books: cold (Winter)",
+      "No longer in the books: orange (Food)",
+      five_words,
+    ])
+    expect home_links(three_squares) == ["Summer", "Food", "Colors"]
+    expect run_on(summer, "--turns 1 --drop", three_squares)
+      == report(["Kept 5 words in place from the last run", five_words])
+  })
+}
+
+// This was saved when a topic that had gone still kept its link, as Winter does here.
+const plan_with_gone_topic = `{"reach": {"columns": 3, "efforts": [1, 2, 3]}, "max_turns": 1,`
+  + `"home_square": 2, "pages": [{}, {"topic": "Winter", "link": {"page": 0, "square": 0}},`
+  + `{"topic": "Food", "link": {"page": 0, "square": 1}}],`
+  + `"entries": [{"word": {"text": "milk", "topic": "Food", "stage": 1, "frequency": 4,`
+  + `"is_urgent": false}, "place": {"page": 2, "square": 0}}], "lenders": [null, null, null]}`
+
+test "a topic that went in an older version's run frees its square too" with scenarios {
+  with_tool(() => {
+    write_file("books/layout.json", plan_with_gone_topic)
+    _ = run_on(["milk,Food,1,4,,", "go,,1,1,,"], "--turns 1", three_squares)
+    expect book_at(1, three_squares) == Map.of_pairs([
+      ((1, 1, 1), "go"),
+      ((1, 1, 2), "Food page 3"),
+      ((3, 1, 1), "milk"),
+      ((3, 1, 3), "page 1"),
+    ])
   })
 }
 
