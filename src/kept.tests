@@ -313,3 +313,56 @@ test "in a later run, a topic's rarer words are never nearer than others that we
   free = layout.plan.entries.filter(entry => not kept.words.has(entry.word.key()))
   expect_rarer_never_nearer(layout, free)
 }
+
+type Swap { gone: Few, is_own_run: Bool, core_words: Few, returns: Bool }
+type Swaps = List<Swap> where it.size <= 6
+type TopicSizes = List<Few> where 2 <= it.size <= 6
+
+// Returns the home page's squares that the pupil sees blank, but for any that's held for "More
+// words".
+fn blank_at_home(layout: Layout) -> List<Size> {
+  layout.plan.reach.easiest_first().filter(square => {
+    layout.shown(1, 0, square) == :blank
+      and (layout.boards[0].cells[square] is not :link(page)
+        or layout.plan.pages[page].topic is not none)
+  })
+}
+
+// Returns the squares to point at for each word, from the word back to the home page.
+fn ways_to_words(layout: Layout) -> Map<Text, List<Place>> {
+  Map.of(layout.plan.entries, entry => {
+    var way: List<Place> = [entry.place]
+    while layout.plan.pages[way[way.size - 1].page].link is some(link) { way.push(link) }
+    (entry.word.text, way)
+  })
+}
+
+test "as topics come and go, newcomers can have each blank square, and nothing else moves" (
+  sizes: TopicSizes,
+  swaps: Swaps,
+  turns: Turns,
+) {
+  var words = List.filled_by(sizes.size, at => topic_of("t{at}-", sizes[at])).join([])
+  var earlier = lay_out(words, grid(), turns) catch Refusal(_) { return }
+  for round, Swap { gone, is_own_run, core_words, returns } in swaps {
+    topic = words[gone * 5 % words.size].topic else continue
+    words.retain(word => word.topic != topic)
+    if words.is_empty() { return }
+    without = grown(earlier, 1, words)
+    blank = blank_at_home(without)
+    for at in 0..blank.size {
+      name: Text = if returns and at == 0 { topic } else { "new{round}-{at}" }
+      is_core = at + core_words > blank.size
+      words.push(Word { text: "w{round}-{at}", topic: if is_core { none } else { name } })
+    }
+
+    layout = grown(if is_own_run { without } else { earlier }, 1, words)
+    expect blank.all(square => layout.shown(1, 0, square) != :blank)
+    ways = ways_to_words(earlier)
+    for text, way in ways_to_words(layout) {
+      if ways.get(text) is some(before) { expect way == before }
+    }
+
+    earlier = layout
+  }
+}

@@ -10,6 +10,7 @@ pub type Change =
   | add(Sample)
   | add_namesake(u8, Sample)
   | remove(u8)
+  | remove_topic(u8)
   | set_topic(u8, Topic)
   | flip_urgency(u8)
   | flip_capitals(u8)
@@ -49,6 +50,10 @@ pub fn Revision.apply(self, edit words: List<Word>, round: Int) {
         words.push(Word { ..added, text: words[Int(row) % count].text })
       }
       :remove(row) => if count > 1 { _ = words.remove(Int(row) % count) }
+      :remove_topic(row) => {
+        others = words.filter(word => identity(word).1 != identity(words[Int(row) % count]).1)
+        if not others.is_empty() { words = others }
+      }
       :set_topic(row, topic) => words[Int(row) % count].topic = topic.title
       :flip_urgency(row) => {
         edit word = words[Int(row) % count]
