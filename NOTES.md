@@ -1,7 +1,7 @@
 # Notes
 
 ## Open questions
-- **Should a topic that's taken off the list free its link's square?** It doesn't, unless its pages come after every kept word's, since pages keep their numbers. The square stays blank, so on a full home page a new topic is refused, and only `--taught 0` gets it in. A new topic could take over the empty page and its link.
+- **Should any link with nothing behind it free its square?** Only a topic that has gone does. An emptied "More words" link, or the emptied second link of a topic that still has rows, stays blank until there's something to go behind it, unless its page comes after every kept word's.
 - **What should a topic's second page be called if another topic has that name?** With the topics Food and Food 2, two links can both read "Food 2", and only the page numbers on them and in the word finder tell them apart. Renaming either would change books that are in use.
 
 ## Rules that must always hold
@@ -16,6 +16,7 @@
 9. Running the same command again on the same files never moves a taught word.
 10. The order of my rows never changes the picture on a link that my pupil has learned, and I'm told whenever such a picture does change.
 11. A taught word's place is never forgotten unless I give `--drop` or `--taught 0`.
+12. Whichever topics come and go, a taught word that stays keeps its page, its square and the links that lead to it.
 
 ## Other rules
 - Page turns count from page 1, the home page. Going back to it after a word isn't counted.
@@ -33,6 +34,7 @@
 - Squares that are equally easy are filled in reading order.
 - Pages are numbered in the order that the stages need them, so a book grows at the back. Words that are added in a later run can leave gaps in an early book's page numbers.
 - A topic that can't fit behind one link within the limit gets several, such as Food and Food 2. Topics only share a page when the book is a single board, as with `--turns 0`.
+- A topic has gone once no row has it, not counting urgent rows. Its page numbers are only used again if they come after every kept word's. Otherwise they're left as a gap, so the other topics keep their numbers and colors. If it comes back, it gets new pages.
 - Capitals don't tell words or topics apart. A word may be in two topics, but not twice in one, and an urgent word is listed only once. A page keeps its topic's capitals until no row has them, and then takes the first row's.
 - Spaces around a cell are ignored, and a run of them inside it counts as one, except in a picture file's name.
 - A picture counts as a file's name if it ends in a dot and three or more letters. Anything else is printed as a symbol, so `cup` without its `.png` prints as those letters.
@@ -45,5 +47,5 @@
 - `--taught` goes by the stages that a word had in earlier runs. One that this run's list first brings forward to a taught stage is laid out afresh, and kept from then on.
 - `--taught` is refused if there was no last run, unless it's 0.
 - A later run is refused if the grid has another size, if a kept square is out of reach, if a kept page is past the limit on turns, or if the folder has books and no usable layout.json.
-- layout.json is called damaged if it isn't a layout, if it breaks one of rules 2 to 5, or if it has a word twice in one topic, a word put off from a later stage than its own, or a link that borrows from a word that has no picture or isn't behind it.
+- layout.json is called damaged if it isn't a layout, if it breaks one of rules 2 to 5, or if it has a word twice in one topic, a link on a page that nothing leads to, a word put off from a later stage than its own, or a link that borrows from a word that has no picture or isn't behind it.
 - `--turns` is at most 255, and a frequency is at most a billion.

@@ -36,6 +36,8 @@ A list that would take a taught word out of the books is refused too, in case it
 
     No longer in the books: orange (Food)
 
+Once no row has a topic, its links' squares are free too, so you can swap one topic for another. That can leave a gap in the page numbers.
+
 If only some stages have been taught, say so, and the later words are laid out afresh around them, or taken off with no need for `--drop`. A word counts by the earliest stage that it has had since it was last laid out afresh, so a taught word that you put off keeps its place, and is shown from its new stage. `--taught 0` starts over, for pictures too, which is what you want while you're still trying things out.
 
     tmp/boards example/words.csv example/reach.txt --turns 2 --out tmp/books --taught 1
@@ -64,7 +66,7 @@ The check also sees that a link only borrows its picture from a word that's behi
 ### Proved of the command
 - A run that succeeds saves one layout, in the `--out` folder. It has exactly the words, the reach and the limit on turns that were read.
 - A saved layout reads back the same, and isn't called damaged. A run only goes ahead as the first if layout.json is missing, or with `--taught 0`.
-- Unless it's given `--taught 0`, a run keeps to the layout that it read back. A taught word that's still listed has the page and square that it had, on a grid of the same size. The links that lead to it, and the way home, are where they were.
+- Unless it's given `--taught 0`, a run keeps to the layout that it read back. A taught word that's still listed has the page and square that it had, on a grid of the same size. The links that lead to it, and the way home, are where they were, whichever topics have come and gone.
 - Unless it's given `--drop` or `--taught 0`, the layout that a run saves has every taught word of the one that it read back.
 - No layout is saved in which a taught word has changed its topic or urgency. That's judged by spelling: the word's row has gone, and one with its spelling is new.
 - If a later run is repeated on the same files, no word moves that it kept, or that the list has in a taught stage.
@@ -84,6 +86,7 @@ The claims are in `src/promises.stet`, `src/rerun.stet`, `src/shelf.stet` and `r
 - That the books and the word finder show the layout. The tests read back where each square is printed and which picture it shows, and follow the links and the finder's directions. They do so for every stage, also after later runs in which the list was edited.
 - That what's needed more has the easier of the free squares on its page, and that of two words which a run places in one topic, the rarer is never fewer turns away. The total of page turns is kept low, but may not be the least possible.
 - That a first run only refuses words which can't fit with each topic on its own pages, and that a command which has worked can be repeated.
+- That the squares of a topic that has gone are free for new words and links.
 - That a link isn't printed before any word behind it.
 - Which word a link borrows its picture from. That includes keeping it whatever the order of the rows, and in folders that an older version made.
 - What the report says.

@@ -1,6 +1,6 @@
 // The pages of a book while they're being filled. Things are first given pages, and only get their
 // squares at the end, since a link ranks by all the words that end up behind it.
-import ./layout { Page, Place, earliest }
+import ./layout { Page, Place, earliest, is_open }
 import ./paging { Item, Level }
 import ./vocabulary { Stage, Word, topic_key }
 
@@ -38,7 +38,9 @@ pub fn Draft.new(
   for number, page in kept {
     turns = if page.link is some(link) { pages[link.page].turns + 1 } else { 0 }
     pages.push(DraftPage { topic: page.topic, turns, free: free[number] })
-    kept_by_topic.get_or_insert(topic_key(page.topic), []).push(number)
+    if is_open(kept, number) {
+      kept_by_topic.get_or_insert(topic_key(page.topic), []).push(number)
+    }
   }
 
   usable_turns = if page_squares.is_empty() { 0 } else { max_turns }

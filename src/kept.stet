@@ -1,9 +1,9 @@
 // What has to stay where it is when the teacher changes the list of a book that's in use.
 import unicode
-import ./layout { Layout, Page, Place }
+import ./layout { Layout, Page, Place, is_open }
 import ./links { LearnedLink }
 import ./reach { Reach }
-import ./vocabulary { Stage, Word, WordKey }
+import ./vocabulary { Stage, Word, WordKey, topic_key }
 
 pub data KeptWord { place: Place, earliest_stage: Stage }
 
@@ -63,11 +63,15 @@ pub fn keep(earlier: Layout, taught: Int, words: [Word], reach: Reach, max_turns
     every _, word in result.words { word.earliest_stage <= taught }
   }
 
-  // So are the grid, the pages up to each kept word's, and the way home from there.
+  // The grid is kept too, and the pages up to each kept word's, and the way home from there. But a
+  // topic that has gone may lose its links.
   claim if succeeds and not result.words.is_empty() {
     reach.columns == earlier.plan.reach.columns
       and reach.rows() == earlier.plan.reach.rows()
-      and result.pages == earlier.plan.pages[..result.pages.size]
+      and result.pages.size <= earlier.plan.pages.size
+      and every number, page in result.pages {
+        is_same_or_closed(earlier.plan.pages[number], page, words)
+      }
   }
 
   claim if succeeds {
@@ -122,7 +126,7 @@ pub fn keep(earlier: Layout, taught: Int, words: [Word], reach: Reach, max_turns
   last_page = word_pages.keys().max() else return Kept { dropped }
 
   // Pages keep their numbers too, so even one that has been emptied stays if a later one does.
-  pages = copy earlier.plan.pages[..last_page + 1]
+  pages = close_gone_topics(earlier.plan.pages[..last_page + 1], word_pages, words)
   home_square = if last_page > 0 { earlier.plan.home_square } else { none }
   learned = links.learned_in(earlier, word_pages)
   is_at_stake = may_tie_change_picture(earlier, words, staying, learned)
@@ -130,6 +134,33 @@ pub fn keep(earlier: Layout, taught: Int, words: [Word], reach: Reach, max_turns
   kept = Kept { pages, home_square, words: staying, links: learned, tie_ranks, dropped }
   refuse_new_limits(earlier, kept, reach, max_turns)
   kept
+}
+
+spec fn is_same_or_closed(was: Page, now: Page, words: [Word]) -> Bool {
+  now == was
+    or (now == Page { ..was, link: none }
+      and was.topic is some(name)
+      and every word in words { word.key().topic != unicode.name_key(name) })
+}
+
+// Takes the links from the pages of topics that no row has, which frees their squares. A plan that
+// was edited by hand may have something behind such a link, and then it stays.
+fn close_gone_topics(earlier: [Page], word_pages: Set<Size>, words: [Word]) -> List<Page> {
+  claim result.size == earlier.size
+  claim every number, page in result { is_same_or_closed(earlier[number], page, words) }
+
+  topics = Set.of(words.map(word => word.key().topic))
+  var pages = copy earlier, needed = copy word_pages
+  for number, page in reverse earlier {
+    link = page.link else continue
+    if needed.has(number) or page.topic is none or topics.has(topic_key(page.topic)) {
+      needed.add(link.page)
+    } else {
+      pages[number].link = none
+    }
+  }
+
+  pages
 }
 
 // Whether a tie among the words that `--taught` frees could decide a learned link's picture.
@@ -197,7 +228,9 @@ fn refuse_new_limits(earlier: Layout, kept: Kept, reach: Reach, max_turns: u8) {
     if not reach.allows(square) { fail Conflict.out_of_reach(row, column) }
   }
 
-  deepest = earlier.boards[..kept.pages.size].map(board => board.turns).max()
+  open =
+    List<Size>.filled_by(kept.pages.size, page => page).filter(page => is_open(kept.pages, page))
+  deepest = open.map(page => earlier.boards[page].turns).max()
   if deepest is some(turns) and turns > max_turns { fail Conflict.too_few_turns(turns) }
 }
 

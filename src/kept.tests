@@ -66,6 +66,30 @@ test "a word that's left out is reported, and frees its square" {
   expect places(grown(earlier, 1, words)) == [(0, 1), (0, 0)]
 }
 
+test "a topic that has gone holds back no urgent word, no square of the reach and no turn" {
+  words = [
+    Word { text: "milk", topic: "Food", stage: 2, frequency: 99 },
+    Word { text: "go", frequency: 50 },
+  ]
+  earlier = lay_out(words + topic_of("Winter", 4), grid(), 2)
+  expect earlier.boards.map(board => board.turns) == [0, 1, 2, 1]
+  expect earlier.boards[0].cells[2] == :link(1)
+
+  // An urgent word's topic is ignored, so it doesn't keep Winter on the list.
+  stop = Word { text: "stop", topic: "Winter", is_urgent: true }
+  expect places(grown(earlier, 2, words + [stop])) == [(3, 0), (0, 1), (0, 2)]
+  narrower = reach.parse("1 2 x 4")
+  expect places(lay_out(words, narrower, 1, keep(earlier, 2, words, narrower, 1)))
+    == [(3, 0), (0, 1)]
+}
+
+test "a topic keeps its link while it has a row, even one that hasn't been taught" {
+  milk = Word { text: "milk", topic: "Food" }
+  earlier = lay_out(topic_of("Winter", 2) + [milk], grid(), 1)
+  words = [milk, Word { text: "ice", topic: "WINTER", stage: 2 }, Word { text: "go", frequency: 9 }]
+  expect places(grown(earlier, 1, words)) == [(2, 0), (1, 0), (0, 2)]
+}
+
 type Additions = List<Sample> where it.size <= 8
 type Edit { added: Additions, removed: List<u8>, taught: Few, turns: Turns, shuffle: u8 }
 type Edits = List<Edit> where it.size <= 4
@@ -94,7 +118,14 @@ test "no taught word or link moves, whatever the teacher edits" (
       after =
         layout.plan.entries.first_where(entry => entry.word.text == before.word.text) else continue
       expect after.place == before.place
-      expect layout.plan.pages[..after.place.page + 1] == earlier.plan.pages[..after.place.page + 1]
+      way = links.route(earlier.plan.pages, before.place.page)
+      for number, page in earlier.plan.pages[..after.place.page + 1] {
+        is_listed =
+          words.any(word => not word.is_urgent and topic_key(word.topic) == topic_key(page.topic))
+        stays = way.has(number) or page.topic is none or is_listed
+        expect layout.plan.pages[number] == if stays { page } else { Page { ..page, link: none } }
+      }
+
       expect after.place.page == 0 or layout.plan.home_square == earlier.plan.home_square
     }
 
@@ -351,7 +382,7 @@ test "as topics come and go, newcomers can have each blank square, and nothing e
     without = grown(earlier, 1, words)
     blank = blank_at_home(without)
     for at in 0..blank.size {
-      name: Text = if returns and at == 0 { topic } else { "new{round}-{at}" }
+      name: Text = if returns and is_own_run and at == 0 { topic } else { "new{round}-{at}" }
       is_core = at + core_words > blank.size
       words.push(Word { text: "w{round}-{at}", topic: if is_core { none } else { name } })
     }

@@ -13,8 +13,12 @@ pub fn Place.order(self, reach: Reach) -> (Size, Int, Size) {
   (@page, reach.efforts[@square] else panic("words are only put in reach"), @square)
 }
 
-// `link` is the square on an earlier page that leads here. The home page has none.
+// `link` is the square on an earlier page that leads here. The home page has none, and nor has a
+// closed page. That's an empty one whose topic has gone, which stays so that the later pages keep
+// their numbers and colors.
 pub data Page { topic: Text?, link: Place? }
+
+pub fn is_open(pages: [Page], page: Size) -> Bool { page == 0 or pages.get(page)?.link is not none }
 
 // An urgent word's place is on the home page, and it has that square on the others too.
 pub data Entry {
@@ -196,9 +200,10 @@ fn holds(boards: [Board], place: Place, cell: Cell) -> Bool {
 fn is_page_sound(plan: Plan, boards: [Board], page: Size) -> Bool {
   board = boards[page]
   if board.turns > plan.max_turns { return false }
-  link = plan.pages[page].link else return page == 0
+  link = plan.pages[page].link else return page == 0 or board.first_stage is none
   home_square = plan.home_square else return false
   link.page < page
+    and is_open(plan.pages, link.page)
     and holds(boards, link, :link(page))
     and holds(boards, Place { page, square: home_square }, :home)
     and board.turns > boards[link.page].turns

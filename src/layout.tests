@@ -53,9 +53,21 @@ test "a word can't have a square that's taken, out of reach or missing" {
   expect Layout.of(plan) is none
 }
 
-test "every page needs a link from an earlier one" {
+test "every page with words needs a link from an earlier one" {
   var plan = sample()
   plan.pages[1].link = each(none, Place { page: 1, square: 1 }, Place { page: 2, square: 2 })
+  expect Layout.of(plan) is none
+}
+
+test "a closed page is in no book, and nothing can be on it or behind it" {
+  var plan = sample()
+  plan.pages += [Page { topic: "Winter", link: none }]
+  layout = Layout.of(plan) else panic("an empty page needs no link")
+  expect layout.pages_at(5) == [0, 1, 2]
+
+  behind = Page { topic: "Winter", link: Place { page: 3, square: 1 } }
+  expect Layout.of(Plan { ..plan, pages: plan.pages + [behind] }) is none
+  plan.entries[3].place.page = 3
   expect Layout.of(plan) is none
 }
 

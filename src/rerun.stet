@@ -1,5 +1,6 @@
 // What a pupil can count on from one run to the next.
-import ./layout { Layout }
+import unicode
+import ./layout { Layout, Page }
 import ./vocabulary { Stage, WordKey }
 
 // `main.run` claims this of the layout that it loads and the one that it saves.
@@ -43,14 +44,58 @@ spec fn has_key(layout: Layout, key: WordKey) -> Bool {
 }
 
 // A square's number only means the same on the same grid. The pages up to this one have their
-// topics and their links, and the way back from it is where it was.
+// topics, and their links unless the topic has gone, and the way back from it is where it was.
 spec fn has_same_way_to(earlier: Layout, later: Layout, page: Size) -> Bool {
   later.plan.reach.columns == earlier.plan.reach.columns
     and later.plan.reach.rows() == earlier.plan.reach.rows()
     and page < earlier.plan.pages.size
     and page < later.plan.pages.size
-    and every number in 0..=page { later.plan.pages[number] == earlier.plan.pages[number] }
+    and every number in 0..=page {
+      keeps_page(earlier.plan.pages[number], later.plan.pages[number], later)
+    }
     and (page == 0 or later.plan.home_square == earlier.plan.home_square)
+}
+
+spec fn keeps_page(was: Page, now: Page, later: Layout) -> Bool {
+  now == was
+    or (now == Page { ..was, link: none }
+      and was.topic is some(name)
+      and every entry in later.plan.entries { entry.word.key().topic != unicode.name_key(name) })
+}
+
+// Whether the same squares of the same pages lead from the home page to this one.
+spec fn has_same_links_to(earlier: Layout, later: Layout, page: Size) -> Bool {
+  decreases page
+
+  page == 0
+    or (earlier.plan.pages.get(page)?.link is some(link)
+      and later.plan.pages.get(page)?.link == link
+      and link.page < page
+      and has_same_links_to(earlier, later, link.page))
+}
+
+// Whichever topics come and go, the links that led to a taught word still do.
+pub proof fn learned_links_stay(earlier: Layout, later: Layout, taught: Int, was: Size, now: Size) {
+  require keeps_to(earlier, later, taught)
+  require was < earlier.plan.entries.size, now < later.plan.entries.size
+
+  spec entry = earlier.plan.entries[was]
+
+  require entry.earliest_stage() <= taught, later.plan.entries[now].word.key() == entry.word.key()
+
+  claim later.plan.entries[now].place == entry.place
+  claim has_same_links_to(earlier, later, entry.place.page)
+
+  open_pages_keep_links(earlier, later, entry.place.page)
+}
+
+// A page with a word on it or behind it can't be closed.
+proof fn open_pages_keep_links(earlier: Layout, later: Layout, page: Size) {
+  require has_same_way_to(earlier, later, page), later.boards[page].first_stage is not none
+  claim has_same_links_to(earlier, later, page)
+  decreases page
+
+  if later.plan.pages[page].link is some(link) { open_pages_keep_links(earlier, later, link.page) }
 }
 
 // A word that a taught book showed on a square is on that square of the new books, from the stage

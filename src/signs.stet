@@ -1,5 +1,5 @@
 // How each page is known to the people who use it, on the page and on the link that leads there.
-import ./layout { Entry, Layout }
+import ./layout { Entry, Layout, is_open }
 import ./links
 import ./vocabulary { topic_key }
 
@@ -13,7 +13,7 @@ pub fn for_pages(layout: Layout) -> List<Sign> {
   for number, page in layout.plan.pages {
     next_number = topics.size
     edit seen = topics.get_or_insert(topic_key(page.topic), (next_number, 0))
-    seen.1 += 1
+    if is_open(layout.plan.pages, number) { seen.1 += 1 }
     picture = lenders[number]?.picture
     topic = page.topic.map(name => as_listed(name, spellings))
     signs.push(Sign { title: title(topic, seen.1), topic_number: seen.0, picture })

@@ -12,6 +12,21 @@ test "a topic's pages are numbered, and share its color" {
   expect links.route(layout.plan.pages, 2) == [1, 2] and links.route(layout.plan.pages, 0) == []
 }
 
+// Returns the title and the color of each page of the first book after a later run on these words.
+fn signs_after(edit layout: Layout, words: [Word]) -> List<(Text, Size)> {
+  (grid, turns) = (layout.plan.reach, layout.plan.max_turns)
+  layout = planner.lay_out(words, grid, turns, kept.keep(layout, 1, words, grid, turns))
+  signs = for_pages(layout)
+  layout.pages_at(1).map(page => (signs[page].title, signs[page].topic_number))
+}
+
+test "a topic that goes leaves the others their colors, and has its name if it comes back" {
+  (winter, food) = (topic_of("Winter", 2), topic_of("Food", 1))
+  var layout = planner.lay_out(winter + food, reach.parse("1 2 3"), 1)
+  expect signs_after(edit layout, food) == [("Home page", 0), ("Food", 2)]
+  expect signs_after(edit layout, winter + food) == [("Home page", 0), ("Food", 2), ("Winter", 1)]
+}
+
 test "a link has the first picture of the earliest stage behind it" {
   words = [
     Word { text: "cake", topic: "Food", stage: 2, frequency: 9, picture: "C" },
