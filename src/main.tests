@@ -589,6 +589,35 @@ test "one topic is swapped for another on a full home page, once it's meant" wit
   })
 }
 
+test "a topic's second page doesn't take the title of another topic" with scenarios {
+  with_tool(() => {
+    foods: List<Text> = [
+      "apple,Food,1,9,,", "milk,Food,1,8,,", "egg,Food,1,7,,", "rice,Food,1,6,,",
+      "soup,Food 2,1,5,,",
+    ]
+    expect run_on(foods + ["go,,1,1,,"], "--turns 1")
+      == report(["stage-1.html: 6 words on 4 pages, within 1 turn"])
+    expect home_links(one_row) == ["Food", "Food 3", "Food 2"]
+    expect run_on(foods, "--turns 1 --drop") == report([
+      "Kept 5 words in place from the last run",
+      "No longer in the books: go (no topic)",
+      "stage-1.html: 5 words on 4 pages, within 1 turn",
+    ])
+    expect home_links(one_row) == ["Food", "Food 3", "Food 2"]
+  })
+}
+
+test "the core words' second page doesn't take the title of a topic" with scenarios {
+  with_tool(() => {
+    _ = run_on(
+      ["big,more words,1,9,,", "go,,1,5,,", "up,,1,1,,", "in,,1,1,,"],
+      "--turns 1",
+      three_squares,
+    )
+    expect home_links(three_squares) == ["more words", "More words 2"]
+  })
+}
+
 // This was saved when a topic that had gone still kept its link, as Winter does here.
 const plan_with_gone_topic = `{"reach": {"columns": 3, "efforts": [1, 2, 3]}, "max_turns": 1,`
   + `"home_square": 2, "pages": [{}, {"topic": "Winter", "link": {"page": 0, "square": 0}},`
