@@ -1,4 +1,5 @@
 // How each page is known to the people who use it, on the page and on the link that leads there.
+import unicode
 import ./layout { Entry, Layout, is_open }
 import ./links
 import ./vocabulary { topic_key }
@@ -7,6 +8,16 @@ import ./vocabulary { topic_key }
 pub data Sign { title: Text, topic_number: Size, picture: Text? }
 
 pub fn for_pages(layout: Layout) -> List<Sign> {
+  // No two links have the same title, whatever the capitals.
+  claim result.size == layout.plan.pages.size
+  claim every later in 0..result.size {
+    every first in 0..later {
+      if layout.plan.pages[first].link is not none and layout.plan.pages[later].link is not none {
+        unicode.name_key(result[first].title) != unicode.name_key(result[later].title)
+      }
+    }
+  }
+
   lenders = links.lenders(layout)
   spellings = spellings_by_topic(layout)
   var signs = List<Sign>(), topics = Map<Text?, (Size, Int)>()

@@ -1,6 +1,8 @@
+import ./book
 import ./kept
 import ./planner { Refusal }
 import ./reach
+import ./reading { read_markings }
 import ./samples { Efforts, Few, Samples, reach_of, topic_of, words_of }
 import ./vocabulary { Word }
 
@@ -57,5 +59,66 @@ test "after a later run, a topic's pages spell it as the list now does" (
     name = page_signs[entry.place.page].title.cut(' ').0
     expect topic_key(name) == topic_key(entry.word.topic)
     expect words.any(word => word.topic == name and not word.is_urgent)
+  }
+}
+
+table Clashing | topic: Text? {
+  core         | none
+  food         | "Food"
+  food_2       | "FOOD 2"
+  food_3       | "food 3"
+  food_2_2     | "Food 2 2"
+  more         | "more Words"
+  more_2       | "More words 2"
+  home         | "Home page"
+}
+
+type Counts = List<(Clashing, Few)> where 1 <= it.size <= 6
+type Lists = List<Counts> where 1 <= it.size <= 3
+
+// The ticket's rule, with each title tried against every topic and every earlier page.
+fn plain_titles(layout: Layout) -> Map<Int, Text> {
+  topics = layout.plan.entries.filter_map(entry => entry.word.topic)
+  var titles = Map<Int, Text>()
+  for number, page in layout.plan.pages {
+    if page.link is none { continue }
+    name = page.topic else "More words"
+    is_first =
+      layout.plan.pages[..number].all(other => other.link is none or other.topic != page.topic)
+    var title = copy name, count = 1
+    if page.topic is none or not is_first {
+      while (topics + titles.values()).any(other => other.equals_no_case_ascii(title)) {
+        count += 1
+        title = "{name} {count}"
+      }
+    }
+
+    titles[number + 1] = title
+  }
+
+  titles
+}
+
+test "no two links are printed with one title, as topics with clashing names come and go" (
+  lists: Lists,
+) {
+  grid = reach.parse("1 2 3")
+  var earlier: Layout? = none
+  for counts in lists {
+    var words = List<Word>()
+    for (kind, count) in counts {
+      for _ in 0..count {
+        text = "{kind.name}-{words.count(word => word.topic == kind.topic)}"
+        words.push(Word { text, topic: kind.topic })
+      }
+    }
+
+    staying = if earlier is some(last) { kept.keep(last, 1, words, grid, 4) } else { kept.Kept {} }
+    layout = planner.lay_out(words, grid, 4, staying) catch Refusal(_) { continue }
+    (_, printed) = read_markings(book.render(layout, for_pages(layout), Map(), 1).into_text())
+    expect Set.of(printed.values().map(link => link.title.lower_ascii())).size == printed.size
+    titles = plain_titles(layout)
+    for page, link in printed { expect link.title == titles[page] }
+    earlier = layout
   }
 }
