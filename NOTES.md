@@ -2,7 +2,6 @@
 
 ## Open questions
 - **Should any link with nothing behind it free its square?** Only a topic that has gone does. An emptied "More words" link, or the emptied second link of a topic that still has rows, stays blank until there's something to go behind it, unless its page comes after every kept word's.
-- **What should a topic's second page be called if another topic has that name?** With the topics Food and Food 2, two links can both read "Food 2", and only the page numbers on them and in the word finder tell them apart. Renaming either would change books that are in use.
 
 ## Rules that must always hold
 1. A word that my pupil has learned is on the same page and square in every later book.
@@ -17,6 +16,7 @@
 10. The order of my rows never changes the picture on a link that my pupil has learned, and I'm told whenever such a picture does change.
 11. A taught word's place is never forgotten unless I give `--drop` or `--taught 0`.
 12. Whichever topics come and go, a taught word that stays keeps its page, its square and the links that lead to it.
+13. No two links in a book have the same title.
 
 ## Other rules
 - Page turns count from page 1, the home page. Going back to it after a word isn't counted.
@@ -34,6 +34,7 @@
 - Squares that are equally easy are filled in reading order.
 - Pages are numbered in the order that the stages need them, so a book grows at the back. Words that are added in a later run can leave gaps in an early book's page numbers.
 - A topic that can't fit behind one link within the limit gets several, such as Food and Food 2. Topics only share a page when the book is a single board, as with `--turns 0`.
+- A topic's first page has its name. Any extra page, of a topic or of the core words, skips to the next number whose title no topic or earlier page has, whatever the capitals. Each run works that out from its own list, so Food's second page is "Food 3" just while there's a topic Food 2, and the change of title isn't reported.
 - A topic has gone once no row has it, not counting urgent rows. Its page numbers are only used again if they come after every kept word's. Otherwise they're left as a gap, so the other topics keep their numbers and colors. If it comes back, it gets new pages.
 - Capitals don't tell words or topics apart. A word may be in two topics, but not twice in one, and an urgent word is listed only once. A page keeps its topic's capitals until no row has them, and then takes the first row's.
 - Spaces around a cell are ignored, and a run of them inside it counts as one, except in a picture file's name.

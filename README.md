@@ -63,6 +63,8 @@ It's **proved** that in each stage of a layout which passes:
 
 The check also sees that a link only borrows its picture from a word that's behind it.
 
+It's also **proved** that no two links to a layout's other pages are given the same title, whatever the capitals. Which number a title gets, and that it's printed on the link, are only tested.
+
 ### Proved of the command
 - A run that succeeds saves one layout, in the `--out` folder. It has exactly the words, the reach and the limit on turns that were read.
 - A saved layout reads back the same, and isn't called damaged. A run only goes ahead as the first if layout.json is missing, or with `--taught 0`.
@@ -72,7 +74,7 @@ The check also sees that a link only borrows its picture from a word that's behi
 - If a later run is repeated on the same files, no word moves that it kept, or that the list has in a taught stage.
 - A run prints its report of changes before it saves anything. It saves the layout, and only then hands that same layout on to be drawn.
 
-The claims are in `src/promises.stet`, `src/rerun.stet`, `src/shelf.stet` and `run` in `src/main.stet`.
+The claims are in `src/promises.stet`, `src/rerun.stet`, `src/shelf.stet`, `src/signs.stet` and `run` in `src/main.stet`.
 
 ### Where the proofs stop
 - They're about the layout. They start from the words and the reach as they were read, and end before the books are drawn, written or removed.

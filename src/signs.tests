@@ -14,6 +14,12 @@ test "a topic's pages are numbered, and share its color" {
   expect links.route(layout.plan.pages, 2) == [1, 2] and links.route(layout.plan.pages, 0) == []
 }
 
+test "a page that skips a number takes the ones after it along, and the topic's first page stays" {
+  layout = planner.lay_out(topic_of("Food", 9) + topic_of("food 2", 1), reach.parse("1 2 3 4"), 1)
+  expect for_pages(layout).map(sign => sign.title)
+    == ["Home page", "Food", "Food 3", "Food 4", "food 2"]
+}
+
 // Returns the title and the color of each page of the first book after a later run on these words.
 fn signs_after(edit layout: Layout, words: [Word]) -> List<(Text, Size)> {
   (grid, turns) = (layout.plan.reach, layout.plan.max_turns)
