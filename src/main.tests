@@ -589,6 +589,19 @@ test "one topic is swapped for another on a full home page, once it's meant" wit
   })
 }
 
+test "a refusal for lack of room doesn't advise --taught if it was given" with scenarios {
+  with_tool(() => {
+    summer = ["sun,Summer,1,9,,", "hot,Summer,1,8,,"] + all_year
+    _ = run_on(summer, "--turns 1", three_squares)
+    expect try_on(summer + ["cat,Pets,2,5,,"], "--turns 1 --taught 1", three_squares) == refused(
+      "the words don't fit with any number of turns. They need more squares in reach, or fewer urgent words. To start over, use --taught 0"
+    )
+    expect try_on(summer + ["stop,,2,5,yes,"], "--turns 1 --taught 1", three_squares) == refused(
+      "a new urgent word needs a square that's free on every page. To start over, use --taught 0"
+    )
+  })
+}
+
 test "a topic's second page doesn't take the title of another topic" with scenarios {
   with_tool(() => {
     foods: List<Text> = [
