@@ -737,6 +737,18 @@ fn needs_drop(lost: [Text]) -> CommandResult {
   refused("this list takes {count} out of the books: {names}. If you mean that, add --drop")
 }
 
+// The advice is the next step that would free some words, and there's none if all are free.
+fn expect_advice(outcome: CommandResult, keeps_any: Bool, taught: Int?) {
+  expected: Str? = match (keeps_any, taught) {
+    (false, _) => none
+    (true, none) =>
+      "let the words move that haven't been taught, give the pupil's stage with --taught\n"
+    (true, some(_)) => "start over, use --taught 0\n"
+  }
+
+  expect outcome.stderr.cut_text(". To ").1 == expected
+}
+
 test "later runs keep all that the pupil has learned, and nothing else" (
   first: FirstWords,
   first_changes: Changes,
@@ -770,6 +782,7 @@ test "later runs keep all that the pupil has learned, and nothing else" (
       if outcome.exit_code != 0 {
         expect outcome.exit_code == 1
         expect ["the words don't fit", "urgent word"].any(reason => outcome.stderr.contains(reason))
+        expect_advice(outcome, pupil.keeps_any(words, revision.taught), revision.taught)
         if round == 0 { break }
         continue
       }

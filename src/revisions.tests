@@ -131,6 +131,11 @@ pub fn Pupil.moved_row(self, words: [Word], taught: Taught?) -> Size? {
   })
 }
 
+pub fn Pupil.keeps_any(self, words: [Word], taught: Taught?) -> Bool {
+  learned = @learned(taught)
+  words.any(word => learned.has(identity(word)))
+}
+
 // Names the learned words that the list no longer has.
 pub fn Pupil.lost(self, words: [Word], taught: Taught?) -> List<Text> {
   @learned(taught).filter_map((key, known) => {
