@@ -46,6 +46,7 @@
 - A word that has gone is named with the topic that its row had, as in "No longer in the books: orange (Food)". A core or urgent word gets "(no topic)".
 - What's kept, what has gone and which pictures change are printed before anything is saved. So a run that then fails has printed them too, and one that can't print them saves nothing.
 - `--taught` goes by the stages that a word had in earlier runs. One that this run's list first brings forward to a taught stage is laid out afresh, and kept from then on.
+- A refusal for lack of room advises `--taught`, or `--taught 0` if that was given. It advises neither if no word was being kept.
 - `--taught` is refused if there was no last run, unless it's 0.
 - A later run is refused if the grid has another size, if a kept square is out of reach, if a kept page is past the limit on turns, or if the folder has books and no usable layout.json.
 - layout.json is called damaged if it isn't a layout, if it breaks one of rules 2 to 5, or if it has a word twice in one topic, a link on a page that nothing leads to, a word put off from a later stage than its own, or a link that borrows from a word that has no picture or isn't behind it.

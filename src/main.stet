@@ -107,7 +107,8 @@ fn read_kept(options: Options, words: [Word], grid: Reach) -> Kept {
   }
 }
 
-fn explain(refusal: Refusal, words: [Word], grid: Reach, max_turns: u8, staying: Kept) -> Text {
+fn explain(refusal: Refusal, words: [Word], grid: Reach, options: Options, staying: Kept) -> Text {
+  max_turns = options.turns
   is_first = staying.words.is_empty()
   problem = match refusal {
     :too_many_urgent(count, squares) if is_first =>
@@ -121,6 +122,7 @@ fn explain(refusal: Refusal, words: [Word], grid: Reach, max_turns: u8, staying:
   }
 
   if is_first { return problem }
+  if options.taught is not none { return "{problem}. {start_over}" }
   "{problem}. To let the words move that haven't been taught, give the pupil's stage with --taught"
 }
 
@@ -215,7 +217,7 @@ fn run(options: Options) {
   _lock = io.lock("{folder}/")
   staying = read_kept(options, words, grid)
   layout = planner.lay_out(words, grid, options.turns, staying) catch refusal {
-    fail Problem { message: explain(refusal, words, grid, options.turns, staying) }
+    fail Problem { message: explain(refusal, words, grid, options, staying) }
   }
 
   if not options.drop and not staying.dropped.is_empty() {
