@@ -102,6 +102,13 @@ pub fn keep(earlier: Layout, taught: Int, words: [Word], reach: Reach, max_turns
     }
   }
 
+  // So if none is reported, the list has them all.
+  claim if succeeds and result.dropped.is_empty() {
+    every entry in earlier.plan.entries {
+      if entry.earliest_stage() <= taught { words.any(word => word.key() == entry.word.key()) }
+    }
+  }
+
   listed = Set.of(words.map(word => word.key()))
   var staying = Map<WordKey, KeptWord>(), dropped = List<Word>()
   for entry in earlier.plan.entries {
