@@ -34,3 +34,19 @@ echo 'newcomer,topic3,1,999999,' >> long.csv
 "$PROGRAM" long.csv "$example/reach.txt" --turns 4 --out long > printed
 grep '^<tr><td>word' long/word-finder.html | cmp before -
 grep -q '>newcomer<' long/stage-1.html
+
+# Taking 40 topics off needs --drop, and leaves the other words their places and their links.
+grep '^<tr><td>word' long/word-finder.html | grep -v 'topic[1-4][0-9][ <]' > before
+grep -v ',topic[1-4][0-9],' long.csv > swapped.csv
+echo 'cat,Pets,1,999999,' >> swapped.csv
+cp long/layout.json plan
+status=0
+"$PROGRAM" swapped.csv "$example/reach.txt" --turns 4 --out long > printed 2> refusal || status=$?
+test "$status" = 1
+test ! -s printed
+cmp plan long/layout.json
+grep -q '^boards: this list takes 2,400 taught words .*, and 2,395 more. If you mean' refusal
+"$PROGRAM" swapped.csv "$example/reach.txt" --turns 4 --out long --drop > printed
+test "$(grep -c '^No longer in the books: word[0-9]* (topic[1-4][0-9])$' printed)" = 2400
+grep '^<tr><td>word' long/word-finder.html | cmp before -
+grep -q '^<tr><td>cat</td><td>1</td><td>[^<]*Pets<' long/word-finder.html
