@@ -11,7 +11,7 @@ import ./planner { Refusal }
 import ./reach { Reach, ReachError }
 import ./rerun
 import ./shelf { LostPlan }
-import ./vocabulary { ListError, Word }
+import ./vocabulary { ListError, Word, WordList }
 
 // So the claims of `run` cover all that's ever written.
 claim never uses files except [files.read, run]
@@ -43,7 +43,7 @@ Options is cli.Cli {
 // Something that the teacher has to change before there can be any books.
 type Problem { message: Text }
 
-fn read_words(file: cli.File) -> List<Word> {
+fn read_words(file: cli.File) -> WordList {
   vocabulary.parse(read_text(file)) catch ListError(e) {
     fail Problem { message: "{file.text()}: {e.text()}" }
   }
@@ -185,8 +185,10 @@ fn run(options: Options) {
       and read_reach(options.reach) returned saved.plan.reach
       and any read_words(file) returned listed {
         file == options.words
-          and saved.plan.entries.size == listed.size
-          and every index in 0..listed.size { saved.plan.entries[index].word == listed[index] }
+          and saved.plan.entries.size == listed.words.size
+          and every index in 0..listed.words.size {
+            saved.plan.entries[index].word == listed.words[index]
+          }
       }
   }
 
@@ -208,7 +210,7 @@ fn run(options: Options) {
     }
   }
 
-  words = read_words(options.words)
+  words = read_words(options.words).words
   grid = read_reach(options.reach)
   files = read_pictures(words, options.pictures)
 

@@ -78,7 +78,7 @@ test "the example's books and word finder agree with its list" with scenarios {
     write_file("words.csv", example_words)
     write_file("reach.txt", example_reach)
     outcome = run_command("words.csv reach.txt --turns 2 --out books")
-    (words, papers) = (vocabulary.parse(example_words), read_binder(example_reach))
+    (words, papers) = (vocabulary.parse(example_words).words, read_binder(example_reach))
     book = papers.last_book()
     spots = words.map(word => {
       book.keys().first_where(spot => book[spot] == binder.printed(word))
@@ -91,7 +91,7 @@ test "the example's books and word finder agree with its list" with scenarios {
 }
 
 fn example_up_to(stage: Int) -> Text {
-  rows = vocabulary.parse(example_words).filter(word => word.stage <= stage)
+  rows = vocabulary.parse(example_words).words.filter(word => word.stage <= stage)
   headings + rows.map(word => row_of(word)).join("\n")
 }
 

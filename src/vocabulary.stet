@@ -2,6 +2,7 @@
 import csv
 import unicode
 import ./pictures
+import ./pinning { Pin, Target }
 
 pub type Stage = Int where it >= 1
 
@@ -44,6 +45,9 @@ pub fn Word.with_topic(self) -> Text {
   if @topic is some(name) and not @is_urgent { "{@text} ({name})" } else { "{@text} (no topic)" }
 }
 
+// The pins are in the order of their rows.
+pub data WordList { words: List<Word>, pins: List<Pin> }
+
 pub type Mistake =
   | not_csv(Text)
   | missing_column(Text)
@@ -53,6 +57,8 @@ pub type Mistake =
   | bad_stage(Text)
   | bad_frequency(Text)
   | bad_urgent(Text)
+  | bad_pin(name: Text, cell: Text)
+  | crowded_link(topic: Text)
   | repeated_word(word: Text, first_line: Int)
   | no_words
 
@@ -71,6 +77,10 @@ pub ListError is Shown {
       :bad_frequency(cell) =>
         "the frequency is \"{cell}\", but has to be a whole number from 1 to a billion"
       :bad_urgent(cell) => "urgent is \"{cell}\", but has to be yes, no or blank"
+      :bad_pin(name, cell) =>
+        "the pin for \"{name}\" is \"{cell}\", but has to be a row and a column, such as R2C3"
+      :crowded_link(topic) =>
+        "the word is blank. To pin the link to \"{topic}\", give only the topic and the pin"
       :repeated_word(word, first_line) => "\"{word}\" is already on line {first_line}"
       :no_words => "there are no words"
     }
@@ -103,6 +113,25 @@ fn Row.picture(self, headings: [Text]) -> Text? {
   if pictures.is_file_name(exact) { exact } else { @cell(headings, "picture") }
 }
 
+// `name` is the word or the topic that's pinned.
+fn Row.pin(self, headings: [Text], name: Str, take target: Target) -> Pin? {
+  cell = try @cell(headings, "pin")
+  pin = pinning.parse(cell, @line, target) else fail @error(:bad_pin(name, cell))
+  pin
+}
+
+// Returns the pin of a row that has a topic and no word.
+fn Row.link_pin(self, headings: [Text]) -> Pin? {
+  if @exact_cell(headings, "word") is not none { return none }
+  topic = try @cell(headings, "topic")
+  pin = try @pin(headings, topic, :link(topic))
+  if ["stage", "frequency", "urgent", "picture"].any(name => @cell(headings, name) is not none) {
+    fail @error(:crowded_link(topic))
+  }
+
+  pin
+}
+
 pub spec fn are_distinct(words: [Word]) -> Bool {
   every later in 0..words.size {
     every first in 0..later {
@@ -111,16 +140,16 @@ pub spec fn are_distinct(words: [Word]) -> Bool {
   }
 }
 
-pub fn parse(text: Str) -> List<Word> {
+pub fn parse(text: Str) -> WordList {
   // A layout can't have a word twice, so the list has to be refused before it gets that far.
-  claim if succeeds { are_distinct(result) }
+  claim if succeeds { are_distinct(result.words) }
 
   rows = read_rows(text)
   header = rows.first() else fail ListError { line: 1, mistake: :no_words }
   headings = parse_headings(header)
   if rows.size == 1 { fail header.error(:no_words) }
 
-  var words = List<Word>(), earlier = Map<Text, List<(Word, Int)>>()
+  var words = List<Word>(), pins = List<Pin>(), earlier = Map<Text, List<(Word, Int)>>()
   for row in rows[1..] {
     invariant are_distinct(words)
     invariant every listed in words {
@@ -129,7 +158,17 @@ pub fn parse(text: Str) -> List<Word> {
       }
     }
 
+    if row.cells.size > headings.size and row.cells[headings.size..].any(cell => cell != "") {
+      fail row.error(:extra_cells)
+    }
+
+    if row.link_pin(headings) is some(pin) {
+      pins.push(pin)
+      continue
+    }
+
     word = parse_word(row, headings)
+    if row.pin(headings, word.text, :word(words.size)) is some(pin) { pins.push(pin) }
     edit namesakes = earlier.get_or_insert(unicode.name_key(word.text), [])
     for (other, line) in namesakes {
       if is_repeat(word, other) { fail row.error(:repeated_word(word.text, line)) }
@@ -147,7 +186,7 @@ pub fn parse(text: Str) -> List<Word> {
     words.push(word)
   }
 
-  words
+  WordList { words, pins }
 }
 
 // An urgent word is on every page, so it repeats the same spelling in any topic.
@@ -178,7 +217,7 @@ fn parse_headings(header: Row) -> List<Text> {
     if not headings.has(name) { fail header.error(:missing_column(name)) }
   }
 
-  for name in required_columns + ["picture"] {
+  for name in required_columns + ["picture", "pin"] {
     if headings.count(heading => heading == name) > 1 { fail header.error(:repeated_column(name)) }
   }
 
@@ -186,10 +225,6 @@ fn parse_headings(header: Row) -> List<Text> {
 }
 
 fn parse_word(row: Row, headings: [Text]) -> Word {
-  if row.cells.size > headings.size and row.cells[headings.size..].any(cell => cell != "") {
-    fail row.error(:extra_cells)
-  }
-
   text = row.cell(headings, "word") else fail row.error(:blank_word)
   stage_cell = row.cell(headings, "stage") else ""
   stage = parse_stage(stage_cell) else fail row.error(:bad_stage(stage_cell))

@@ -3,7 +3,9 @@ import ./samples { Topic }
 const header = "word,topic,stage,frequency,urgent\n"
 
 test "reads each column" {
-  expect parse("word,topic,stage,frequency,urgent,picture\nstop,,1,9,yes,✋\ntea,Drinks,2,3,no,\n")
+  expect parse(
+    "word,topic,stage,frequency,urgent,picture\nstop,,1,9,yes,✋\ntea,Drinks,2,3,no,\n"
+  ).words
     == [
       Word { text: "stop", frequency: 9, is_urgent: true, picture: "✋" },
       Word { text: "tea", topic: "Drinks", stage: 2, frequency: 3 },
@@ -18,11 +20,11 @@ test "reads what spreadsheets and people write" {
       "word, topic, stage, frequency, urgent\n ice   cream , \"Food\", 2, 7\n",
       "word\ttopic\tstage\tfrequency\turgent\n\"ice\ncream\"\tFood\t2\t7\t\t\n",
     )
-  ) == [ice_cream]
+  ).words == [ice_cream]
 }
 
 test "a word may be in two topics, but not twice on a page" {
-  expect parse(header + "orange,Food,1,1\norange,Colors,1,1").size == 2
+  expect parse(header + "orange,Food,1,1\norange,Colors,1,1").words.size == 2
   expect parse(
     header + each(
       "tea,Food,1,1\nTea,food,2,2",
@@ -64,8 +66,8 @@ test "a list that can't be understood is refused" {
 test "a damaged list is read or refused, and never crashes" (position: u8, damage: Text) {
   rows = "stop,,1,9,yes\n\"tea\",Drinks,2,3,no\n"
   at = Int(position) % rows.size
-  words = parse(header + rows[..at] + damage + rows[at..]) catch ListError(_) { return }
-  expect words.all(word => not word.text.is_blank())
+  list = parse(header + rows[..at] + damage + rows[at..]) catch ListError(_) { return }
+  expect list.words.all(word => not word.text.is_blank())
 }
 
 table Spelling | cell: Str {
@@ -91,7 +93,7 @@ test "a list is refused just when a page could get a word twice" (rows: Rows) {
   if has_repeat {
     expect parse(text) fails ListError { mistake: :repeated_word(_, _), .. }
   } else {
-    expect parse(text).size == rows.size
+    expect parse(text).words.size == rows.size
   }
 }
 
@@ -111,5 +113,65 @@ table NamePart   | text: Str {
 test "a picture file's name is read just as it's written" (parts: List<NamePart>) {
   name = "a{parts.map(part => part.text).join("")}.png"
   list = "word,topic,stage,frequency,urgent,picture\ncup,,1,1,,\" {name.replace("\"", "\"\"")} \""
-  expect parse(list)[0].picture == name
+  expect parse(list).words[0].picture == name
+}
+
+const pin_header = "word,topic,stage,frequency,urgent,picture,Pin,notes\n"
+
+test "reads the pins of words and links, and a link isn't a word" {
+  list = parse(
+    pin_header + "yes,,1,1,,,r12C3\n,Food,,,,, R1c2 ,as at home\nno,,1,1\ntea,Food,1,1,,,R2C1"
+  )
+  expect list.words.map(word => word.text) == ["yes", "no", "tea"]
+  expect list.pins == [
+    Pin { line: 2, target: :word(0), row: 12, column: 3 },
+    Pin { line: 3, target: :link("Food"), row: 1, column: 2 },
+    Pin { line: 5, target: :word(2), row: 2, column: 1 },
+  ]
+}
+
+test "a pin that's badly written is refused with its word or topic" {
+  cell = each(
+    "2 3",
+    "R2",
+    "RC",
+    "R2C",
+    "C3R2",
+    "R2 C3",
+    "R+2C3",
+    "R2C-3",
+    "R2C3C4",
+    "R1C{"9".repeat(19)}",
+  )
+  expect parse(pin_header + "tea,Food,1,1,,,{cell}") fails ListError {
+    line: 2,
+    mistake: :bad_pin("tea", cell),
+  }
+
+  expect parse(pin_header + ",Food,,,,,{cell}") fails ListError {
+    line: 2,
+    mistake: :bad_pin("Food", cell),
+  }
+}
+
+test "a row with no word is only a link's if it has just a topic and a pin" {
+  expect parse(pin_header + each(",,,,,,R1C1", ",Food")) fails ListError {
+    line: 2,
+    mistake: :blank_word,
+  }
+
+  expect parse(pin_header + ",Food,{each("1,,,", ",1,,", ",,no,", ",,,*")},R1C1") fails ListError {
+    line: 2,
+    mistake: :crowded_link("Food"),
+  }
+
+  expect parse(pin_header + ",Food,,,,,R1C1,,more") fails ListError {
+    line: 2,
+    mistake: :extra_cells,
+  }
+
+  expect parse("pin,{pin_header},a,,1,1") fails ListError {
+    line: 1,
+    mistake: :repeated_column("pin"),
+  }
 }
