@@ -7,6 +7,7 @@ import ./kept { Conflict, Kept }
 import ./layout { Layout }
 import ./links
 import ./pictures { Pictures }
+import ./pinning { PinError }
 import ./planner { Refusal }
 import ./reach { Reach, ReachError }
 import ./rerun
@@ -52,6 +53,13 @@ fn read_words(file: cli.File) -> WordList {
 fn read_reach(file: cli.File) -> Reach {
   reach.parse(read_text(file)) catch ReachError(e) {
     fail Problem { message: "{file.text()}: {e.text()}" }
+  }
+}
+
+fn check_pins(options: Options, list: WordList, grid: Reach) {
+  is_single_board = planner.is_single_board(list.words, grid, options.turns)
+  pinning.check(list.pins, list.words, grid, is_single_board) catch PinError(e) {
+    fail Problem { message: "{options.words.text()}: {e.text()}" }
   }
 }
 
@@ -210,8 +218,10 @@ fn run(options: Options) {
     }
   }
 
-  words = read_words(options.words).words
+  list = read_words(options.words)
+  words = list.words
   grid = read_reach(options.reach)
+  check_pins(options, list, grid)
   files = read_pictures(words, options.pictures)
 
   folder = options.out.path()

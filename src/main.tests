@@ -321,7 +321,7 @@ test "two runs at once act as if one ran after the other" with scenarios {
   })
 }
 
-const headings = "word,topic,stage,frequency,urgent,picture\n"
+const headings = "word,topic,stage,frequency,urgent,picture,pin\n"
 const one_row = "1 2 3 4"
 
 // Runs the command on these rows. If it's refused, it has to leave the folder as it was.
@@ -800,5 +800,53 @@ test "later runs keep all that the pupil has learned, and nothing else" (
         )
       }
     }
+  })
+}
+
+// Returns why these rows are refused, on the usual grid.
+fn pin_refusal(rows: [Text], options: Str = "--turns 1", drawing: Str = grid) -> Text {
+  outcome = try_on(rows, options, drawing)
+  expect (outcome.exit_code, outcome.stdout) == (1, "")
+  outcome.stderr.trim_prefix("boards: words.csv: ").trim_end()
+}
+
+test "a pin that's badly written, off the grid or out of reach is refused" with scenarios {
+  with_tool(() => {
+    expect pin_refusal(["tea,Food,1,1,,,B2"])
+      == `line 2: the pin for "tea" is "B2", but has to be a row and a column, such as R2C3`
+    cell = each("R0C1", "R1C0", "R3C1", "R1C4", "R{Int.max_value()}C1")
+    expect pin_refusal(["tea,Food,1,1,,,{cell}"])
+      == "line 2: \"tea\" is pinned to {cell}, but that's off the grid of 2 by 3"
+    expect pin_refusal(["tea,Food,1,1", ",Food,,,,,r2c3"])
+      == `line 3: the link to "Food" is pinned to R2C3, but that's out of reach`
+  })
+}
+
+test "two pins on one square of one page are refused, whatever their stages" with scenarios {
+  with_tool(() => {
+    (help, apple) = ("help,,2,9,yes,,R1C1", "apple,Food,1,5,,,R1C1")
+    expect pin_refusal([help, apple])
+      == `line 3: "apple" is pinned to R1C1, but so is "help" on line 2`
+    expect pin_refusal([apple, help])
+      == `line 3: "help" is pinned to R1C1, but so is "apple" on line 2`
+    expect pin_refusal([apple, "tea,FOOD,3,1,,,r1c1"])
+      == `line 3: "tea" is pinned to R1C1, but so is "apple" on line 2`
+    expect pin_refusal([",Food,,,,,R1C1", apple, "go,,1,1,,,R1C1"])
+      == `line 4: "go" is pinned to R1C1, but so is the link to "Food" on line 2`
+    expect pin_refusal([apple, "ball,Play,1,1,,,R1C1"], "--turns 0")
+      == `line 3: "ball" is pinned to R1C1, but so is "apple" on line 2`
+  })
+}
+
+test "a link's pin needs a topic with words, no other pin, and a book with pages" with scenarios {
+  with_tool(() => {
+    (link, apple) = (",Food,,,,,R1C1", "apple,Food,1,5")
+    about = `line 2: the link to "Food" is pinned to R1C1, but`
+    expect pin_refusal([link, each("", "stop,Food,1,1,yes")]) == "{about} that topic has no words"
+    expect pin_refusal([link, apple, ",FOOD,,,,,R1C2"])
+      == `line 4: the link to "FOOD" is pinned to R1C2, but it's already pinned on line 2`
+    single = "{about} the book is a single board, which has no links"
+    expect pin_refusal([link, apple], "--turns 0") == single
+    expect pin_refusal([link, apple, "stop,,1,1,yes"], "--turns 2", "1 2") == single
   })
 }

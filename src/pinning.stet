@@ -1,4 +1,7 @@
 // The squares that the teacher has chosen for words and links.
+import unicode
+import ./reach { Reach }
+import ./vocabulary { Word }
 
 // A word is a position in the list, and a link is the one to a topic's first page.
 pub type Target = word(Size) | link(topic: Text)
@@ -14,3 +17,86 @@ pub fn parse(cell: Str, line: Int, take target: Target) -> Pin? {
 }
 
 fn parse_number(digits: Str) -> Int? { Int.of(try digits.parse_digits(10)) }
+
+pub fn Pin.square(self, reach: Reach) -> Size {
+  reach.square_at(@row, @column) else panic("a pin that's off the grid has been refused")
+}
+
+// The page that a pin is for. A topic is known by its `topic_key`.
+pub type Sheet = every_page | home_page | first_page(topic: Text)
+
+pub fn Pin.sheet(self, words: [Word], is_single_board: Bool = false) -> Sheet {
+  :word(index) = @target else return :home_page
+  key = words[index].key()
+  if key.is_urgent { return :every_page }
+  if key.topic is some(topic) and not is_single_board { :first_page(topic) } else { :home_page }
+}
+
+fn Pin.name(self, words: [Word]) -> Text {
+  match @target {
+    :word(index) => "\"{words[index].text}\""
+    :link(topic) => "the link to \"{topic}\""
+  }
+}
+
+pub type Fault =
+  | off_grid(rows: Size, columns: Size)
+  | out_of_reach
+  | shared_square(other: Text, line: Int)
+  | empty_topic
+  | repeated_link(line: Int)
+  | single_board
+
+pub data PinError { pin: Pin, name: Text, fault: Fault }
+
+pub fn Pin.error(self, words: [Word], take fault: Fault) -> PinError {
+  PinError { pin: self, name: @name(words), fault }
+}
+
+pub PinError is Shown {
+  fn text(self) -> Text {
+    problem: Text = match @fault {
+      :off_grid(rows, columns) => "that's off the grid of {rows} by {columns}"
+      :out_of_reach => "that's out of reach"
+      :shared_square(other, line) => "so is {other} on line {line}"
+      :empty_topic => "that topic has no words"
+      :repeated_link(line) => "it's already pinned on line {line}"
+      :single_board => "the book is a single board, which has no links"
+    }
+
+    "line {@pin.line}: {@name} is pinned to R{@pin.row}C{@pin.column}, but {problem}"
+  }
+}
+
+// Refuses the first pin that couldn't be followed even in a new book.
+pub fn check(pins: [Pin], words: [Word], reach: Reach, is_single_board: Bool) {
+  if pins.is_empty() { return }
+  topics = Set.of(words.filter_map(word => word.key().topic))
+  var link_lines = Map<Text, Int>(), by_square = Map<Size, Map<Sheet, Pin>>()
+  for pin in pins {
+    square = reach.square_at(pin.row, pin.column)
+      else fail pin.error(words, :off_grid(reach.rows(), reach.columns))
+    if not reach.allows(square) { fail pin.error(words, :out_of_reach) }
+    if pin.target is :link(name) {
+      topic = unicode.name_key(name)
+      if not topics.has(topic) { fail pin.error(words, :empty_topic) }
+      if link_lines.get(topic) is some(line) { fail pin.error(words, :repeated_link(line)) }
+      if is_single_board { fail pin.error(words, :single_board) }
+      link_lines[topic] = pin.line
+    }
+
+    sheet = pin.sheet(words, is_single_board)
+    edit sharers = by_square.get_or_insert(square, Map())
+    rival: Pin? = if sheet == :every_page {
+      sharers.values().first()
+    } else {
+      sharers.get(sheet) else sharers.get(:every_page)
+    }
+
+    if rival is some(other) {
+      fail pin.error(words, :shared_square(other.name(words), other.line))
+    }
+
+    sharers[sheet] = pin
+  }
+}

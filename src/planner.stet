@@ -71,6 +71,12 @@ pub fn lay_out(words: [Word], reach: Reach, max_turns: u8, kept: Kept = Kept {})
     else panic("the plan keeps the rules")
 }
 
+// Whether no page could be turned, whatever is pinned. A second page needs a square for a word and
+// one for the way home.
+pub fn is_single_board(words: [Word], reach: Reach, max_turns: u8) -> Bool {
+  max_turns == 0 or reach.easiest_first().size - words.count(word => word.is_urgent) < 2
+}
+
 // Returns the lowest limit on page turns, from `least`, that the words fit in, or none if no limit
 // would do.
 pub fn fewest_turns(words: [Word], reach: Reach, least: u8 = 0, kept: Kept = Kept {}) -> u8? {

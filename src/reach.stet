@@ -55,6 +55,15 @@ pub fn Reach.rows(self) -> Size { @efforts.size / @columns }
 // Returns a square's row and column, from 0.
 pub fn Reach.position(self, square: Size) -> (Size, Size) { (square / @columns, square % @columns) }
 
+// Returns the square at this row and column, which count from 1, or none if it's off the grid.
+pub fn Reach.square_at(self, row: Int, column: Int) -> Size? {
+  if 1 <= row <= @rows() and 1 <= column <= @columns {
+    (row - 1) * @columns + column - 1
+  } else {
+    none
+  }
+}
+
 pub fn Reach.allows(self, square: Size) -> Bool {
   square < @efforts.size and @efforts[square] is not none
 }
