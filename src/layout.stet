@@ -3,7 +3,7 @@
 // A stage is never laid out by itself. Its book is the final one with later words left blank.
 import json { Json }
 import ./reach { Reach }
-import ./vocabulary { Stage, Word, WordKey }
+import ./vocabulary { Stage, Word, WordKey, topic_key }
 
 // Pages are numbered from 0, which is the home page.
 pub data Place { page: Size, square: Size }
@@ -19,6 +19,17 @@ pub fn Place.order(self, reach: Reach) -> (Size, Int, Size) {
 pub data Page { topic: Text?, link: Place? }
 
 pub fn is_open(pages: [Page], page: Size) -> Bool { page == 0 or pages.get(page)?.link is not none }
+
+// Returns each topic's first page, which is the one with its name, by `topic_key`.
+pub fn first_pages(pages: [Page]) -> Map<Text, Size> {
+  var firsts = Map<Text, Size>()
+  for number, page in pages {
+    topic = topic_key(page.topic) else continue
+    if page.link is not none and not firsts.has(topic) { firsts[topic] = number }
+  }
+
+  firsts
+}
 
 // An urgent word's place is on the home page, and it has that square on the others too.
 pub data Entry {

@@ -115,21 +115,24 @@ fn read_kept(options: Options, words: [Word], grid: Reach) -> Kept {
   }
 }
 
-fn explain(refusal: Refusal, words: [Word], grid: Reach, options: Options, staying: Kept) -> Text {
+fn explain(refusal: Refusal, list: WordList, grid: Reach, options: Options, staying: Kept) -> Text {
   max_turns = options.turns
   is_first = staying.words.is_empty()
-  problem = match refusal {
+  match refusal {
     :too_many_urgent(count, squares) if is_first =>
       "there are {count} urgent words, and only {squares.with_noun("square", "squares")} in reach"
     :too_many_urgent(_, _) => "a new urgent word needs a square that's free on every page"
-    :no_room => if planner.fewest_turns(words, grid, max_turns, staying) is some(needed) {
+    :no_room => if planner.fewest_turns(list.words, grid, max_turns, staying, list.pins)
+        is some(needed) {
       "the words don't fit with --turns {max_turns}. They need --turns {needed}, or more squares in reach"
     } else {
       "the words don't fit with any number of turns. They need more squares in reach, or fewer urgent words"
     }
   }
+}
 
-  if is_first { return problem }
+fn with_advice(problem: Str, options: Options, staying: Kept) -> Text {
+  if staying.words.is_empty() { return problem }
   if options.taught is not none { return "{problem}. {start_over}" }
   "{problem}. To let the words move that haven't been taught, give the pupil's stage with --taught"
 }
@@ -228,8 +231,13 @@ fn run(options: Options) {
   io.make_folders(folder)
   _lock = io.lock("{folder}/")
   staying = read_kept(options, words, grid)
-  layout = planner.lay_out(words, grid, options.turns, staying) catch refusal {
-    fail Problem { message: explain(refusal, words, grid, options, staying) }
+  layout = planner.lay_out(words, grid, options.turns, staying, list.pins) catch e {
+    problem = match e {
+      Refusal(refusal) => explain(refusal, list, grid, options, staying)
+      PinError(mistake) => "{options.words.text()}: {mistake.text()}"
+    }
+
+    fail Problem { message: with_advice(problem, options, staying) }
   }
 
   if not options.drop and not staying.dropped.is_empty() {

@@ -850,3 +850,61 @@ test "a link's pin needs a topic with words, no other pin, and a book with pages
     expect pin_refusal([link, apple, "stop,,1,1,yes"], "--turns 2", "1 2") == single
   })
 }
+
+// The home page is "stop, want, Food", and Food's is "stop, tea, jam" with the way home at R2C2.
+const taught_rows: List<Text> = [
+  "stop,,1,5,yes,,", "want,,1,9,,,", "tea,Food,1,4,,,", "jam,Food,1,3,,,",
+]
+
+// Returns why a pin is refused, when the taught rows have this one in place of its namesake.
+fn obstacle_to(row: Str) -> Text {
+  others = taught_rows.filter(other => other.cut(',').0 != row.cut(',').0)
+  refusal = pin_refusal([copy row] + others, "--turns 2 --drop --taught 1")
+  expect refusal.starts_with("line 2: ") and refusal.ends_with(". To start over, use --taught 0")
+  refusal.cut_text(", but ").1?.cut('.').0 else panic("it gives a reason")
+}
+
+test "a pin can't move a kept word or a link to one, even with --drop" with scenarios {
+  with_tool(() => {
+    _ = run_on(taught_rows, "--turns 2", grid)
+    expect obstacle_to("stop,,1,5,yes,,R2C1")
+      == "that would move it from every page, row 1, column 1"
+    expect obstacle_to("want,,1,9,,,R2C1") == "that would move it from page 1, row 1, column 2"
+    expect obstacle_to("tea,Food,3,4,,,R2C1") == "that would move it from page 2, row 1, column 2"
+    expect obstacle_to(",Food,,,,,R2C1") == "that would move it from page 1, row 1, column 3"
+  })
+}
+
+test "a pin can't take the square of a kept word, a link to one or the way home" with scenarios {
+  with_tool(() => {
+    _ = run_on(taught_rows, "--turns 2", grid)
+    expect obstacle_to("new,{each("", "Food", "Play")},2,1,,,R1C1")
+      == `"stop" has to stay on every page, row 1, column 1`
+    expect obstacle_to("new,,2,1,{each("", "yes")},,R1C2")
+      == `"want" has to stay on page 1, row 1, column 2`
+    expect obstacle_to("new,Food,2,1,,,R1C3") == `"jam" has to stay on page 2, row 1, column 3`
+    expect obstacle_to("new,,2,1,,,R1C3")
+      == "the link to page 2 (Food) has to stay on page 1, row 1, column 3"
+    expect obstacle_to("new,{each("Food,2,1,", "Play,2,1,", ",2,1,yes")},,R2C2")
+      == "the way home has to stay on every page but the first, row 2, column 2"
+  })
+}
+
+test "a taught word on a later page can't be pinned, even to its square" with scenarios {
+  with_tool(() => {
+    topic = each("", "Food")
+    rows = ["a,{topic},1,9,,,", "b,{topic},1,8,,,", "c,{topic},1,2,,,", "d,{topic},1,1,,,"]
+    _ = run_on(rows, "--turns 1", three_squares)
+    page = if topic == "" { 2 } else { 3 }
+    expect pin_refusal(rows[..3] + [rows[3] + "R1C2"], "--turns 1", three_squares)
+      == "line 5: \"d\" is pinned to R1C2, but that would move it from page {page}, row 1, column 2. To let the words move that haven't been taught, give the pupil's stage with --taught"
+  })
+}
+
+test "a topic whose words are all kept on the home page has no link to pin" with scenarios {
+  with_tool(() => {
+    _ = run_on(["tea,Food,1,1"], "--turns 0", grid)
+    expect pin_refusal([",Food,,,,,R1C2", "tea,Food,1,1"], "--turns 1 --taught 1")
+      == `line 2: the link to "Food" is pinned to R1C2, but that topic has no page, since its words are all kept on the home page. To start over, use --taught 0`
+  })
+}

@@ -46,6 +46,9 @@ pub type Fault =
   | empty_topic
   | repeated_link(line: Int)
   | single_board
+  | no_page
+  | would_move(from: Text)
+  | taken(by: Text, place: Text)
 
 pub data PinError { pin: Pin, name: Text, fault: Fault }
 
@@ -62,6 +65,9 @@ pub PinError is Shown {
       :empty_topic => "that topic has no words"
       :repeated_link(line) => "it's already pinned on line {line}"
       :single_board => "the book is a single board, which has no links"
+      :no_page => "that topic has no page, since its words are all kept on the home page"
+      :would_move(from) => "that would move it from {from}"
+      :taken(by, place) => "{by} has to stay on {place}"
     }
 
     "line {@pin.line}: {@name} is pinned to R{@pin.row}C{@pin.column}, but {problem}"

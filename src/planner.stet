@@ -3,13 +3,21 @@ import ./draft { Draft }
 import ./kept { Kept, KeptWord }
 import ./layout { Entry, Layout, Place, Plan }
 import ./links
+import ./obstacles
+import ./pinning { Pin, PinError }
 import ./reach { Reach }
 import ./vocabulary { Word, topic_key }
 
 pub type Refusal = too_many_urgent(words: Size, squares: Size) | no_room
 
 // Fits the words around what's kept of an earlier book.
-pub fn lay_out(words: [Word], reach: Reach, max_turns: u8, kept: Kept = Kept {}) -> Layout {
+pub fn lay_out(
+  words: [Word],
+  reach: Reach,
+  max_turns: u8,
+  kept: Kept = Kept {},
+  pins: [Pin] = [],
+) -> Layout {
   // The book has exactly the teacher's words, and was checked against the teacher's limits.
   claim if succeeds {
     result.plan.reach == reach and result.plan.max_turns == max_turns
@@ -35,6 +43,7 @@ pub fn lay_out(words: [Word], reach: Reach, max_turns: u8, kept: Kept = Kept {})
   claim if succeeds { result.plan.pages[..kept.pages.size] == kept.pages }
   claim if succeeds and kept.home_square is not none { result.plan.home_square == kept.home_square }
 
+  check_pins(pins, words, reach, kept, is_single_board(words, reach, max_turns))
   kept_words = words.map(word => kept.words.get(word.key()))
   var places = kept_words.map(word => word?.place)
   squares = place_urgent_words(words, reach, kept, edit places)
@@ -71,6 +80,11 @@ pub fn lay_out(words: [Word], reach: Reach, max_turns: u8, kept: Kept = Kept {})
     else panic("the plan keeps the rules")
 }
 
+fn check_pins(pins: [Pin], words: [Word], reach: Reach, kept: Kept, is_single: Bool) {
+  pinning.check(pins, words, reach, is_single)
+  obstacles.check(pins, words, reach, kept, is_single)
+}
+
 // Whether no page could be turned, whatever is pinned. A second page needs a square for a word and
 // one for the way home.
 pub fn is_single_board(words: [Word], reach: Reach, max_turns: u8) -> Bool {
@@ -79,20 +93,32 @@ pub fn is_single_board(words: [Word], reach: Reach, max_turns: u8) -> Bool {
 
 // Returns the lowest limit on page turns, from `least`, that the words fit in, or none if no limit
 // would do.
-pub fn fewest_turns(words: [Word], reach: Reach, least: u8 = 0, kept: Kept = Kept {}) -> u8? {
+pub fn fewest_turns(
+  words: [Word],
+  reach: Reach,
+  least: u8 = 0,
+  kept: Kept = Kept {},
+  pins: [Pin] = [],
+) -> u8? {
   // A turn that adds room at all doubles it. Once each word could have a page, more won't help.
   var extra = 0
   while extra < 2 or (1 << (extra - 2)) < words.size {
     turns = try u8.of(Int(least) + extra)
-    if fits(words, reach, turns, kept) { return turns }
+    if fits(words, reach, turns, kept, pins) { return turns }
     extra += 1
   }
 
   none
 }
 
-fn fits(words: [Word], reach: Reach, max_turns: u8, kept: Kept = Kept {}) -> Bool {
-  _ = lay_out(words, reach, max_turns, kept) catch Refusal(_) { return false }
+fn fits(
+  words: [Word],
+  reach: Reach,
+  max_turns: u8,
+  kept: Kept = Kept {},
+  pins: [Pin] = [],
+) -> Bool {
+  _ = lay_out(words, reach, max_turns, kept, pins) catch _ { return false }
   true
 }
 
