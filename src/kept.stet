@@ -1,7 +1,9 @@
 // What has to stay where it is when the teacher changes the list of a book that's in use.
 import unicode
-import ./layout { Layout, Page, Place, is_open }
+import ./giving_way
+import ./layout { Layout, Page, Place }
 import ./links { LearnedLink }
+import ./pinning { Pin }
 import ./reach { Reach }
 import ./vocabulary { Stage, Word, WordKey, topic_key }
 
@@ -37,8 +39,15 @@ pub Conflict is Shown {
 }
 
 // Keeps each word of `earlier` that has been in a stage up to `taught`, and that's still in
-// `words`.
-pub fn keep(earlier: Layout, taught: Int, words: [Word], reach: Reach, max_turns: u8) -> Kept {
+// `words`. The pins have passed `pinning.check`.
+pub fn keep(
+  earlier: Layout,
+  taught: Int,
+  words: [Word],
+  reach: Reach,
+  max_turns: u8,
+  pins: [Pin] = [],
+) -> Kept {
   // Each such word is kept, with the place and the earliest stage that it had.
   claim if succeeds {
     every entry in earlier.plan.entries {
@@ -133,9 +142,11 @@ pub fn keep(earlier: Layout, taught: Int, words: [Word], reach: Reach, max_turns
   last_page = word_pages.keys().max() else return Kept { dropped }
 
   // Pages keep their numbers too, so even one that has been emptied stays if a later one does.
-  pages = close_gone_topics(earlier.plan.pages[..last_page + 1], word_pages, words)
+  listed_pages = close_gone_topics(earlier.plan.pages[..last_page + 1], word_pages, words)
   home_square = if last_page > 0 { earlier.plan.home_square } else { none }
   learned = links.learned_in(earlier, word_pages)
+  pages =
+    giving_way.to_pins(listed_pages, Set.of(learned.map(link => link.page)), pins, words, reach)
   is_at_stake = may_tie_change_picture(earlier, words, staying, learned)
   tie_ranks = if is_at_stake { ranks_by_place(earlier) } else { none }
   kept = Kept { pages, home_square, words: staying, links: learned, tie_ranks, dropped }
@@ -235,9 +246,7 @@ fn refuse_new_limits(earlier: Layout, kept: Kept, reach: Reach, max_turns: u8) {
     if not reach.allows(square) { fail Conflict.out_of_reach(row, column) }
   }
 
-  open =
-    List<Size>.filled_by(kept.pages.size, page => page).filter(page => is_open(kept.pages, page))
-  deepest = open.map(page => earlier.boards[page].turns).max()
+  deepest = List.filled_by(kept.pages.size, page => links.route(kept.pages, page).size).max()
   if deepest is some(turns) and turns > max_turns { fail Conflict.too_few_turns(turns) }
 }
 

@@ -91,7 +91,7 @@ fn read_pictures(words: [Word], folder: cli.File?) -> Pictures {
 const start_over = "To start over, use --taught 0"
 
 // Without --taught, any of the earlier books may be in use.
-fn read_kept(options: Options, words: [Word], grid: Reach) -> Kept {
+fn read_kept(options: Options, list: WordList, grid: Reach) -> Kept {
   if options.taught == 0 { return Kept {} }
   found = shelf.load(options.out.path()) catch LostPlan(state) {
     fail Problem {
@@ -107,9 +107,10 @@ fn read_kept(options: Options, words: [Word], grid: Reach) -> Kept {
   kept.keep(
     earlier,
     options.taught else Int.max_value(),
-    words,
+    list.words,
     grid,
     options.turns,
+    list.pins,
   ) catch Conflict(conflict) {
     fail Problem { message: "{conflict.text()}. {start_over}" }
   }
@@ -230,7 +231,7 @@ fn run(options: Options) {
   folder = options.out.path()
   io.make_folders(folder)
   _lock = io.lock("{folder}/")
-  staying = read_kept(options, words, grid)
+  staying = read_kept(options, list, grid)
   layout = planner.lay_out(words, grid, options.turns, staying, list.pins) catch e {
     problem = match e {
       Refusal(refusal) => explain(refusal, list, grid, options, staying)
