@@ -9,13 +9,22 @@ type Thing = word(Size) | link(Size)
 
 type DraftPage {
   topic: Text?,
+  parent: Size?,
   turns: Size,
   free: List<Size>,  // Easiest first. The things below will take some of these.
   things: List<Thing> = [],
+  pinned: List<(Thing, Size)> = [],  // These have their squares already.
 }
 
-// One word, or some of a topic's words that get a page of their own. Those come heaviest first.
-pub type Tenant = word(Size) | topic(name: Text, words: List<Size>)
+// The squares that are pinned for the topics whose first page is new. The words are by their
+// positions, and the links by `topic_key`. No link's square is among the home page's free ones.
+pub data NewPins { words: Map<Size, Size> = Map(), links: Map<Text?, Size> = Map() }
+
+// Some of a topic's words that get a page of their own. The `pinned` ones go on that page, and the
+// other `words`, which come heaviest first, may go behind it.
+type Piece { name: Text, pinned: List<Size> = [], words: List<Size> }
+
+type Tenant = word(Size) | topic(Piece)
 
 pub type Draft {
   words: [Word],
@@ -24,6 +33,8 @@ pub type Draft {
   pages: List<DraftPage>,
   kept_pages: Size,  // This many are from an earlier book, and already have their links.
   kept_by_topic: Map<Text?, List<Size>>,
+  pins: NewPins,
+  first_pages: Map<Text?, Size> = Map(),  // The new pages that a pin makes their topics' first.
 }
 
 // `free` has the squares that are left on each of the `kept` pages, easiest first.
@@ -33,11 +44,12 @@ pub fn Draft.new(
   take page_squares: List<Size>,
   kept: [Page],
   free: [List<Size>],
+  take pins: NewPins,
 ) -> Draft {
   var pages = List<DraftPage>(), kept_by_topic = Map<Text?, List<Size>>()
   for number, page in kept {
     turns = if page.link is some(link) { pages[link.page].turns + 1 } else { 0 }
-    pages.push(DraftPage { topic: page.topic, turns, free: free[number] })
+    pages.push(DraftPage { topic: page.topic, parent: page.link?.page, turns, free: free[number] })
     if is_open(kept, number) {
       kept_by_topic.get_or_insert(topic_key(page.topic), []).push(number)
     }
@@ -51,6 +63,7 @@ pub fn Draft.new(
     pages,
     kept_pages: kept.size,
     kept_by_topic,
+    pins,
   }
 }
 
@@ -61,18 +74,14 @@ pub fn Draft.add(edit self, core: [Size], topics: [(Text, List<Size>)]) -> Bool 
     return @settle(none, [0], everything.map(word => Tenant.word(word)))
   }
 
-  var overflow = List<(Text, List<Size>)>()
-  for (name, words) in topics {
-    added = @add_to_kept_pages(name, words)
-    if added < words.size { overflow.push((name, copy words[added..])) }
-  }
+  overflow = topics.filter_map(((name, words)) => @start_topic(name, words))
 
   // A topic is best behind one link. But shallower pieces of it, each with a link of its own, waste
   // fewer squares.
   for depth in reverse 1..=Size(@max_turns) {
     var tenants = core.map(word => Tenant.word(word))
-    for (name, words) in overflow {
-      for piece in @split(words, depth) { tenants.push(:topic(name, piece)) }
+    for rest in overflow {
+      for piece in @split(rest, depth) { tenants.push(:topic(piece)) }
     }
 
     if @settle(none, @kept_pages_of(none), tenants) { return true }
@@ -81,14 +90,34 @@ pub fn Draft.add(edit self, core: [Size], topics: [(Text, List<Size>)]) -> Bool 
   false
 }
 
-// Adds as many of the words as fit on and behind the pages that their topic already has, and
-// returns how many that is.
-fn Draft.add_to_kept_pages(edit self, name: Str, words: [Size]) -> Size {
-  pages = @kept_pages_of(name)
-  count = paging.capacity(@free_by_level(pages), @page_squares.size, words.size)
-  fits = @settle(name, pages, words[..count].map(word => Tenant.word(word)))
+// Adds as many of the words as fit behind the topic's kept links, or its pinned one. Returns those
+// that need another link.
+fn Draft.start_topic(edit self, name: Str, words: [Size]) -> Piece? {
+  var pinned = words.filter(word => @pins.words.has(word)), pages = @kept_pages_of(name)
+  if @pins.links.get(topic_key(name)) is some(square) {
+    first_page = @new_page(0, name)
+    @pages[0].pinned.push((:link(first_page), square))
+    @pin_words(first_page, replace(edit pinned, []))
+    pages = [first_page]
+  }
+
+  loose = words.filter(word => not @pins.words.has(word))
+  count = paging.capacity(@free_by_level(pages), @page_squares.size, loose.size)
+  fits = @settle(name, pages, loose[..count].map(word => Tenant.word(word)))
   if not fits { panic("these pages have the capacity") }
-  count
+  if pinned.is_empty() and count == loose.size { return none }
+  Piece { name, pinned, words: loose[count..] }
+}
+
+// Makes a new page its topic's first, and puts the topic's pinned words on it.
+fn Draft.pin_words(edit self, number: Size, words: [Size]) {
+  edit page = @pages[number]
+  @first_pages[topic_key(page.topic)] = number
+  for word in words {
+    square = @pins.words[word]
+    page.pinned.push((:word(word), square))
+    page.free.retain(other => other != square)
+  }
 }
 
 fn Draft.kept_pages_of(self, topic: Str?) -> List<Size> {
@@ -96,23 +125,28 @@ fn Draft.kept_pages_of(self, topic: Str?) -> List<Size> {
 }
 
 // Cuts a topic into the fewest pieces that are each at most `depth` pages deep. The shallowest
-// comes first, so that it gets the heaviest words.
-fn Draft.split(self, words: [Size], depth: Size) -> List<List<Size>> {
-  full = @piece_capacity(depth, words.size)
-  left_over = words.size % full
-  first = if left_over == 0 { full } else { @piece_capacity(@depth_for(left_over), words.size) }
-  [copy words[..first]] + words[first..].chunks(full).map(piece => copy piece)
+// comes first, so that it gets the heaviest words, and it has the pinned ones.
+fn Draft.split(self, whole: Piece, depth: Size) -> List<Piece> {
+  Piece { name, pinned, words } = whole
+  if words.is_empty() { return [copy whole] }
+  full = @piece_capacity(0, depth, words.size)
+  others = (words.size - @piece_capacity(pinned.size, depth, words.size)).ceil_div(full)
+  first_depth = @depth_for(pinned.size, max(words.size - others * full, 0))
+  first = @piece_capacity(pinned.size, first_depth, words.size)
+  [Piece { name, pinned, words: words[..first] }]
+    + words[first..].chunks(full).map(chunk => Piece { name, words: chunk })
 }
 
-fn Draft.piece_capacity(self, depth: Size, wanted: Size) -> Size {
+// Returns how many words fit beside the `pinned` ones, up to `wanted`.
+fn Draft.piece_capacity(self, pinned: Size, depth: Size, wanted: Size) -> Size {
   var free = List<Size>.filled(depth, 0)
-  free[0] = @page_squares.size
+  free[0] = @page_squares.size - pinned
   paging.capacity(free, @page_squares.size, wanted)
 }
 
-fn Draft.depth_for(self, count: Size) -> Size {
+fn Draft.depth_for(self, pinned: Size, count: Size) -> Size {
   var depth = 1
-  while @piece_capacity(depth, count) < count { depth += 1 }
+  while @piece_capacity(pinned, depth, count) < count { depth += 1 }
   depth
 }
 
@@ -143,8 +177,9 @@ fn Draft.settle(edit self, topic: Text?, pages: [Size], tenants: [Tenant]) -> Bo
 fn Draft.put(edit self, page: Size, tenant: Tenant) {
   match tenant {
     :word(word) => @pages[page].things.push(:word(word))
-    :topic(name, words) => {
+    :topic(Piece { name, pinned, words }) => {
       first_page = @add_page(page, name)
+      if not pinned.is_empty() { @pin_words(first_page, pinned) }
       fits = @settle(name, [first_page], words.map(word => Tenant.word(word)))
       if not fits {
         panic("a topic's link is put where it has the turns that it needs")
@@ -154,10 +189,15 @@ fn Draft.put(edit self, page: Size, tenant: Tenant) {
 }
 
 fn Draft.add_page(edit self, parent: Size, take topic: Text?) -> Size {
-  page = @pages.size
-  @pages.push(DraftPage { topic, turns: @pages[parent].turns + 1, free: @page_squares })
+  page = @new_page(parent, topic)
   @pages[parent].things.push(:link(page))
   page
+}
+
+// The caller has to put the page's link on `parent`.
+fn Draft.new_page(edit self, parent: Size, take topic: Text?) -> Size {
+  @pages.push(DraftPage { topic, parent, turns: @pages[parent].turns + 1, free: @page_squares })
+  @pages.size - 1
 }
 
 fn Draft.free_by_level(self, pages: [Size]) -> List<Size> {
@@ -169,9 +209,9 @@ fn Draft.free_by_level(self, pages: [Size]) -> List<Size> {
 fn Draft.item(self, tenant: Tenant) -> Item {
   match tenant {
     :word(word) => Item { weight: @words[word].frequency, turns_after: 0 }
-    :topic(_, words) => Item {
-      weight: words.sum(word => Int(@words[word].frequency)),
-      turns_after: @depth_for(words.size),
+    :topic(Piece { pinned, words, .. }) => Item {
+      weight: (pinned + words).sum(word => Int(@words[word].frequency)),
+      turns_after: @depth_for(pinned.size, words.size),
     }
   }
 }
@@ -179,7 +219,8 @@ fn Draft.item(self, tenant: Tenant) -> Item {
 fn Draft.first_stage(self, tenant: Tenant) -> Stage {
   match tenant {
     :word(word) => @words[word].stage
-    :topic(_, words) => words.map(word => @words[word].stage).min() else panic("a topic has words")
+    :topic(Piece { pinned, words, .. }) =>
+      (pinned + words).map(word => @words[word].stage).min() else panic("a topic has words")
   }
 }
 
@@ -230,7 +271,7 @@ fn Draft.demand(self, thing: Thing, by_page: [Demand]) -> Demand {
 fn Draft.demand_by_page(self) -> List<Demand> {
   var by_page = List.filled(@pages.size, Demand {})
   for number, page in reverse @pages {
-    for thing in page.things {
+    for thing in page.things + page.pinned.map(((thing, _)) => thing) {
       demand = @demand(thing, by_page)
       by_page[number].weight += demand.weight
       by_page[number].first_stage = earliest(by_page[number].first_stage, demand.first_stage)
@@ -240,19 +281,42 @@ fn Draft.demand_by_page(self) -> List<Demand> {
   by_page
 }
 
-// Gives each page's easiest squares to its heaviest things, and records the words' in `places`.
 // Returns the new pages in the order that they're needed, so that a book only grows at the back.
-pub fn Draft.finish(self, edit places: List<Place?>) -> List<Page> {
-  by_page = @demand_by_page()
+// But a topic's name goes to its first page, so the one that's pinned comes before the others.
+fn Draft.new_pages_in_order(self, by_page: [Demand]) -> List<Size> {
   numbers = List<Size>.filled_by(@pages.size, page => page)
-  added = numbers[@kept_pages..].sorted_by(
+  by_stage = numbers[@kept_pages..].sorted_by(
     page => by_page[page].first_stage else panic("a new page leads to a word")
   )
+  var ordered = Set<Size>()
+  for page in by_stage {
+    if @first_pages.get(topic_key(@pages[page].topic)) is some(first) {
+      ordered.extend(@new_pages_to(first))
+    }
+
+    ordered.add(page)
+  }
+
+  ordered.keys()
+}
+
+// Returns the new pages on the way from the home page to this one.
+fn Draft.new_pages_to(self, page: Size) -> List<Size> {
+  if page < @kept_pages { return [] }
+  @new_pages_to(@pages[page].parent else panic("a new page has a link")) + [page]
+}
+
+// Gives each page's easiest free squares to its heaviest things, and records the words' in
+// `places`. Returns the new pages.
+pub fn Draft.finish(self, edit places: List<Place?>) -> List<Page> {
+  by_page = @demand_by_page()
+  added = @new_pages_in_order(by_page)
   var links = List<Place?>.filled(@pages.size, none)
-  for number, page in numbers[..@kept_pages] + added {
+  for number, page in List<Size>.filled_by(@kept_pages, page => page) + added {
     ranked = @pages[page].things.sorted_by(thing => -@demand(thing, by_page).weight)
-    for rank, thing in ranked {
-      place = Place { page: number, square: @pages[page].free[rank] }
+    seated = List.filled_by(ranked.size, rank => (ranked[rank], @pages[page].free[rank]))
+    for (thing, square) in seated + @pages[page].pinned {
+      place = Place { page: number, square }
       match thing {
         :word(word) => places[word] = place
         :link(target) => links[target] = place

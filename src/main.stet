@@ -19,7 +19,8 @@ claim never uses files except [files.read, run]
 
 // Makes a printable communication book for each teaching stage, in which no word ever moves.
 data Options {
-  words: cli.File,  // a CSV file with the columns word, topic, stage, frequency, urgent and picture
+  // a CSV file with the columns word, topic, stage, frequency, urgent, picture and pin
+  words: cli.File,
   // the grid, a row to a line: 1 (easiest) to 9 for each square, or x if out of reach
   reach: cli.File,
   turns: u8,            // the most page turns from the home page to any word
@@ -120,6 +121,7 @@ fn explain(refusal: Refusal, list: WordList, grid: Reach, options: Options, stay
   max_turns = options.turns
   is_first = staying.words.is_empty()
   match refusal {
+    :too_many_urgent(count, squares) if is_first and not list.pins.is_empty() => "the pins leave {squares.with_noun("square", "squares")} free on every page, for {count.with_noun("urgent word", "urgent words")} with no pin"
     :too_many_urgent(count, squares) if is_first =>
       "there are {count} urgent words, and only {squares.with_noun("square", "squares")} in reach"
     :too_many_urgent(_, _) => "a new urgent word needs a square that's free on every page"
@@ -169,7 +171,11 @@ fn print_changes(layout: Layout, staying: Kept) {
   io.write_stdout(lines)  // This isn't buffered, so a kill can't lose it.
 }
 
-fn print_summary(layout: Layout) {
+fn print_summary(layout: Layout, pin_count: Size) {
+  if pin_count > 0 {
+    Console.print("Followed {pin_count.with_noun("pin", "pins")}")
+  }
+
   for stage in layout.stages() {
     words = layout.plan.entries.count(entry => entry.word.stage <= stage)
     pages = layout.pages_at(stage)
@@ -247,7 +253,7 @@ fn run(options: Options) {
 
   print_changes(layout, staying)
   shelf.save(folder, layout, files)
-  print_summary(layout)
+  print_summary(layout, list.pins.size)
 }
 
 fn main() -> u8 {

@@ -908,3 +908,128 @@ test "a topic whose words are all kept on the home page has no link to pin" with
       == `line 2: the link to "Food" is pinned to R1C2, but that topic has no page, since its words are all kept on the home page. To start over, use --taught 0`
   })
 }
+
+// Returns a page of a book on the usual grid, a row at a time.
+fn page_at(stage: Int, page: Int) -> List<Text> {
+  book = book_at(stage)
+  [(1, 3), (2, 2)].map(((row, columns)) => {
+    List.filled_by(columns, column => book.get((page, row, column + 1)) else "blank").join(", ")
+  })
+}
+
+test "pins are followed, and later runs move only what's free to move" with scenarios {
+  with_tool(() => {
+    (stop, want) = ("stop,,1,9,yes,,R2C2", "want,,1,90,,,")
+    food: List<Text> = [",Food,,,,,R1C3", "apple,Food,1,50,,,R2C1"]
+    stages = "stage-1.html: 5 words on 2 pages, within 1 turn\nstage-2.html: 6 words on 2 pages, within 1 turn"
+    first = [stop, "yes,,1,1,,,R1C1", "no,,1,1,,,r1c2", want] + food + ["milk,Food,2,40,,,"]
+    expect run_on(first, "--turns 1", grid) == report(["Followed 5 pins", stages])
+    expect page_at(2, 1) == ["yes, no, Food page 2", "want, stop"]
+    expect page_at(2, 2) == ["milk, blank, page 1", "apple, stop"]
+
+    second = [stop, "yes,,1,1,,,", "no,,1,1,,,", want] + food + ["milk,Food,2,40,,,R1C2"]
+    expect pin_refusal(second, "--turns 1 --drop").starts_with(
+      `line 8: "milk" is pinned to R1C2, but that would move it from page 2, row 1, column 1.`
+    )
+    kept = "Kept 5 words in place from the last run"
+    expect run_on(second, "--turns 1 --taught 1", grid) == report([kept, "Followed 4 pins", stages])
+    expect page_at(2, 1) == ["yes, no, Food page 2", "want, stop"]
+    expect page_at(2, 2) == ["blank, milk, page 1", "apple, stop"]
+    expect page_at(1, 2) == ["blank, blank, page 1", "apple, stop"]
+
+    expect pin_refusal(second + ["egg,Food,2,5,,,R1C3"], "--turns 1 --taught 1")
+      .starts_with(`line 9: "egg" is pinned to R1C3, but the way home has to stay`)
+
+    last = second.filter(row => row != want) + [",Play,,,,,R2C1", "ball,Play,2,7,,,"]
+    expect pin_refusal(last).ends_with("want (no topic). If you mean that, add --drop")
+    expect run_on(last, "--turns 1 --drop", grid) == report([
+      kept,
+      "No longer in the books: want (no topic)",
+      "Followed 5 pins",
+      "stage-1.html: 4 words on 2 pages, within 1 turn",
+      "stage-2.html: 6 words on 3 pages, within 1 turn",
+    ])
+    expect page_at(1, 1) == ["yes, no, Food page 2", "blank, stop"]
+    expect page_at(2, 1) == ["yes, no, Food page 2", "Play page 3, stop"]
+  })
+}
+
+test "the turns that a refusal suggests work with the pins" with scenarios {
+  with_tool(() => {
+    rows: List<Text> = [
+      "yes,,1,2,,,R1C1", "no,,1,1,,,R1C2", "apple,Food,1,50,,,", "ball,Play,1,40,,,",
+    ]
+    expect try_on(rows, "--turns 1", three_squares) == refused(
+      "the words don't fit with --turns 1. They need --turns 2, or more squares in reach"
+    )
+    expect run_on(rows, "--turns 2", three_squares)
+      == report(["Followed 2 pins", "stage-1.html: 4 words on 4 pages, within 2 turns"])
+  })
+}
+
+test "an unpinned urgent word and the way home go around the pins" with scenarios {
+  with_tool(() => {
+    rows: List<Text> = [
+      "stop,,1,1,yes", "tea,Food,1,1,,,R1C1", "ball,Play,1,1,,,R2C2", "go,,1,1,,,R1C2",
+      "no,,1,1,,,R2C1",
+    ]
+    _ = run_on(rows, "--turns 1", grid)
+    expect page_at(1, 1) == ["Food page 2, go, stop", "no, Play page 3"]
+    expect page_at(1, 2) == ["tea, blank, stop", "page 1, blank"]
+    expect try_on(rows + ["help,,1,1,yes"], "--turns 1 --taught 0", grid)
+      == refused("the pins leave 1 square free on every page, for 2 urgent words with no pin")
+  })
+}
+
+test "a topic's pins are on the home page while the book is a single board" with scenarios {
+  with_tool(() => {
+    rows: List<Text> = ["tea,Food,1,1,,,R2C2", "jam,Food,1,9"]
+    expect run_on(rows, "--turns 0", grid)
+      == report(["Followed 1 pin", "stage-1.html: 2 words on 1 page, within 0 turns"])
+    _ = run_on(rows + ["go,,1,1"], "--turns 1", grid)
+    expect page_at(1, 1) == ["jam, go, blank", "blank, tea"]
+
+    more = ["go,,1,1", "egg,{each("Food", "Play")},1,1"]
+    expect pin_refusal(rows + more).starts_with(
+      `line 2: "tea" is pinned to R2C2, but that would move it from page 1, row 2, column 2.`
+    )
+    _ = run_on(["tea,Food,1,1", "jam,Food,1,9"] + more, "--turns 1", grid)
+    expect book_at(1)[(1, 2, 2)] == "tea"
+  })
+}
+
+test "pins that leave no way home make a single board, if it all fits on one" with scenarios {
+  with_tool(() => {
+    rows: List<Text> = ["tea,Food,1,9,,,R1C3", "jam,Food,1,1,,,R1C1", "ball,Play,1,1,,,R1C2"]
+    extra = each("go,,1,1", "kite,Play,1,1,,,R1C1", ",Food,,,,,R1C1")
+    expect pin_refusal(rows + [extra], "--turns 2", three_squares)
+      .contains("don't fit with any number of turns")
+    _ = run_on(rows, "--turns 2", three_squares)
+    expect book_at(1, three_squares).values() == ["jam", "ball", "tea"]
+  })
+}
+
+test "the page with a topic's pins has its name, even if another is needed sooner" with scenarios {
+  with_tool(() => {
+    _ = run_on(
+      ["tea,Food,1,9", "jam,Food,2,1,,,R1C2", "egg,Food,2,1,,,R1C1"],
+      "--turns 1",
+      three_squares,
+    )
+    expect book_at(2, three_squares).values()
+      == ["Food 2 page 3", "Food page 2", "egg", "jam", "page 1", "tea", "page 1"]
+  })
+}
+
+test "a link to untaught words gives way to a pin, and can be pinned elsewhere" with scenarios {
+  with_tool(() => {
+    _ = run_on(["ball,Play,1,9", "tea,Food,1,1"], "--turns 1", grid)
+    rows: List<Text> = ["kite,Play,2,9", "tea,Food,1,1"]
+    _ = run_on(rows, "--turns 1 --drop", grid)
+    expect page_at(2, 1) == ["Play page 2, Food page 3, blank", "blank, blank"]
+    _ = run_on(rows + [",Play,,,,,R2C2"], "--turns 1 --taught 1", grid)
+    expect page_at(2, 1) == ["blank, Food page 3, blank", "blank, Play page 2"]
+    _ = run_on(rows + ["go,,1,1,,,R2C2"], "--turns 1 --taught 1", grid)
+    expect page_at(2, 1) == ["Play page 4, Food page 3, blank", "blank, go"]
+  })
+}

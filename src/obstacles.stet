@@ -20,7 +20,7 @@ pub fn check(pins: [Pin], words: [Word], reach: Reach, kept: Kept, is_single_boa
   for pin in pins {
     square = pin.square(reach)
     sheet = pin.sheet(words, is_single_board)
-    page: Size? = if sheet is :first_page(topic) { firsts.get(topic) } else { 0 }
+    page = sheet.page(firsts)
     own_place: Place? = match pin.target {
       :word(index) => kept.words.get(words[index].key())?.place
       :link(name) => {

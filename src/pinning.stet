@@ -1,5 +1,6 @@
 // The squares that the teacher has chosen for words and links.
 import unicode
+import ./layout { Place, Plan, first_pages }
 import ./reach { Reach }
 import ./vocabulary { Word }
 
@@ -30,6 +31,11 @@ pub fn Pin.sheet(self, words: [Word], is_single_board: Bool = false) -> Sheet {
   key = words[index].key()
   if key.is_urgent { return :every_page }
   if key.topic is some(topic) and not is_single_board { :first_page(topic) } else { :home_page }
+}
+
+// Returns none if the page isn't among `first_pages`. An urgent word's place is on the home page.
+pub fn Sheet.page(self, first_pages: Map<Text, Size>) -> Size? {
+  if self is :first_page(topic) { first_pages.get(topic) } else { 0 }
 }
 
 fn Pin.name(self, words: [Word]) -> Text {
@@ -105,4 +111,34 @@ pub fn check(pins: [Pin], words: [Word], reach: Reach, is_single_board: Bool) {
 
     sharers[sheet] = pin
   }
+}
+
+// Returns the first pin whose word or link isn't on its page and square.
+pub fn first_ignored(pins: [Pin], plan: Plan) -> Pin? {
+  firsts = first_pages(plan.pages)
+  pins.first_where(pin => not is_followed(pin, plan, firsts))
+}
+
+fn is_followed(pin: Pin, plan: Plan, firsts: Map<Text, Size>) -> Bool {
+  match pin.target {
+    :word(index) => {
+      entry = plan.entries[index]
+      page: Size? = if entry.word.key().topic is some(topic) and plan.pages.size > 1 {
+        firsts.get(topic)
+      } else {
+        0
+      }
+
+      entry.place.page == page and pin.is_at(entry.place, plan.reach)
+    }
+    :link(name) => firsts.get(unicode.name_key(name)) is some(page)
+      and plan.pages[page].link is some(link)
+      and link.page == 0
+      and pin.is_at(link, plan.reach)
+  }
+}
+
+fn Pin.is_at(self, place: Place, reach: Reach) -> Bool {
+  (row, column) = reach.position(place.square)
+  @row == row + 1 and @column == column + 1
 }

@@ -1,7 +1,8 @@
 // Lays out the final book. This only proposes a plan, and `Layout.of` checks it.
-import ./draft { Draft }
+import unicode
+import ./draft { Draft, NewPins }
 import ./kept { Kept, KeptWord }
-import ./layout { Entry, Layout, Place, Plan }
+import ./layout { Entry, Layout, Place, Plan, first_pages }
 import ./links
 import ./obstacles
 import ./pinning { Pin, PinError }
@@ -10,7 +11,7 @@ import ./vocabulary { Word, topic_key }
 
 pub type Refusal = too_many_urgent(words: Size, squares: Size) | no_room
 
-// Fits the words around what's kept of an earlier book.
+// Fits the words around the pins, and around what's kept of an earlier book.
 pub fn lay_out(
   words: [Word],
   reach: Reach,
@@ -46,24 +47,39 @@ pub fn lay_out(
   check_pins(pins, words, reach, kept, is_single_board(words, reach, max_turns))
   kept_words = words.map(word => kept.words.get(word.key()))
   var places = kept_words.map(word => word?.place)
-  squares = place_urgent_words(words, reach, kept, edit places)
+  squares = place_urgent_words(words, reach, kept, pins, edit places)
 
-  // The way home takes the hardest square, which leaves the easier ones for words.
-  home_square = kept.home_square else squares.last()
-  page_squares = squares.filter(square => square != home_square)
-  taken = kept.taken()
+  // Without a way home the book has to be a single board, where the pins may not fit.
+  home_square = kept.home_square else choose_way_home(squares, pins, words, reach)
+  if home_square is none {
+    _ = check_pins(pins, words, reach, kept, is_single: true) catch PinError(_) {
+      fail Refusal.no_room
+    }
+  }
+
+  page_squares = squares.filter(square => home_square is some(home) and square != home)
+  is_single = max_turns == 0 or page_squares.is_empty()
+  var taken = kept.taken()
+  new_pins = place_pins(pins, words, reach, kept, is_single, edit places, edit taken)
   free = List.filled_by(kept.pages.size, page => {
     usable = if page == 0 { squares } else { page_squares }
     usable.filter(square => not taken.has(Place { page, square }))
   })
 
-  var draft = Draft(words, max_turns, page_squares, kept.pages, free)
+  var draft = Draft(words, max_turns, page_squares, kept.pages, free, new_pins)
   newcomers = unplaced(words, kept, places)
   (core, topics) = by_topic(words, newcomers)
   if not draft.add(core, topics) { fail Refusal.no_room }
   draft.bring_frequent_words_nearer()
   pages = kept.pages + draft.finish(edit places)
-  if kept.tie_ranks is not none { restore_ties(words, newcomers, reach, edit places) }
+  if kept.tie_ranks is not none {
+    restore_ties(
+      words,
+      newcomers.filter(index => not new_pins.words.has(index)),
+      reach,
+      edit places,
+    )
+  }
 
   entries = List.filled_by(words.size, index => {
     word = words[index]
@@ -76,8 +92,53 @@ pub fn lay_out(
   })
 
   lenders = links.choose_lenders(pages, entries, kept.links)
-  Layout.of(Plan { reach, max_turns, home_square, pages, entries, lenders })
-    else panic("the plan keeps the rules")
+  plan = Plan { reach, max_turns, home_square, pages, entries, lenders }
+
+  // A topic's word that's kept on the home page can't stay pinned once the book has more pages.
+  if pinning.first_ignored(pins, plan) is some(pin) {
+    :word(index) = pin.target else panic("a link goes where it's pinned")
+    before = kept_words[index] else panic("a new word goes where it's pinned")
+    fail pin.error(words, :would_move(obstacles.describe(before.place, reach)))
+  }
+
+  Layout.of(plan) else panic("the plan keeps the rules")
+}
+
+// The way home takes the hardest square that it can, which leaves the easier ones for words.
+fn choose_way_home(squares: [Size], pins: [Pin], words: [Word], reach: Reach) -> Size? {
+  of_topics = pins.filter(pin => pin.sheet(words) is :first_page(_))
+  pinned = Set.of(of_topics.map(pin => pin.square(reach)))
+  squares.last_where(square => not pinned.has(square))
+}
+
+// Gives the pins their squares on the pages that are kept. Returns those that need a new page.
+fn place_pins(
+  pins: [Pin],
+  words: [Word],
+  reach: Reach,
+  kept: Kept,
+  is_single: Bool,
+  edit places: List<Place?>,
+  edit taken: Set<Place>,
+) -> NewPins {
+  firsts = first_pages(kept.pages)
+  var new_pins = NewPins {}
+  for pin in pins {
+    square = pin.square(reach)
+    page = pin.sheet(words, is_single).page(firsts)
+    if page is some(number) { taken.add(Place { page: number, square }) }
+    match pin.target {
+      :word(index) if places[index] is not none => {}
+      :word(index) if page is some(number) => places[index] = Place { page: number, square }
+      :word(index) => new_pins.words[index] = square
+      :link(name) => {
+        topic = unicode.name_key(name)
+        if not firsts.has(topic) { new_pins.links[topic] = square }
+      }
+    }
+  }
+
+  new_pins
 }
 
 fn check_pins(pins: [Pin], words: [Word], reach: Reach, kept: Kept, is_single: Bool) {
@@ -122,17 +183,26 @@ fn fits(
   true
 }
 
-// Gives the new urgent words the easiest squares that are free on every page. Returns the squares
-// that no urgent word has, easiest first.
+// Gives the new urgent words their pins' squares, or else the easiest that are free on every page.
+// Returns the squares that no urgent word has, easiest first.
 fn place_urgent_words(
   words: [Word],
   reach: Reach,
   kept: Kept,
+  pins: [Pin],
   edit places: List<Place?>,
 ) -> List<Size> {
+  var taken = kept.squares()
+  for pin in pins {
+    square = pin.square(reach)
+    taken.add(square)
+    if pin.target is :word(index) and words[index].is_urgent {
+      places[index] = Place { page: 0, square }
+    }
+  }
+
   urgent = unplaced(words, kept, places).filter(index => words[index].is_urgent)
   squares = reach.easiest_first()
-  taken = kept.squares()
   free = squares.filter(square => not taken.has(square))
   if urgent.size > free.size { fail Refusal.too_many_urgent(urgent.size, free.size) }
   for rank, index in urgent { places[index] = Place { page: 0, square: free[rank] } }
