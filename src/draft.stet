@@ -230,7 +230,7 @@ type Seat { word: Size, turns: Size, page: Size, at: Size }
 // A topic with several links is settled one link at a time, which can leave a rare word nearer
 // than a frequent one. This has such words trade pages, and leaves the rest where they are.
 pub fn Draft.bring_frequent_words_nearer(edit self) {
-  for seats in @seats_by_topic() {
+  for _, seats in @seats_by_topic() {
     nearest = seats.sorted_by(seat => seat.turns)
     heaviest = nearest.sorted_by(seat => -@words[seat.word].frequency)
     var misplaced = List<Seat>()
@@ -244,7 +244,23 @@ pub fn Draft.bring_frequent_words_nearer(edit self) {
   }
 }
 
-fn Draft.seats_by_topic(self) -> List<List<Seat>> {
+// A topic's first page is the one that's needed first, unless pins have chosen it. If it then lacks
+// the earliest words, this deals them out again among the pages that take as many turns.
+pub fn Draft.bring_early_words_first(edit self) {
+  if @first_pages.is_empty() { return }
+  (by_page, by_topic) = (@demand_by_page(), @seats_by_topic())
+  for topic, first in @first_pages {
+    seats = by_topic[topic]
+      .filter(seat => seat.turns == @pages[first].turns)
+      .sorted_by(seat => seat.page != first)
+    by_stage = seats.map(seat => seat.word).sorted_by(word => @words[word].stage)
+    soonest = by_stage.first() else continue
+    if by_page[first].first_stage is some(stage) and stage <= @words[soonest].stage { continue }
+    for rank, seat in seats { @pages[seat.page].things[seat.at] = :word(by_stage[rank]) }
+  }
+}
+
+fn Draft.seats_by_topic(self) -> Map<Text?, List<Seat>> {
   var by_topic = Map<Text?, List<Seat>>()
   for number, page in @pages {
     edit seats = by_topic.get_or_insert(topic_key(page.topic), [])
@@ -255,7 +271,7 @@ fn Draft.seats_by_topic(self) -> List<List<Seat>> {
     }
   }
 
-  by_topic.values()
+  by_topic
 }
 
 // How often a thing is pointed at, and from which stage.

@@ -1033,3 +1033,13 @@ test "a link to untaught words gives way to a pin, and can be pinned elsewhere" 
     expect page_at(2, 1) == ["Play page 4, Food page 3, blank", "blank, go"]
   })
 }
+
+test "a topic's earliest words join its pins on the first page, if there's room" with scenarios {
+  with_tool(() => {
+    pin = each(("R1C1", ""), ("", ",Food,,,,,R1C1"))
+    rows = ["jam,Food,2,9,,,{pin.0}", "egg,Food,2,8", "tea,Food,1,1", copy pin.1]
+    _ = run_on(rows, "--turns 1", three_squares)
+    expect book_at(1, three_squares)
+      == Map.of_pairs([((1, 1, 1), "Food page 2"), ((2, 1, 2), "tea"), ((2, 1, 3), "page 1")])
+  })
+}

@@ -71,6 +71,7 @@ pub fn lay_out(
   (core, topics) = by_topic(words, newcomers)
   if not draft.add(core, topics) { fail Refusal.no_room }
   draft.bring_frequent_words_nearer()
+  draft.bring_early_words_first()
   pages = kept.pages + draft.finish(edit places)
   if kept.tie_ranks is not none {
     restore_ties(
