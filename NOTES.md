@@ -41,7 +41,7 @@
 - A topic's first page has its name. Any extra page, of a topic or of the core words, skips to the next number whose title no topic or earlier page has, whatever the capitals. Each run works that out from its own list, so Food's second page is "Food 3" just while there's a topic Food 2, and the change of title isn't reported.
 - A topic has gone once no row has it, not counting urgent rows. Its page numbers are only used again if they come after every kept word's. Otherwise they're left as a gap, so the other topics keep their numbers and colors. If it comes back, it gets new pages.
 - A link with no kept word behind it keeps its blank square, unless its topic has gone, its page comes after every kept word's, or a pin wants the square or moves the link.
-- A link that's pinned elsewhere keeps its page. One that gives way to a pin leaves its pages as a gap, and its words are laid out afresh. If it was a topic's first, the topic's next page takes the name and the pins.
+- A link that's pinned elsewhere keeps its page. One that gives way to a pin leaves its pages as a gap, and its words are laid out afresh. If it was a topic's first, the topic's next page takes the name. But where that topic has pinned words and a kept word, the link keeps its page and moves to the home page's hardest free square, if there is one.
 - A link's row can't have a stage, a frequency, an urgency or a picture, since its word may have been forgotten. Urgent rows don't count as its topic's words.
 - A taught word on a topic's later page, or behind "More words", can't be pinned, since a pin means the first page or the home page.
 - A refusal names one pin. Mistakes in the pins themselves come before what's in their way from the last run, and both come before a lack of room.

@@ -17,7 +17,7 @@ const pages: List<Page> = [
 // Returns the page and the square of each link, once this row has been pinned.
 fn links_after(row: Str) -> List<Text> {
   list = vocabulary.parse("word,topic,stage,frequency,urgent,pin\n{row}")
-  after = to_pins(pages, Set<Size>.of([4]), list.pins, list.words, reach.parse("1 2 3 4 5"))
+  after = to_pins(pages, Set<Size>.of([4]), Set(), list.pins, list.words, reach.parse("1 2 3 4 5"))
   after[1..].map(page => if page.link is some(link) {
     "{link.page}:{link.square}"
   } else {

@@ -145,8 +145,9 @@ pub fn keep(
   listed_pages = close_gone_topics(earlier.plan.pages[..last_page + 1], word_pages, words)
   home_square = if last_page > 0 { earlier.plan.home_square } else { none }
   learned = links.learned_in(earlier, word_pages)
-  pages =
-    giving_way.to_pins(listed_pages, Set.of(learned.map(link => link.page)), pins, words, reach)
+  learned_pages = Set.of(learned.map(link => link.page))
+  word_places = Set.of(staying.values().map(word => word.place))
+  pages = giving_way.to_pins(listed_pages, learned_pages, word_places, pins, words, reach)
   is_at_stake = may_tie_change_picture(earlier, words, staying, learned)
   tie_ranks = if is_at_stake { ranks_by_place(earlier) } else { none }
   kept = Kept { pages, home_square, words: staying, links: learned, tie_ranks, dropped }

@@ -1043,3 +1043,14 @@ test "a topic's earliest words join its pins on the first page, if there's room"
       == Map.of_pairs([((1, 1, 1), "Food page 2"), ((2, 1, 2), "tea"), ((2, 1, 3), "page 1")])
   })
 }
+
+test "a link that gives way doesn't pass its topic's pins to a page that's been learned"
+    with scenarios {
+  with_tool(() => {
+    rows: List<Text> = ["tea,Food,1,9", "jam,Food,2,1,,,R1C1", "egg,Food,2,1,,,R1C2"]
+    _ = run_on(rows, "--turns 1", three_squares)
+    _ = run_on(rows + ["go,,1,1,,,R1C2"], "--turns 1 --taught 1", three_squares)
+    expect book_at(2, three_squares).values()
+      == ["Food 2 page 3", "go", "Food page 2", "jam", "egg", "page 1", "tea", "page 1"]
+  })
+}
