@@ -1,5 +1,6 @@
 // Small generated classes, in which pages are crowded and frequencies often tie.
 import ./layout { Entry, Layout }
+import ./pinning { Pin, Target }
 import ./reach { Effort, Reach }
 import ./vocabulary { Word, topic_key }
 
@@ -44,6 +45,31 @@ pub fn folded(reach: Reach, columns: Columns) -> Reach {
   var efforts = copy reach.efforts
   efforts.grow_to(efforts.size.round_up(columns), none)
   Reach { columns, efforts }
+}
+
+// One u8 picks a word, and the other a square in reach. `for_link` pins its topic's link instead.
+pub data Choice { word: u8, square: u8, for_link: Twelfth }
+pub type Choices = List<Choice> where it.size <= 12
+
+// No word or link gets two pins, but two of them may get one square.
+pub fn pins_of(choices: [Choice], words: [Word], reach: Reach) -> List<Pin> {
+  var pins = List<Pin>(), squares = reach.easiest_first()
+  if words.is_empty() or squares.is_empty() { return pins }
+  for line, choice in choices {
+    index = Int(choice.word) % words.size
+    target: Target = if choice.for_link % 4 == 3 and words[index].key().topic is some(topic) {
+      :link(topic)
+    } else {
+      :word(index)
+    }
+
+    (row, column) = reach.position(squares[Int(choice.square) % squares.size])
+    if pins.all(pin => pin.target != target) {
+      pins.push(Pin { line, target, row: row + 1, column: column + 1 })
+    }
+  }
+
+  pins
 }
 
 // Words that get rarer, named like Food0, Food1 and so on.
