@@ -5,6 +5,8 @@ import server/scenarios {
 }
 import ./binder { Binder }
 import ./reading { Spot, gif_named, link_to, read_book, read_finder }
+import ./samples { Choices, pins_of }
+import ./pinning { Pin }
 import ./revisions { Changes, FirstWords, Pupil, Revision, Revisions, pictured_words, row_of }
 
 const list = """
@@ -695,8 +697,16 @@ table SmallGrid | drawing: Str {
 }
 
 // A run that's refused has to leave the folder as it was.
-fn make_books(words: [Word], taught: Int?, flag: Str = "") -> CommandResult {
-  write_file("words.csv", headings + words.map(word => row_of(word)).join("\n"))
+fn make_books(words: [Word], taught: Int?, flag: Str = "", pins: [Pin] = []) -> CommandResult {
+  var rows = words.map(word => row_of(word))
+  for pin in pins {
+    match pin.target {
+      :word(index) => rows[index].add(",R{pin.row}C{pin.column}")
+      :link(topic) => rows.push(",{topic},,,,,R{pin.row}C{pin.column}")
+    }
+  }
+
+  write_file("words.csv", headings + rows.join("\n"))
   for name in words.filter_map(word => word.picture).filter(name => name.ends_with(".gif")) {
     write_file("art/{name}", gif_named(name))
   }
@@ -719,10 +729,15 @@ fn check_run(
   words: [Word],
   taught: revisions.Taught?,
   small: SmallGrid,
+  pin_count: Int = 0,
 ) {
   expect (outcome.exit_code, outcome.stderr) == (0, "")
   papers = read_binder(small.drawing)
-  changes = pupil.receive(papers.last_book(), words, taught)
+  var changes = pupil.receive(papers.last_book(), words, taught)
+  if pin_count > 0 {
+    changes.push("Followed {pin_count.with_noun("pin", "pins")}")
+  }
+
   expect outcome.stdout == report(changes + papers.check(words, pupil.spots(), 3))
 }
 
@@ -1052,5 +1067,69 @@ test "a link that gives way doesn't pass its topic's pins to a page that's been 
     _ = run_on(rows + ["go,,1,1,,,R1C2"], "--turns 1 --taught 1", three_squares)
     expect book_at(2, three_squares).values()
       == ["Food 2 page 3", "go", "Food page 2", "jam", "egg", "page 1", "tea", "page 1"]
+  })
+}
+
+// Returns the page that has just this topic's name on its link.
+fn page_named(book: Map<Spot, Text>, topic: Str) -> Int {
+  link = book.values().first_where(text => {
+    text.words()
+        .filter(part => not part.contains("*"))
+        .first_items(2)
+        .map(part => part.lower_ascii())
+      == [topic.lower_ascii(), "page"]
+  })
+
+  reading.destination(link else panic("the topic has a link")) else panic("a link has a page")
+}
+
+// `Binder.check` sees that each earlier book has a thing where the last one does, or not at all.
+fn expect_pinned(book: Map<Spot, Text>, pin: Pin, words: [Word]) {
+  match pin.target {
+    :link(topic) => expect link_to(book, page_named(book, topic)) == (1, pin.row, pin.column)
+    :word(index) => {
+      word = words[index]
+      page = if word.topic is some(topic)
+          and not word.is_urgent
+          and book.any((spot, _) => spot.0 > 1) {
+        page_named(book, topic)
+      } else {
+        1
+      }
+
+      expect book.get((page, pin.row, pin.column)) == binder.printed(word)
+    }
+  }
+}
+
+type Rounds = List<(Revision, Choices)> where 2 <= it.size <= 4
+
+test "the books show what's pinned, and keep all that the pupil has learned" (
+  first: FirstWords,
+  rounds: Rounds,
+  small: SmallGrid,
+) with scenarios {
+  with_tool(() => {
+    write_file("reach.txt", small.drawing)
+    var words = pictured_words(first), pupil = Pupil(), has_books = false
+    for round, (revision, choices) in rounds {
+      revision.apply(edit words, round)
+      taught: revisions.Taught? = if has_books { revision.taught } else { 0 }
+
+      // The teacher takes pins off until the run goes through.
+      var pins = pins_of(choices.first_items(3), words, reach.parse(small.drawing))
+      var outcome = make_books(words, taught, "--drop", pins)
+      while outcome.exit_code != 0 {
+        expect (outcome.exit_code, outcome.stdout) == (1, "")
+        if pins.pop() is none { break }
+        outcome = make_books(words, taught, "--drop", pins)
+      }
+
+      if outcome.exit_code != 0 { continue }
+      check_run(outcome, edit pupil, words, taught, small, pins.size)
+      book = read_binder(small.drawing).last_book()
+      for pin in pins { expect_pinned(book, pin, words) }
+      has_books = true
+    }
   })
 }
