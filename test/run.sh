@@ -50,3 +50,30 @@ grep -q '^boards: this list takes 2,400 taught words .*, and 2,395 more. If you 
 test "$(grep -c '^No longer in the books: word[0-9]* (topic[1-4][0-9])$' printed)" = 2400
 grep '^<tr><td>word' long/word-finder.html | cmp before -
 grep -q '^<tr><td>cat</td><td>1</td><td>[^<]*Pets<' long/word-finder.html
+
+# A pin that's refused doesn't even make the folder.
+printf 'word,topic,stage,frequency,urgent,pin\nyes,,1,1,,R1C1\n' > pinned.csv
+status=0
+"$PROGRAM" pinned.csv "$example/reach.txt" --turns 4 --out pinned 2> refusal || status=$?
+test "$status" = 1
+test ! -e pinned
+
+# Each of 2,000 topics has five pinned words, and the word finder sends us to all their squares.
+awk 'BEGIN {
+  print "word,topic,stage,frequency,urgent,pin"
+  print "stop,,1,1,yes,R4C6"
+  print ",topic7,,,,R2C1"
+  for (i = 0; i < 20000; i++) {
+    n = int(i / 2000)
+    print "word" i ",topic" i % 2000 "," i % 3 + 1 "," i + 1 ",," (n < 5 ? "R3C" n + 1 : "")
+  }
+}' > pinned.csv
+for run in first later; do
+  "$PROGRAM" pinned.csv "$example/reach.txt" --turns 4 --out pinned > printed
+  grep -q '^Followed 10,002 pins$' printed
+  followed=$(sed 's/<[^>]*>/|/g' pinned/word-finder.html | awk -F '[|]+' '$2 ~ /^word[0-9]+$/ {
+    i = substr($2, 5) + 0
+    if (i < 10000 && $4 ~ ("topic" i % 2000 "$") && $6 == 3 && $7 == int(i / 2000) + 1) count++
+  } END { print count }')
+  test "$followed" = 10000
+done
