@@ -33,6 +33,12 @@ pub fn to_pins(
   words: [Word],
   reach: Reach,
 ) -> List<Page> {
+  claim result.size == earlier.size
+  claim every number, page in result {
+    page == earlier[number]
+      or (not pins.is_empty() and not learned.has(number) and page.topic == earlier[number].topic)
+  }
+
   var pages = copy earlier
   if pins.is_empty() { return pages }
   wanted = Wanted(pins, words, reach)

@@ -48,46 +48,14 @@ pub fn keep(
   max_turns: u8,
   pins: [Pin] = [],
 ) -> Kept {
-  // Each such word is kept, with the place and the earliest stage that it had.
+  claim if succeeds { keeps_words(earlier, taught, words, result) }
   claim if succeeds {
-    every entry in earlier.plan.entries {
-      if entry.earliest_stage() <= taught and words.any(word => word.key() == entry.word.key()) {
-        result.words.has(entry.word.key())
-      }
-    }
-  }
-
-  claim if succeeds {
-    every key, word in result.words {
-      any entry in earlier.plan.entries {
-        entry.word.key() == key
-          and entry.place == word.place
-          and entry.earliest_stage() == word.earliest_stage
-      }
-    }
+    keeps_ways(earlier, words, reach, not pins.is_empty(), result)
   }
 
   // A word that hasn't been taught is free to move.
   claim if succeeds {
     every _, word in result.words { word.earliest_stage <= taught }
-  }
-
-  // The grid is kept too, and the pages up to each kept word's, and the way home from there. But a
-  // topic that has gone may lose its links.
-  claim if succeeds and not result.words.is_empty() {
-    reach.columns == earlier.plan.reach.columns
-      and reach.rows() == earlier.plan.reach.rows()
-      and result.pages.size <= earlier.plan.pages.size
-      and every number, page in result.pages {
-        is_same_or_closed(earlier.plan.pages[number], page, words)
-      }
-  }
-
-  claim if succeeds {
-    every _, word in result.words {
-      word.place.page < result.pages.size
-        and (word.place.page == 0 or result.home_square == earlier.plan.home_square)
-    }
   }
 
   // A taught word's change of topic or urgency is refused.
@@ -138,21 +106,108 @@ pub fn keep(
   }
 
   prove every key in listed { words.any(other => other.key() == key) }
-  word_pages = Set.of(staying.values().map(word => word.place.page))
-  last_page = word_pages.keys().max() else return Kept { dropped }
+  prove every entry in earlier.plan.entries {
+    if entry.earliest_stage() <= taught and entry.word.key() returns key {
+      dropped.has(entry.word) or words.any(other => other.key() == key)
+    }
+  }
 
-  // Pages keep their numbers too, so even one that has been emptied stays if a later one does.
-  listed_pages = close_gone_topics(earlier.plan.pages[..last_page + 1], word_pages, words)
-  home_square = if last_page > 0 { earlier.plan.home_square } else { none }
-  learned = links.learned_in(earlier, word_pages)
-  learned_pages = Set.of(learned.map(link => link.page))
-  word_places = Set.of(staying.values().map(word => word.place))
-  pages = giving_way.to_pins(listed_pages, learned_pages, word_places, pins, words, reach)
+  prove every entry in earlier.plan.entries {
+    every word in words {
+      if dropped.has(entry.word)
+          and word.key() returns key
+          and key.spelling == unicode.name_key(entry.word.text) {
+        earlier.plan.entries.any(other => other.word.key() == key)
+      }
+    }
+  }
+
+  if staying.is_empty() { return Kept { dropped } }
+
+  pages = pages_to_keep(earlier.plan.pages, staying, words, pins, reach)
+  home_square = if pages.size > 1 { earlier.plan.home_square } else { none }
+  learned = links.learned_in(earlier, pages_with(staying))
   is_at_stake = may_tie_change_picture(earlier, words, staying, learned)
   tie_ranks = if is_at_stake { ranks_by_place(earlier) } else { none }
   kept = Kept { pages, home_square, words: staying, links: learned, tie_ranks, dropped }
   refuse_new_limits(earlier, kept, reach, max_turns)
   kept
+}
+
+// Each taught word that's still listed is kept, with the place and the earliest stage that it had.
+pub spec fn keeps_words(earlier: Layout, taught: Int, words: [Word], kept: Kept) -> Bool {
+  opaque
+
+  every entry in earlier.plan.entries {
+    if entry.earliest_stage() <= taught and words.any(word => word.key() == entry.word.key()) {
+      kept.words.has(entry.word.key())
+    }
+  }
+    and every key, word in kept.words {
+      any entry in earlier.plan.entries {
+        entry.word.key() == key
+          and entry.place == word.place
+          and entry.earliest_stage() == word.earliest_stage
+      }
+    }
+}
+
+// The grid is kept too, and the pages up to each kept word's, and the way home from there.
+pub spec fn keeps_ways(
+  earlier: Layout,
+  words: [Word],
+  reach: Reach,
+  has_pins: Bool,
+  kept: Kept,
+) -> Bool {
+  opaque
+
+  kept.words.is_empty()
+    or (reach.columns == earlier.plan.reach.columns
+      and reach.rows() == earlier.plan.reach.rows()
+      and keeps_pages(earlier.plan.pages, kept.pages, kept.words, words, has_pins)
+      and every _, word in kept.words {
+        word.place.page < kept.pages.size
+          and (word.place.page == 0 or kept.home_square == earlier.plan.home_square)
+      })
+}
+
+fn pages_with(staying: Map<WordKey, KeptWord>) -> Set<Size> {
+  Set.of(staying.values().map(word => word.place.page))
+}
+
+// Pages keep their numbers too, so even one that has been emptied stays if a later one does.
+fn pages_to_keep(
+  earlier: [Page],
+  staying: Map<WordKey, KeptWord>,
+  words: [Word],
+  pins: [Pin],
+  reach: Reach,
+) -> List<Page> {
+  claim keeps_pages(earlier, result, staying, words, not pins.is_empty())
+  claim every _, word in staying { word.place.page < result.size }
+
+  word_pages = pages_with(staying)
+  last_page = word_pages.keys().max() else panic("a word is kept")
+  listed = close_gone_topics(earlier[..last_page + 1], word_pages, words)
+  word_places = Set.of(staying.values().map(word => word.place))
+  giving_way.to_pins(listed, links.ways_to(earlier, word_pages), word_places, pins, words, reach)
+}
+
+// A topic that has gone may lose its links, and pins may change any that lead to no kept word.
+spec fn keeps_pages(
+  earlier: [Page],
+  later: [Page],
+  staying: Map<WordKey, KeptWord>,
+  words: [Word],
+  has_pins: Bool,
+) -> Bool {
+  later.size <= earlier.size and every number, page in later {
+    is_same_or_closed(earlier[number], page, words)
+      or (has_pins
+        and page.topic == earlier[number].topic
+        and every _, word in staying { not links.is_on_way(earlier, number, word.place.page) })
+  }
 }
 
 spec fn is_same_or_closed(was: Page, now: Page, words: [Word]) -> Bool {

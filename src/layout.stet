@@ -2,6 +2,7 @@
 //
 // A stage is never laid out by itself. Its book is the final one with later words left blank.
 import json { Json }
+import unicode
 import ./reach { Reach }
 import ./vocabulary { Stage, Word, WordKey, topic_key }
 
@@ -20,10 +21,29 @@ pub data Page { topic: Text?, link: Place? }
 
 pub fn is_open(pages: [Page], page: Size) -> Bool { page == 0 or pages.get(page)?.link is not none }
 
+spec fn is_topic_page(page: Page, topic: Text) -> Bool {
+  page.link is not none and page.topic is some(name) and unicode.name_key(name) == topic
+}
+
+pub spec fn is_first_page(pages: [Page], topic: Text, number: Size) -> Bool {
+  number < pages.size
+    and is_topic_page(pages[number], topic)
+    and every before in 0..number { not is_topic_page(pages[before], topic) }
+}
+
 // Returns each topic's first page, which is the one with its name, by `topic_key`.
 pub fn first_pages(pages: [Page]) -> Map<Text, Size> {
+  claim every topic, number in result { is_first_page(pages, topic, number) }
+
   var firsts = Map<Text, Size>()
   for number, page in pages {
+    invariant every topic, first in firsts { is_first_page(pages, topic, first) }
+    invariant every before in 0..number {
+      if pages[before].link is not none and pages[before].topic is some(name) {
+        firsts.has(unicode.name_key(name))
+      }
+    }
+
     topic = topic_key(page.topic) else continue
     if page.link is not none and not firsts.has(topic) { firsts[topic] = number }
   }

@@ -6,8 +6,20 @@ import ./vocabulary { Word }
 // The link to a page, with a kept word behind it. `lender` is as the last run had it.
 pub data LearnedLink { page: Size, lender: Word? }
 
+// Whether the link to `target` is among those that lead from the home page to `page`.
+pub spec fn is_on_way(pages: [Page], target: Size, page: Size) -> Bool {
+  decreases page
+
+  pages.get(page)?.link is some(link)
+    and (page == target or (link.page < page and is_on_way(pages, target, link.page)))
+}
+
 // Returns the pages to turn to, in order, to get from the home page to this one.
 pub fn route(pages: [Page], page: Size) -> List<Size> {
+  claim every target: Size {
+    if is_on_way(pages, target, page) { result.has(target) }
+  }
+
   link = pages[page].link else return []
   route(pages, link.page) + [page]
 }
@@ -53,9 +65,20 @@ pub fn lenders(layout: Layout) -> List<Word?> {
   chosen.map(lender => lender.map(index => plan.entries[index].word))
 }
 
+// Returns the pages that are turned to on the way to any of the `ends`.
+pub fn ways_to(pages: [Page], ends: Set<Size>) -> Set<Size> {
+  claim every end in ends {
+    every target: Size {
+      if is_on_way(pages, target, end) { result.has(target) }
+    }
+  }
+
+  Set.of(ends.keys().flat_map(page => route(pages, page)))
+}
+
 // Returns the links on the way to the pages that have kept words, in page order.
 pub fn learned_in(earlier: Layout, kept_pages: Set<Size>) -> List<LearnedLink> {
-  pages = Set.of(kept_pages.keys().flat_map(page => route(earlier.plan.pages, page)))
+  pages = ways_to(earlier.plan.pages, kept_pages)
   by_page = lenders(earlier)
   pages.keys().sorted().map(page => LearnedLink { page, lender: by_page[page] })
 }

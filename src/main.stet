@@ -210,12 +210,25 @@ fn run(options: Options) {
       }
   }
 
+  // It follows every pin in that list.
+  claim before shelf.save(_, saved, _) {
+    any read_words(file) returned listed {
+      file == options.words and every pin in listed.pins { pinning.follows(saved.plan, pin) }
+    }
+  }
+
   // Unless the teacher starts over, it keeps to the layout that was in that folder.
   claim before shelf.save(to, saved, _) {
     options.taught == 0 or any shelf.load(from) returned found {
-      from == to
-        and (found is not some(earlier)
-          or rerun.keeps_to(earlier, saved, options.taught else Int.max_value()))
+      from == to and every read_words(_) returned listed {
+        found is not some(earlier)
+          or rerun.keeps_to(
+            earlier,
+            saved,
+            options.taught else Int.max_value(),
+            not listed.pins.is_empty(),
+          )
+      }
     }
   }
 
@@ -246,6 +259,14 @@ fn run(options: Options) {
 
     fail Problem { message: with_advice(problem, options, staying) }
   }
+
+  proof rerun.kept_words_stay(
+    layout,
+    staying,
+    options.taught else Int.max_value(),
+    words,
+    not list.pins.is_empty(),
+  )
 
   if not options.drop and not staying.dropped.is_empty() {
     fail Problem { message: explain_loss(staying.dropped) }

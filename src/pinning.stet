@@ -1,6 +1,6 @@
 // The squares that the teacher has chosen for words and links.
 import unicode
-import ./layout { Place, Plan, first_pages }
+import ./layout { Place, Plan, first_pages, is_first_page }
 import ./reach { Reach }
 import ./vocabulary { Word }
 
@@ -113,8 +113,35 @@ pub fn check(pins: [Pin], words: [Word], reach: Reach, is_single_board: Bool) {
   }
 }
 
+// Whether a word or a link is on the page and the square that it's pinned to.
+pub spec fn follows(plan: Plan, pin: Pin) -> Bool {
+  match pin.target {
+    :word(index) => plan.entries.get(index) is some(entry)
+      and is_page_for(plan, entry.word, entry.place.page)
+      and pin.is_at(entry.place, plan.reach)
+    :link(topic) => any number, page in plan.pages {
+      is_first_page(plan.pages, unicode.name_key(topic), number)
+        and page.link is some(link)
+        and link.page == 0
+        and pin.is_at(link, plan.reach)
+    }
+  }
+}
+
+pub spec fn is_page_for(plan: Plan, word: Word, page: Size) -> Bool {
+  if word.topic is some(name) and not word.is_urgent and plan.pages.size > 1 {
+    is_first_page(plan.pages, unicode.name_key(name), page)
+  } else {
+    page == 0
+  }
+}
+
 // Returns the first pin whose word or link isn't on its page and square.
 pub fn first_ignored(pins: [Pin], plan: Plan) -> Pin? {
+  claim if result is none {
+    every pin in pins { follows(plan, pin) }
+  }
+
   firsts = first_pages(plan.pages)
   pins.first_where(pin => not is_followed(pin, plan, firsts))
 }
@@ -138,7 +165,10 @@ fn is_followed(pin: Pin, plan: Plan, firsts: Map<Text, Size>) -> Bool {
   }
 }
 
-fn Pin.is_at(self, place: Place, reach: Reach) -> Bool {
+pub fn Pin.is_at(self, place: Place, reach: Reach) -> Bool {
+  claim result
+    == (@row == place.square / reach.columns + 1 and @column == place.square % reach.columns + 1)
+
   (row, column) = reach.position(place.square)
   @row == row + 1 and @column == column + 1
 }

@@ -29,6 +29,10 @@ pub fn lay_out(
       and every index in 0..words.size { result.plan.entries[index].word == words[index] }
   }
 
+  claim if succeeds {
+    every pin in pins { pinning.follows(result.plan, pin) }
+  }
+
   // What's kept doesn't move, and remembers its earliest stage. Any other word starts afresh.
   claim if succeeds {
     every entry in result.plan.entries {
@@ -41,7 +45,10 @@ pub fn lay_out(
     }
   }
 
-  claim if succeeds { result.plan.pages[..kept.pages.size] == kept.pages }
+  claim if succeeds {
+    kept.pages.size <= result.plan.pages.size and result.plan.pages[..kept.pages.size] == kept.pages
+  }
+
   claim if succeeds and kept.home_square is not none { result.plan.home_square == kept.home_square }
 
   check_pins(pins, words, reach, kept, is_single_board(words, reach, max_turns))

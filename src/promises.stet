@@ -1,5 +1,7 @@
 // What a pupil can count on in the books of any Layout, stated by what their squares show.
-import ./layout { Layout, Place }
+import unicode
+import ./layout { Layout, Place, is_first_page }
+import ./pinning { Pin }
 import ./vocabulary { Stage }
 
 // Whatever a square shows, be it a word or a link, it shows in every later book.
@@ -51,6 +53,22 @@ pub proof fn urgent_words_are_on_every_page(layout: Layout, stage: Stage, index:
   require entry.word.is_urgent, entry.word.stage <= stage
 
   claim layout.shown(stage, page, entry.place.square) == :word(index)
+}
+
+// Whatever is pinned is on that page and square, in every book that shows it.
+pub proof fn pins_hold(layout: Layout, pin: Pin, stage: Stage, page: Size, square: Size) {
+  require pinning.follows(layout.plan, pin)
+
+  spec is_on_pin = pin.is_at(Place { page, square }, layout.plan.reach)
+
+  claim if pin.target is :word(index) and layout.shown(stage, page, square) == :word(index) {
+    word = layout.plan.entries[index].word
+    is_on_pin and (word.is_urgent or pinning.is_page_for(layout.plan, word, page))
+  }
+
+  claim if pin.target is :link(topic) and layout.shown(stage, page, square) is :link(target) {
+    if is_first_page(layout.plan.pages, unicode.name_key(topic), target) { is_on_pin and page == 0 }
+  }
 }
 
 pub proof fn all_is_in_reach(layout: Layout, stage: Stage, page: Size, square: Size) {

@@ -1,20 +1,24 @@
 // What a pupil can count on from one run to the next.
 import unicode
-import ./layout { Layout, Page }
-import ./vocabulary { Stage, WordKey }
+import ./kept { Kept }
+import ./layout { Layout, Page, is_open }
+import ./links
+import ./vocabulary { Stage, Word, WordKey }
 
 // `main.run` claims this of the layout that it loads and the one that it saves.
-pub spec fn keeps_to(earlier: Layout, later: Layout, taught: Int) -> Bool {
-  keeps_places(earlier, later, taught) and keeps_topics(earlier, later, taught)
+pub spec fn keeps_to(earlier: Layout, later: Layout, taught: Int, has_pins: Bool) -> Bool {
+  keeps_places(earlier, later, taught, has_pins) and keeps_topics(earlier, later, taught)
 }
 
-spec fn keeps_places(earlier: Layout, later: Layout, taught: Int) -> Bool {
+pub spec fn keeps_places(earlier: Layout, later: Layout, taught: Int, has_pins: Bool) -> Bool {
+  opaque
+
   every was in earlier.plan.entries {
     every now in later.plan.entries {
       if was.earliest_stage() <= taught and now.word.key() == was.word.key() {
         now.place == was.place
           and now.earliest_stage() <= was.earliest_stage()
-          and has_same_way_to(earlier, later, was.place.page)
+          and has_same_way_to(earlier, later, was.place.page, has_pins)
       }
     }
   }
@@ -44,16 +48,19 @@ spec fn has_key(layout: Layout, key: WordKey) -> Bool {
 }
 
 // A square's number only means the same on the same grid. The pages up to this one have their
-// topics, and their links unless the topic has gone, and the way back from it is where it was.
-spec fn has_same_way_to(earlier: Layout, later: Layout, page: Size) -> Bool {
+// topics, and the way back from it is where it was. They have their links too, unless the topic has
+// gone, or there are pins and the link doesn't lead here.
+spec fn has_same_way_to(earlier: Layout, later: Layout, page: Size, has_pins: Bool) -> Bool {
   later.plan.reach.columns == earlier.plan.reach.columns
     and later.plan.reach.rows() == earlier.plan.reach.rows()
     and page < earlier.plan.pages.size
     and page < later.plan.pages.size
     and every number in 0..=page {
       keeps_page(earlier.plan.pages[number], later.plan.pages[number], later)
+        or (has_pins
+          and later.plan.pages[number].topic == earlier.plan.pages[number].topic
+          and not links.is_on_way(earlier.plan.pages, number, page))
     }
-    and (page == 0 or later.plan.home_square == earlier.plan.home_square)
 }
 
 spec fn keeps_page(was: Page, now: Page, later: Layout) -> Bool {
@@ -61,6 +68,33 @@ spec fn keeps_page(was: Page, now: Page, later: Layout) -> Bool {
     or (now == Page { ..was, link: none }
       and was.topic is some(name)
       and every entry in later.plan.entries { entry.word.key().topic != unicode.name_key(name) })
+}
+
+// This joins what `kept.keep` claims to what `planner.lay_out` does.
+pub proof fn kept_words_stay(
+  later: Layout,
+  staying: Kept,
+  taught: Int,
+  words: [Word],
+  has_pins: Bool,
+) {
+  require staying.pages.size <= later.plan.pages.size
+  require later.plan.pages[..staying.pages.size] == staying.pages
+  require staying.home_square is none or later.plan.home_square == staying.home_square
+  require later.plan.entries.size == words.size
+  require every index in 0..words.size { later.plan.entries[index].word == words[index] }
+  require every entry in later.plan.entries {
+    if staying.words.get(entry.word.key()) is some(before) {
+      entry.place == before.place and entry.earliest_stage() <= before.earliest_stage
+    }
+  }
+
+  claim every earlier: Layout {
+    if kept.keeps_words(earlier, taught, words, staying)
+        and kept.keeps_ways(earlier, words, later.plan.reach, has_pins, staying) {
+      keeps_places(earlier, later, taught, has_pins)
+    }
+  }
 }
 
 // Whether the same squares of the same pages lead from the home page to this one.
@@ -74,9 +108,17 @@ spec fn has_same_links_to(earlier: Layout, later: Layout, page: Size) -> Bool {
       and has_same_links_to(earlier, later, link.page))
 }
 
-// Whichever topics come and go, the links that led to a taught word still do.
-pub proof fn learned_links_stay(earlier: Layout, later: Layout, taught: Int, was: Size, now: Size) {
-  require keeps_to(earlier, later, taught)
+// Whichever topics come and go, and whatever is pinned, the links that led to a taught word still
+// do.
+pub proof fn learned_links_stay(
+  earlier: Layout,
+  later: Layout,
+  taught: Int,
+  has_pins: Bool,
+  was: Size,
+  now: Size,
+) {
+  require keeps_to(earlier, later, taught, has_pins)
   require was < earlier.plan.entries.size, now < later.plan.entries.size
 
   spec entry = earlier.plan.entries[was]
@@ -86,16 +128,19 @@ pub proof fn learned_links_stay(earlier: Layout, later: Layout, taught: Int, was
   claim later.plan.entries[now].place == entry.place
   claim has_same_links_to(earlier, later, entry.place.page)
 
-  open_pages_keep_links(earlier, later, entry.place.page)
+  open_pages_keep_links(earlier, later, entry.place.page, has_pins)
 }
 
 // A page with a word on it or behind it can't be closed.
-proof fn open_pages_keep_links(earlier: Layout, later: Layout, page: Size) {
-  require has_same_way_to(earlier, later, page), later.boards[page].first_stage is not none
+proof fn open_pages_keep_links(earlier: Layout, later: Layout, page: Size, has_pins: Bool) {
+  require has_same_way_to(earlier, later, page, has_pins), is_open(earlier.plan.pages, page)
+  require later.boards[page].first_stage is not none
   claim has_same_links_to(earlier, later, page)
   decreases page
 
-  if later.plan.pages[page].link is some(link) { open_pages_keep_links(earlier, later, link.page) }
+  if later.plan.pages[page].link is some(link) {
+    open_pages_keep_links(earlier, later, link.page, has_pins)
+  }
 }
 
 // A word that a taught book showed on a square is on that square of the new books, from the stage
@@ -104,10 +149,11 @@ pub proof fn learned_words_stay(
   earlier: Layout,
   later: Layout,
   taught: Stage,
+  has_pins: Bool,
   page: Size,
   square: Size,
 ) {
-  require keeps_to(earlier, later, taught)
+  require keeps_to(earlier, later, taught, has_pins)
 
   claim if earlier.shown(taught, page, square) is :word(was) {
     every now, entry in later.plan.entries {
@@ -129,9 +175,10 @@ pub proof fn moves_no_taught_word(
   first: Layout,
   second: Layout,
   taught: Int,
+  has_pins: Bool,
   index: Size,
 ) {
-  require keeps_to(earlier, first, taught), keeps_to(first, second, taught)
+  require keeps_to(earlier, first, taught, has_pins), keeps_to(first, second, taught, has_pins)
   require index < first.plan.entries.size, index < second.plan.entries.size
 
   spec entry = first.plan.entries[index]
