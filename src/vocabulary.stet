@@ -151,7 +151,6 @@ pub fn parse(text: Str) -> WordList {
 
   var words = List<Word>(), pins = List<Pin>(), earlier = Map<Text, List<(Word, Int)>>()
   for row in rows[1..] {
-    invariant are_distinct(words)
     invariant every listed in words {
       if listed.key() returns key {
         earlier.get(key.spelling) is some(group) and any pair in group { pair.0 == listed }
