@@ -23,11 +23,51 @@
 | frequency | How often it's needed, as a whole number from 1, such as uses in a week |
 | urgent | `yes` puts it on the same square of every page |
 | picture | Optional. An emoji, or the name of a PNG, JPEG, GIF or WebP file in the folder that `--pictures` names |
+| pin | Optional. A square, such as `R2C3` for row 2, column 3. Blank leaves the choice to the program |
 
 **The reach** is a drawing of the page, with spaces between the squares. 1 is the easiest to point at, 9 is the hardest, and x is out of reach. `#` starts a comment.
 
     x 3 3 4
     2 1 1 2
+
+## Choosing squares
+A pin counts rows from the top and columns from the left, including any that are out of reach, as the word finder does. A pinned square is blank until its word's stage, and the rest of the book goes around it.
+
+| A pin on | Is for |
+|-|-|
+| a core word | the home page |
+| an urgent word | every page |
+| any other word | its topic's first page, which has the topic's name. If the book is a single board, that's the home page |
+| a row with only a topic | the link to that topic's first page, on the home page |
+
+A pin that can't be followed is refused with its line, as when two want one square of one page.
+
+### Taking over a board that your pupil knows
+Say that the pupil has these two pages:
+
+    Home page              Food
+    yes    no     Food     milk    juice   (home)
+    want   stop            apple   stop
+
+Draw the reach with the same rows and columns. The way home can't be pinned. It gets the hardest square that no urgent word has and no topic's word is pinned to, so mark its square as the hardest.
+
+    1 2 9
+    3 4 5
+
+List each word and link that the pupil knows, pinned to where it is, with the words in stage 1. Leave the pins of new words blank.
+
+    word,topic,stage,frequency,urgent,pin
+    stop,,1,60,yes,R2C2
+    yes,,1,85,,R1C1
+    no,,1,85,,R1C2
+    want,,1,95,,R2C1
+    ,Food,,,,R1C3
+    milk,Food,1,20,,R1C1
+    juice,Food,1,30,,R1C2
+    apple,Food,1,22,,R2C1
+    ball,Play,2,25,,
+
+Run it with a new `--out` folder, and `--turns 1` or more. It prints `Followed 8 pins`, and `stage-1.html` is the board that the pupil knows. For a single board with no links, use `--turns 0`.
 
 ## Changing the list later
 Run it again with the same `--out` folder. The file `layout.json` there remembers every place, so new words only get squares that are free, and a change that would move a word is refused. Then print the pupil's book again.
@@ -41,6 +81,8 @@ Once no row has a topic, its links' squares are free too, so you can swap one to
 If only some stages have been taught, say so, and the later words are laid out afresh around them, or taken off with no need for `--drop`. A word counts by the earliest stage that it has had since it was last laid out afresh, so a taught word that you put off keeps its place, and is shown from its new stage. `--taught 0` starts over, for pictures too, which is what you want while you're still trying things out.
 
     tmp/boards example/words.csv example/reach.txt --turns 2 --out tmp/books --taught 1
+
+A taught word may be pinned to the place that it has, and stays there if you take its pin off. A pin that would move it, a link that leads to it or the way home from it, or take one of their squares, is refused, even with `--drop`. A word that `--taught` frees follows its new pin, and a square that `--drop` frees can be pinned in the same run. A link with no kept word behind it gives way to a pin, and can be pinned elsewhere.
 
 A link borrows the picture of the first-listed word that has one, among those of the earliest stage behind it. Once a kept word is behind the link, it goes on borrowing from the same word, and follows if you give that word another picture. It only chooses again if that word is no longer behind it or has no picture, or if the link had none. When such a link gains or loses a picture, or gets another emoji or file name, the run tells you:
 
@@ -63,12 +105,14 @@ It's **proved** that in each stage of a layout which passes:
 
 The check also sees that a link only borrows its picture from a word that's behind it.
 
+The layout is also checked against every pin. It's **proved** that a run only saves one that passes, and that each of its books which shows a pinned word or link has it on that page and square. The proof takes a topic's first page to be its lowest-numbered one. That this page gets the topic's name is only tested.
+
 It's also **proved** that no two links to a layout's other pages are given the same title, whatever the capitals. Which number a title gets, and that it's printed on the link, are only tested.
 
 ### Proved of the command
 - A run that succeeds saves one layout, in the `--out` folder. It has exactly the words, the reach and the limit on turns that were read.
 - A saved layout reads back the same, and isn't called damaged. A run only goes ahead as the first if layout.json is missing, or with `--taught 0`.
-- Unless it's given `--taught 0`, a run keeps to the layout that it read back. A taught word that's still listed has the page and square that it had, on a grid of the same size. The links that lead to it, and the way home, are where they were, whichever topics have come and gone.
+- Unless it's given `--taught 0`, a run keeps to the layout that it read back. A taught word that's still listed has the page and square that it had, on a grid of the same size. The links that lead to it, and the way home, are where they were, whichever topics have come and gone, and whatever is pinned.
 - Unless it's given `--drop` or `--taught 0`, the layout that a run saves has every taught word of the one that it read back.
 - No layout is saved in which a taught word has changed its topic or urgency. That's judged by spelling: the word's row has gone, and one with its spelling is new.
 - If a later run is repeated on the same files, no word moves that it kept, or that the list has in a taught stage.
@@ -77,7 +121,7 @@ It's also **proved** that no two links to a layout's other pages are given the s
 The claims are in `src/promises.stet`, `src/rerun.stet`, `src/shelf.stet`, `src/signs.stet` and `run` in `src/main.stet`.
 
 ### Where the proofs stop
-- They're about the layout. They start from the words and the reach as they were read, and end before the books are drawn, written or removed.
+- They're about the layout. They start from the words, the pins and the reach as they were read, and end before the books are drawn, written or removed.
 - They'd all hold if every run were refused. That good input is accepted is only tested.
 - They take it that nothing else changes layout.json between runs. An edit that leaves a layout which passes the check isn't noticed, and the next run keeps to the edited one.
 - They don't show that a run can't crash or hang. In particular, the proof of reading back assumes that the check finishes.
@@ -86,9 +130,11 @@ The claims are in `src/promises.stet`, `src/rerun.stet`, `src/shelf.stet`, `src/
 ### Only tested
 - Reading the two input files. It's proved only that a list which is accepted has no word twice in one topic.
 - That the books and the word finder show the layout. The tests read back where each square is printed and which picture it shows, and follow the links and the finder's directions. They do so for every stage, also after later runs in which the list was edited.
-- That what's needed more has the easier of the free squares on its page, and that of two words which a run places in one topic, the rarer is never fewer turns away. The total of page turns is kept low, but may not be the least possible.
-- That a first run only refuses words which can't fit with each topic on its own pages, and that a command which has worked can be repeated.
+- Apart from what's pinned, that what's needed more has the easier of the free squares on its page, and that of two words which a run places in one topic, the rarer is never fewer turns away. The total of page turns is kept low, but may not be the least possible.
+- That a first run only refuses words which can't fit around the pins with each topic on its own pages, that the turns it suggests are enough, and that a command which has worked can be repeated.
 - That the squares of a topic that has gone are free for new words and links.
+- Which pins are refused, that a link with no kept word behind it gives way, and which squares the unpinned urgent words and the way home get.
+- That a list with no pins is laid out as it was before there were pins.
 - That a link isn't printed before any word behind it.
 - Which word a link borrows its picture from. That includes keeping it whatever the order of the rows, and in folders that an older version made.
 - What the report says.

@@ -924,9 +924,9 @@ test "a topic whose words are all kept on the home page has no link to pin" with
   })
 }
 
-// Returns a page of a book on the usual grid, a row at a time.
-fn page_at(stage: Int, page: Int) -> List<Text> {
-  book = book_at(stage)
+// Returns the squares of a page that the usual grid has in reach, a row at a time.
+fn page_at(stage: Int, page: Int, drawing: Str = grid) -> List<Text> {
+  book = book_at(stage, drawing)
   [(1, 3), (2, 2)].map(((row, columns)) => {
     List.filled_by(columns, column => book.get((page, row, column + 1)) else "blank").join(", ")
   })
@@ -1131,5 +1131,21 @@ test "the books show what's pinned, and keep all that the pupil has learned" (
       for pin in pins { expect_pinned(book, pin, words) }
       has_books = true
     }
+  })
+}
+
+const readme: Str = embed "../README.md"
+
+test "the README's steps take over the board that it shows" with scenarios {
+  with_tool(() => {
+    section = reading.between(readme, "### Taking over", "\n## ")[0]
+    [_, drawing, rows] = section.split_text("\n\n").filter(part => part.starts_with("    "))
+      else panic("it shows the board, the reach and the list")
+    write_file("reach.txt", drawing)
+    write_file("words.csv", rows)
+    expect run_command(make).stdout.starts_with("Followed 8 pins\n")
+    expect book_at(1, drawing).size == 10
+    expect page_at(1, 1, drawing) == ["yes, no, Food page 2", "want, stop"]
+    expect page_at(1, 2, drawing) == ["milk, juice, page 1", "apple, stop"]
   })
 }
