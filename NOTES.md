@@ -1,8 +1,9 @@
 # Notes
 
 ## Open questions
-- **Should a topic's word that was taught on a single board keep its pin once the book has more pages?** Its pin then means the topic's first page, so it's refused as a move, and more turns aren't suggested. Taking the pin off leaves the word where it is.
-- **Should pins that leave no square for the way home be refused?** The book is a single board if it all fits on one, whatever `--turns` is. Otherwise it's refused for lack of room.
+- **Is it right that a `was` only acts once?** A row that the last run had with the same `was` isn't renamed again, even if the old spelling is in the books. Otherwise, running a list twice that swaps two spellings, or gives an old one to a new word, would move taught words, against rule 9. To swap two back, run the list once with those cells blank.
+- **Should a row with no `was` be refused when another row renames its spelling?** With "Mummy, was Mum" and a plain "Mum", Mummy gets Mum's square and Mum is a new word. Only two `was` cells count as looking for the same old word.
+- **Should a word be renamed to the spelling of another taught word in its topic?** It is, and keeps its own square. Unless the other is renamed too, that one goes out of the books, which needs `--drop`.
 
 ## Rules that must always hold
 1. A word that my pupil has learned is on the same page and square in every later book.
@@ -21,6 +22,8 @@
 14. Whatever I pin is on that page and square in every book that shows it, or the run is refused.
 15. A pin never moves a taught word, the links that lead to it, or the way home from it.
 16. A list with no pins gives the same books as it did before there were pins.
+17. A taught word that I rename has the page and square that it had under its old spelling.
+18. A list with no `was` gives the same books as it did before there was that column.
 
 ## Other rules
 - Page turns count from page 1, the home page. Going back to it after a word isn't counted.
@@ -42,18 +45,23 @@
 - A topic has gone once no row has it, not counting urgent rows. Its page numbers are only used again if they come after every kept word's. Otherwise they're left as a gap, so the other topics keep their numbers and colors. If it comes back, it gets new pages.
 - A link with no kept word behind it keeps its blank square, unless its topic has gone, its page comes after every kept word's, or a pin wants the square or moves the link.
 - A link that's pinned elsewhere keeps its page. One that gives way to a pin leaves its pages as a gap, and its words are laid out afresh. If it was a topic's first, the topic's next page takes the name. But where that topic has pinned words and a kept word, the link keeps its page and moves to the home page's hardest free square, if there is one.
-- A link's row can't have a stage, a frequency, an urgency or a picture, since its word may have been forgotten. Urgent rows don't count as its topic's words.
+- A link's row can't have a stage, a frequency, an urgency, a picture or a `was`, since its word may have been forgotten. Urgent rows don't count as its topic's words.
 - A taught word on a topic's later page, or behind "More words", can't be pinned, since a pin means the first page or the home page.
+- A topic's word that was taught on a single board can't be pinned once the book has more pages, since its pin then means the topic's first page. The refusal says to take the pin off, and suggests no turns. It's also given for lack of room, if some number of turns would do without such pins.
+- If pins leave no square for the way home, the book is a single board if it all fits on one, whatever `--turns` is. Otherwise it's refused for lack of room.
 - A refusal names one pin. Mistakes in the pins themselves come before what's in their way from the last run, and both come before a lack of room.
 - Capitals don't tell words or topics apart. A word may be in two topics, but not twice in one, and an urgent word is listed only once. A page keeps its topic's capitals until no row has them, and then takes the first row's.
 - Spaces around a cell are ignored, and a run of them inside it counts as one, except in a picture file's name.
 - A picture counts as a file's name if it ends in a dot and three or more letters. Anything else is printed as a symbol, so `cup` without its `.png` prints as those letters.
 - A stage that introduces no word has no book, and a run removes the book of a stage that has gone.
-- A change of spelling counts as one word taken off and another added, so a taught word's needs `--drop`.
+- Without `was`, a change of spelling counts as one word taken off and another added, so a taught word's needs `--drop`.
+- A renamed word keeps its earliest stage, and a link that borrowed its picture goes on doing so, even if `--taught` frees the word.
+- Two rows that look for the same old word are refused even if it isn't there, or there was no last run.
+- A `was` that only changes a word's capitals is reported as a renaming. One that leaves the spelling just as it was isn't.
 - The refusal that asks for `--drop` comes after all the others. It names five words at most, in the order of the last run's rows.
-- A taught word's spelling can't leave one topic and be new in another in the same run. If it was in both already, either can be taken off.
+- A taught word's spelling can't leave one topic and be new in another in the same run. If it was in both already, either can be taken off. A renamed word has neither left nor is new.
 - A word that has gone is named with the topic that its row had, as in "No longer in the books: orange (Food)". A core or urgent word gets "(no topic)".
-- What's kept, what has gone and which pictures change are printed before anything is saved. So a run that then fails has printed them too, and one that can't print them saves nothing.
+- What's kept, what's renamed, what has gone and which pictures change are printed before anything is saved. So a run that then fails has printed them too, and one that can't print them saves nothing.
 - `--taught` goes by the stages that a word had in earlier runs. One that this run's list first brings forward to a taught stage is laid out afresh, and kept from then on.
 - A refusal for lack of room, or of a pin for what's kept, advises `--taught`, or `--taught 0` if that was given. It advises neither if no word was being kept.
 - `--taught` is refused if there was no last run, unless it's 0.
