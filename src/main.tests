@@ -996,6 +996,11 @@ test "an unpinned urgent word and the way home go around the pins" with scenario
   })
 }
 
+const take_pin_off = "It was taught on a single board, and the book now needs more pages. Take its pin off, and it will stay where it is"
+
+const give_stage =
+  "To let the words move that haven't been taught, give the pupil's stage with --taught"
+
 test "a topic's pins are on the home page while the book is a single board" with scenarios {
   with_tool(() => {
     rows: List<Text> = ["tea,Food,1,1,,,R2C2", "jam,Food,1,9"]
@@ -1005,11 +1010,16 @@ test "a topic's pins are on the home page while the book is a single board" with
     expect page_at(1, 1) == ["jam, go, blank", "blank, tea"]
 
     more = ["go,,1,1", "egg,{each("Food", "Play")},1,1"]
-    expect pin_refusal(rows + more).starts_with(
-      `line 2: "tea" is pinned to R2C2, but that would move it from page 1, row 2, column 2.`
-    )
+    moves = "but that would move it from page 1, row 2, column 2"
+    outgrown = "line 2: \"tea\" is pinned to R2C2, {moves}. {take_pin_off}. {give_stage}"
+    expect pin_refusal(rows + more) == outgrown
     _ = run_on(["tea,Food,1,1", "jam,Food,1,9"] + more, "--turns 1", grid)
     expect book_at(1)[(1, 2, 2)] == "tea"
+
+    // The pin can't be put back. One for another square would be a move on a single board too.
+    expect pin_refusal(rows + more) == outgrown
+    expect pin_refusal(["tea,Food,1,1,,,R2C1", "jam,Food,1,9"] + more)
+      == "line 2: \"tea\" is pinned to R2C1, {moves}. {give_stage}"
   })
 }
 

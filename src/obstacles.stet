@@ -2,7 +2,7 @@
 import unicode
 import ./kept { Kept }
 import ./layout { Place, first_pages }
-import ./pinning { Pin }
+import ./pinning { Pin, PinError }
 import ./reach { Reach }
 import ./vocabulary { Word }
 
@@ -42,6 +42,7 @@ pub fn check(pins: [Pin], words: [Word], reach: Reach, kept: Kept, is_single_boa
         continue
       }
 
+      if once_outgrown(pin, words, reach, kept) is some(refusal) { fail refusal }
       is_urgent = sheet == :every_page
       fail pin.error(words, :would_move(describe(place, reach, is_urgent)))
     }
@@ -61,6 +62,16 @@ pub fn check(pins: [Pin], words: [Word], reach: Reach, kept: Kept, is_single_boa
   }
 }
 
+// If the pin has a topic's word where it was taught on a single board, returns the refusal that it
+// gets in a book with more pages.
+pub fn once_outgrown(pin: Pin, words: [Word], reach: Reach, kept: Kept) -> PinError? {
+  :word(index) = pin.target else return none
+  key = words[index].key()
+  place = Place { page: 0, square: pin.square(reach) }
+  if key.topic is none or kept.words.get(key)?.place != place { return none }
+  pin.error(words, :outgrown(describe(place, reach)))
+}
+
 fn by_square(words: [Word], kept: Kept) -> Map<Size, List<Obstacle>> {
   of_words = words.filter_map(word => {
     place = (try kept.words.get(word.key())).place
@@ -77,7 +88,7 @@ fn by_square(words: [Word], kept: Kept) -> Map<Size, List<Obstacle>> {
 }
 
 // Says where a place is, as the word finder would.
-pub fn describe(place: Place, reach: Reach, is_urgent: Bool = false) -> Text {
+fn describe(place: Place, reach: Reach, is_urgent: Bool = false) -> Text {
   page = if is_urgent { "every page" } else { "page {place.page + 1}" }
   "{page}, {row_and_column(place.square, reach)}"
 }

@@ -54,6 +54,7 @@ pub type Fault =
   | single_board
   | no_page
   | would_move(from: Text)
+  | outgrown(place: Text)
   | taken(by: Text, place: Text)
 
 pub data PinError { pin: Pin, name: Text, fault: Fault }
@@ -73,6 +74,7 @@ pub PinError is Shown {
       :single_board => "the book is a single board, which has no links"
       :no_page => "that topic has no page, since its words are all kept on the home page"
       :would_move(from) => "that would move it from {from}"
+      :outgrown(place) => "that would move it from {place}. It was taught on a single board, and the book now needs more pages. Take its pin off, and it will stay where it is"
       :taken(by, place) => "{by} has to stay on {place}"
     }
 

@@ -104,9 +104,9 @@ pub fn lay_out(
 
   // A topic's word that's kept on the home page can't stay pinned once the book has more pages.
   if pinning.first_ignored(pins, plan) is some(pin) {
-    :word(index) = pin.target else panic("a link goes where it's pinned")
-    before = kept_words[index] else panic("a new word goes where it's pinned")
-    fail pin.error(words, :would_move(obstacles.describe(before.place, reach)))
+    refusal = obstacles.once_outgrown(pin, words, reach, kept)
+      else panic("anything else goes where it's pinned")
+    fail refusal
   }
 
   Layout.of(plan) else panic("the plan keeps the rules")
