@@ -128,6 +128,9 @@ fn explain(refusal: Refusal, list: WordList, grid: Reach, options: Options, stay
     :no_room => if planner.fewest_turns(list.words, grid, max_turns, staying, list.pins)
         is some(needed) {
       "the words don't fit with --turns {max_turns}. They need --turns {needed}, or more squares in reach"
+    } else if planner.pin_to_blame(list.words, grid, max_turns, staying, list.pins)
+        is some(mistake) {
+      "{options.words.text()}: {mistake.text()}"
     } else {
       "the words don't fit with any number of turns. They need more squares in reach, or fewer urgent words"
     }

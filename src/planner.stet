@@ -180,6 +180,15 @@ pub fn fewest_turns(
   none
 }
 
+// For words that no limit on turns would do for. Returns the refusal of the first pin that holds
+// the book to a single board, if they'd fit without such pins.
+pub fn pin_to_blame(words: [Word], reach: Reach, least: u8, kept: Kept, pins: [Pin]) -> PinError? {
+  outgrown = pins.filter_map(pin => obstacles.once_outgrown(pin, words, reach, kept))
+  if outgrown.is_empty() { return none }
+  others = pins.filter(pin => obstacles.once_outgrown(pin, words, reach, kept) is none)
+  if fewest_turns(words, reach, least, kept, others) is none { none } else { outgrown[0] }
+}
+
 fn fits(
   words: [Word],
   reach: Reach,
