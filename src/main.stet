@@ -19,7 +19,7 @@ claim never uses files except [files.read, run]
 
 // Makes a printable communication book for each teaching stage, in which no word ever moves.
 data Options {
-  // a CSV file with the columns word, topic, stage, frequency, urgent, picture and pin
+  // a CSV file with the columns word, topic, stage, frequency, urgent, picture, pin and was
   words: cli.File,
   // the grid, a row to a line: 1 (easiest) to 9 for each square, or x if out of reach
   reach: cli.File,

@@ -105,7 +105,7 @@ fn with_topic(word: Word) -> Text {
 }
 
 pub fn row_of(word: Word) -> Text {
-  Word { text, topic, stage, frequency, is_urgent, picture } = word
+  Word { text, topic, stage, frequency, is_urgent, picture, .. } = word
   "{text},{topic else ""},{stage},{frequency},{is_urgent},{picture else ""}"
 }
 

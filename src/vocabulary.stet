@@ -17,6 +17,7 @@ pub data Word {
   frequency: Frequency = 1,
   is_urgent: Bool = false,
   picture: Text? = none,
+  was: Text? = none,  // Its old spelling, if the teacher is renaming it.
 }
 
 // Topics are the same whatever their capitals.
@@ -40,6 +41,18 @@ pub fn Word.key(self) -> WordKey {
   WordKey { spelling: unicode.name_key(@text), topic, is_urgent: @is_urgent }
 }
 
+// Returns the key that the word had under its old spelling, in the row's own topic and urgency.
+pub fn Word.old_key(self) -> WordKey? {
+  claim if @was is some(name) {
+    result == WordKey { ..@key(), spelling: unicode.name_key(name) }
+  } else {
+    result is none
+  }
+
+  spelling = unicode.name_key(try @was)
+  WordKey { ..@key(), spelling }
+}
+
 // Names the word for the teacher, in a way that tells it from a namesake.
 pub fn Word.with_topic(self) -> Text {
   if @topic is some(name) and not @is_urgent { "{@text} ({name})" } else { "{@text} (no topic)" }
@@ -60,6 +73,7 @@ pub type Mistake =
   | bad_pin(name: Text, cell: Text)
   | crowded_link(topic: Text)
   | repeated_word(word: Text, first_line: Int)
+  | shared_was(word: Text, was: Text, other: Text, other_line: Int)
   | no_words
 
 pub data ListError { line: Int, mistake: Mistake }
@@ -82,6 +96,8 @@ pub ListError is Shown {
       :crowded_link(topic) =>
         "the word is blank. To pin the link to \"{topic}\", give only the topic and the pin"
       :repeated_word(word, first_line) => "\"{word}\" is already on line {first_line}"
+      :shared_was(word, was, other, other_line) =>
+        "\"{word}\" was \"{was}\", but so was \"{other}\" on line {other_line}"
       :no_words => "there are no words"
     }
 
@@ -125,7 +141,9 @@ fn Row.link_pin(self, headings: [Text]) -> Pin? {
   if @exact_cell(headings, "word") is not none { return none }
   topic = try @cell(headings, "topic")
   pin = try @pin(headings, topic, :link(topic))
-  if ["stage", "frequency", "urgent", "picture"].any(name => @cell(headings, name) is not none) {
+  if ["stage", "frequency", "urgent", "picture", "was"].any(
+    name => @cell(headings, name) is not none
+  ) {
     fail @error(:crowded_link(topic))
   }
 
@@ -150,6 +168,7 @@ pub fn parse(text: Str) -> WordList {
   if rows.size == 1 { fail header.error(:no_words) }
 
   var words = List<Word>(), pins = List<Pin>(), earlier = Map<Text, List<(Word, Int)>>()
+  var seekers = Map<WordKey, (Text, Int)>()
   for row in rows[1..] {
     invariant every listed in words {
       if listed.key() returns key {
@@ -179,6 +198,14 @@ pub fn parse(text: Str) -> WordList {
 
     prove every listed in words {
       if listed.key() returns key and word.key() returns other { key != other }
+    }
+
+    if word.was is some(was) and word.old_key() is some(old_key) {
+      if seekers.get(old_key) is some((other, line)) {
+        fail row.error(:shared_was(word.text, was, other, line))
+      }
+
+      seekers[old_key] = (word.text, row.line)
     }
 
     namesakes.push((word, row.line))
@@ -216,7 +243,7 @@ fn parse_headings(header: Row) -> List<Text> {
     if not headings.has(name) { fail header.error(:missing_column(name)) }
   }
 
-  for name in required_columns + ["picture", "pin"] {
+  for name in required_columns + ["picture", "pin", "was"] {
     if headings.count(heading => heading == name) > 1 { fail header.error(:repeated_column(name)) }
   }
 
@@ -237,7 +264,8 @@ fn parse_word(row: Row, headings: [Text]) -> Word {
   }
 
   topic = row.cell(headings, "topic")
-  Word { text, topic, stage, frequency, is_urgent, picture: row.picture(headings) }
+  was = row.cell(headings, "was")
+  Word { text, topic, stage, frequency, is_urgent, picture: row.picture(headings), was }
 }
 
 fn parse_stage(cell: Str) -> Stage? { Stage.of(try cell.to_int()) }

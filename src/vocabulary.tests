@@ -175,3 +175,40 @@ test "a row with no word is only a link's if it has just a topic and a pin" {
     mistake: :repeated_column("pin"),
   }
 }
+
+const was_header = "word,topic,stage,frequency,urgent,pin,Was\n"
+
+test "reads a word's old spelling as it does the new one" {
+  words = parse(was_header + "lolly,Food,1,1,,, Ice   cream \ntea,Food,1,1,,,\njam,Food,1,1").words
+  expect words.map(word => word.was) == ["Ice cream", none, none]
+  expect parse("was,{was_header},a,,1,1") fails ListError {
+    line: 1,
+    mistake: :repeated_column("was"),
+  }
+}
+
+test "two rows can't look for the same old word" {
+  rows = each(
+    "Daddy,People,1,1,,,Dad\nPapa,PEOPLE,1,1,,,DAD",
+    "Daddy,,1,1,,,Dad\nPapa,,1,1,,,DAD",
+    "Daddy,People,1,1,yes,,Dad\nPapa,Family,1,1,yes,,DAD",
+  )
+  expect parse(was_header + rows) fails ListError {
+    line: 3,
+    mistake: :shared_was("Papa", "DAD", "Daddy", 2),
+  }
+}
+
+test "an old spelling is another word in another topic, or among the urgent words" {
+  other = each("Papa,Family,1,1,,,Dad", "Papa,,1,1,,,Dad", "Papa,People,1,1,yes,,Dad")
+  expect parse(was_header + "Daddy,People,1,1,,,Dad\n{other}").words.size == 2
+}
+
+test "a link has no old spelling" {
+  expect parse(was_header + ",Meals,,,,R1C1,Food") fails ListError {
+    line: 2,
+    mistake: :crowded_link("Meals"),
+  }
+
+  expect parse(was_header + ",Meals,,,,,Food") fails ListError { line: 2, mistake: :blank_word }
+}
