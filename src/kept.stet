@@ -5,12 +5,13 @@ import ./layout { Layout, Page, Place }
 import ./links { LearnedLink }
 import ./pinning { Pin }
 import ./reach { Reach }
+import ./renaming { Renames }
 import ./vocabulary { Stage, Word, WordKey, topic_key }
 
 pub data KeptWord { place: Place, earliest_stage: Stage }
 
-// The earlier book's first pages, and its taught words, by `Word.key`. The default keeps nothing
-// but an empty home page.
+// The earlier book's first pages, and its taught words, by the `Word.key` that they have now. The
+// default keeps nothing but an empty home page.
 pub data Kept {
   pages: List<Page> = [Page { topic: none, link: none }],
   home_square: Size? = none,
@@ -86,19 +87,20 @@ pub fn keep(
     }
   }
 
+  renames = renaming.find(earlier, words)
   listed = Set.of(words.map(word => word.key()))
   var staying = Map<WordKey, KeptWord>(), dropped = List<Word>()
   for entry in earlier.plan.entries {
     if entry.earliest_stage() > taught { continue }
-    key = entry.word.key()
-    if listed.has(key) {
+    if renames.key_now(entry.word) is some(key) and listed.has(key) {
       staying[key] = KeptWord { place: entry.place, earliest_stage: entry.earliest_stage() }
     } else {
       dropped.push(entry.word)
     }
   }
 
-  refuse_moves(earlier, words, dropped)
+  known = Set.of(earlier.plan.entries.filter_map(entry => renames.key_now(entry.word)))
+  refuse_moves(known, words, dropped)
   prove every entry in earlier.plan.entries {
     if entry.earliest_stage() <= taught and entry.word.key() returns key {
       listed.has(key) or dropped.has(entry.word)
@@ -126,9 +128,9 @@ pub fn keep(
 
   pages = pages_to_keep(earlier.plan.pages, staying, words, pins, reach)
   home_square = if pages.size > 1 { earlier.plan.home_square } else { none }
-  learned = links.learned_in(earlier, pages_with(staying))
-  is_at_stake = may_tie_change_picture(earlier, words, staying, learned)
-  tie_ranks = if is_at_stake { ranks_by_place(earlier) } else { none }
+  learned = links.learned_in(earlier, pages_with(staying), renames)
+  is_at_stake = may_tie_change_picture(known, words, staying, learned)
+  tie_ranks = if is_at_stake { ranks_by_place(earlier, renames) } else { none }
   kept = Kept { pages, home_square, words: staying, links: learned, tie_ranks, dropped }
   refuse_new_limits(earlier, kept, reach, max_turns)
   kept
@@ -239,46 +241,43 @@ fn close_gone_topics(earlier: [Page], word_pages: Set<Size>, words: [Word]) -> L
 
 // Whether a tie among the words that `--taught` frees could decide a learned link's picture.
 fn may_tie_change_picture(
-  earlier: Layout,
+  known: Set<WordKey>,
   words: [Word],
   staying: Map<WordKey, KeptWord>,
   learned: [LearnedLink],
 ) -> Bool {
-  known = Set.of(earlier.plan.entries.map(entry => entry.word.key()))
   freed = words.filter(word => known.has(word.key()) and not staying.has(word.key()))
-  lenders = Set.of(learned.filter_map(link => link.lender?.key()))
+  lenders = Set.of(learned.filter_map(link => link.lender))
   if freed.any(word => lenders.has(word.key())) { return true }
 
   // A link with no picture chooses among the earliest words behind it. A freed word can only be one
   // of those if it's as early as a kept word.
   last_kept_stage = words.filter(word => staying.has(word.key())).map(word => word.stage).max()
-  learned.any(link => link.lender is none)
+  learned.any(link => link.picture is none)
     and words.any(word => word.picture is not none)
     and last_kept_stage is some(stage)
     and freed.any(word => word.stage <= stage)
 }
 
 // Ranks the words by where the last run put them.
-fn ranks_by_place(earlier: Layout) -> Map<WordKey, Size> {
+fn ranks_by_place(earlier: Layout, renames: Renames) -> Map<WordKey, Size> {
   ranked = earlier.plan.entries.sorted_by(entry => entry.place.order(earlier.plan.reach))
   var ranks = Map<WordKey, Size>()
-  for rank, entry in ranked { ranks[entry.word.key()] = rank }
+  for rank, key in ranked.filter_map(entry => renames.key_now(entry.word)) { ranks[key] = rank }
   ranks
 }
 
-// A word that's dropped from one topic and new in another is the same word to the pupil.
-fn refuse_moves(earlier: Layout, words: [Word], dropped: [Word]) {
+// A word that's dropped from one topic and new in another is the same word to the pupil. The rows
+// that aren't new are `known`.
+fn refuse_moves(known: Set<WordKey>, words: [Word], dropped: [Word]) {
   claim if succeeds {
     every gone in dropped {
       every word in words {
-        if word.key().spelling == unicode.name_key(gone.text) {
-          earlier.plan.entries.any(entry => entry.word.key() == word.key())
-        }
+        if word.key().spelling == unicode.name_key(gone.text) { known.has(word.key()) }
       }
     }
   }
 
-  known = Set.of(earlier.plan.entries.map(entry => entry.word.key()))
   spellings = Set.of(dropped.map(gone => unicode.name_key(gone.text)))
   for word in words {
     if spellings.has(word.key().spelling) and not known.has(word.key()) {

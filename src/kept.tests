@@ -156,7 +156,7 @@ fn lenders_stay(earlier: Layout, words: [Word]) -> List<Bool> {
   Plan { reach, max_turns, .. } = earlier.plan
   kept = keep(earlier, 1, words, reach, max_turns)
   lenders = links.lenders(lay_out(words, reach, max_turns, kept))
-  kept.links.map(link => lenders[link.page]?.text == link.lender?.text)
+  kept.links.map(link => lenders[link.page]?.key() == link.lender)
 }
 
 type Tied { topic: Twelfth?, is_taught: Bool }

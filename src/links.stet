@@ -1,10 +1,12 @@
 // The links between pages, and their pictures. A link borrows its picture from a word behind it,
 // which is its lender. A pupil who can't read knows the link by that picture.
 import ./layout { Entry, Layout, Page }
-import ./vocabulary { Word }
+import ./renaming { Renames }
+import ./vocabulary { Word, WordKey }
 
-// The link to a page, with a kept word behind it. `lender` is as the last run had it.
-pub data LearnedLink { page: Size, lender: Word? }
+// The link to a page, with a kept word behind it. `picture` is as the last run had it, and `lender`
+// is the key that the word it came from has now.
+pub data LearnedLink { page: Size, picture: Text?, lender: WordKey? }
 
 // Whether the link to `target` is among those that lead from the home page to `page`.
 pub spec fn is_on_way(pages: [Page], target: Size, page: Size) -> Bool {
@@ -48,11 +50,10 @@ fn first_lender(entries: [Entry], behind: [Size]) -> Size? {
   })
 }
 
-fn same_lender(entries: [Entry], behind: [Size], lender: Word) -> Size? {
-  key = lender.key()
+fn same_lender(entries: [Entry], behind: [Size], lender: WordKey) -> Size? {
   behind.first_where(index => {
     word = entries[index].word
-    word.picture is not none and word.key() == key
+    word.picture is not none and word.key() == lender
   })
 }
 
@@ -77,14 +78,17 @@ pub fn ways_to(pages: [Page], ends: Set<Size>) -> Set<Size> {
 }
 
 // Returns the links on the way to the pages that have kept words, in page order.
-pub fn learned_in(earlier: Layout, kept_pages: Set<Size>) -> List<LearnedLink> {
+pub fn learned_in(earlier: Layout, kept_pages: Set<Size>, renames: Renames) -> List<LearnedLink> {
   pages = ways_to(earlier.plan.pages, kept_pages)
   by_page = lenders(earlier)
-  pages.keys().sorted().map(page => LearnedLink { page, lender: by_page[page] })
+  pages.keys().sorted().map(page => {
+    lender = by_page[page] else return LearnedLink { page, picture: none, lender: none }
+    LearnedLink { page, picture: lender.picture, lender: renames.key_now(lender) }
+  })
 }
 
 // Returns the links that no longer have the picture that they were learned with.
 pub fn with_changed_pictures(layout: Layout, learned: [LearnedLink]) -> List<LearnedLink> {
   by_page = lenders(layout)
-  learned.filter(link => by_page[link.page]?.picture != link.lender?.picture)
+  learned.filter(link => by_page[link.page]?.picture != link.picture)
 }

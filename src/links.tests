@@ -17,7 +17,7 @@ test "a link keeps its lender, and doesn't take a namesake from another topic" {
     page_at("Colors", 1, 1),
   ]
   (fruit, color) = (orange_on(2, "Food", "🍊"), orange_on(3, "Colors", "🟠"))
-  learned = [LearnedLink { page: 1, lender: fruit.word }]
+  learned = [LearnedLink { page: 1, picture: fruit.word.picture, lender: fruit.word.key() }]
   expect choose_lenders(pages, [color, fruit], []) == [none, 0, 1, 0]
   expect choose_lenders(pages, [color, fruit], learned) == [none, 1, 1, 0]
 }

@@ -323,7 +323,7 @@ test "two runs at once act as if one ran after the other" with scenarios {
   })
 }
 
-const headings = "word,topic,stage,frequency,urgent,picture,pin\n"
+const headings = "word,topic,stage,frequency,urgent,picture,pin,was\n"
 const one_row = "1 2 3 4"
 
 // Runs the command on these rows. If it's refused, it has to leave the folder as it was.
@@ -1189,5 +1189,86 @@ test "the README's steps take over the board that it shows" with scenarios {
     expect book_at(1, drawing).size == 10
     expect page_at(1, 1, drawing) == ["yes, no, Food page 2", "want, stop"]
     expect page_at(1, 2, drawing) == ["milk, juice, page 1", "apple, stop"]
+  })
+}
+
+// Returns the first book's squares in reading order.
+fn squares_now() -> List<Text> { book_at(1, one_row).values() }
+
+test "a renamed word keeps its square and its earliest stage, with no --drop" with scenarios {
+  with_tool(() => {
+    topic = each("", "People")
+    _ = run_on(["Mum,{topic},1,35", "Dad,{topic},1,30"], "--turns 0")
+    others = ["Dad,{topic},1,30", "Nan,{topic},1,50"]
+    for was in ["MUM", "MUM", ""] {
+      printed = run_on(["Mummy,{topic},2,3,,,,{was}"] + others, "--turns 0 --taught 1")
+      expect printed.starts_with("Kept ")
+      expect book_at(2, one_row).values() == ["Mummy", "Dad", "Nan"]
+    }
+  })
+}
+
+test "a was does nothing if its topic or the urgent words don't have it" with scenarios {
+  with_tool(() => {
+    _ = run_on(["Dad,People,1,1", "stop,,1,1,yes"], "--turns 1")
+    rows: List<Text> = [
+      each("Daddy,Family,1,1,,,,Dad", "Daddy,,1,1,,,,Dad", "Daddy,People,1,1,yes,,,Dad"),
+      "halt,,1,1,,,,stop",
+    ]
+    expect try_on(rows, "--turns 1") == needs_drop(["Dad (People)", "stop (no topic)"])
+  })
+}
+
+test "a list that swaps or reuses spellings moves nothing when it's run again" with scenarios {
+  with_tool(() => {
+    _ = run_on(["a,,1,2", "b,,1,1"], "--turns 0")
+    (rows, expected) = each(
+      ("a,,1,1,,,,b\nb,,1,1,,,,a", "b a"),
+      ("b,,1,1,,,,a\nc,,1,1,,,,b", "b c"),
+      ("a,,1,9\nb,,1,1\nc,,1,1,,,,a", "c b a"),
+    )
+    for _ in 0..3 {
+      _ = run_on([copy rows], "--turns 0")
+      expect squares_now().join(" ") == expected
+    }
+  })
+}
+
+test "a was that did nothing doesn't act when the run is repeated" with scenarios {
+  with_tool(() => {
+    for _ in 0..2 {
+      _ = run_on(["a,,1,2,,,,b", "b,,1,1,,,,a"], "--turns 0")
+      expect squares_now() == ["a", "b"]
+    }
+  })
+}
+
+test "a taught word whose spelling is given to another needs --drop" with scenarios {
+  with_tool(() => {
+    _ = run_on(["Mummy,,1,2", "Mum,,1,1"], "--turns 0")
+    expect try_on(["Mummy,,1,2,,,,Mum"], "--turns 0") == needs_drop(["Mummy (no topic)"])
+    expect run_on(["Mummy,,1,2,,,,Mum"], "--turns 0 --drop")
+      .contains("No longer in the books: Mummy")
+    expect book_at(1, one_row) == Map.of_pairs([((1, 1, 2), "Mummy")])
+  })
+}
+
+test "a link goes on borrowing from a renamed word, even one that's freed" with scenarios {
+  with_tool(() => {
+    _ = run_on(["happy,Feelings,2,5,,😀", "angry,Feelings,2,4,,😠"], "--turns 1")
+    _ = run_on(["happy,Feelings,2,5,,😀", angry], "--turns 1")
+    printed = run_on([angry, "glad,Feelings,2,5,,😀,,happy"], "--turns 1 --taught {each(1, 2)}")
+    expect first_link() == "Feelings 😀 page 2" and not printed.contains(picture_changed)
+  })
+}
+
+test "a renamed word can be pinned to its own square, and no other" with scenarios {
+  with_tool(() => {
+    _ = run_on(taught_rows, "--turns 2", grid)
+    expect pin_refusal(taught_rows[..3] + ["jelly,Food,1,3,,,R2C1,jam"], "--turns 2").starts_with(
+      `line 5: "jelly" is pinned to R2C1, but that would move it from page 2, row 1, column 3.`
+    )
+    _ = run_on(taught_rows[..3] + ["jelly,Food,1,3,,,R1C3,jam"], "--turns 2", grid)
+    expect page_at(1, 2) == ["stop, tea, jelly", "blank, page 1"]
   })
 }
