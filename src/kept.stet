@@ -5,7 +5,7 @@ import ./layout { Layout, Page, Place }
 import ./links { LearnedLink }
 import ./pinning { Pin }
 import ./reach { Reach }
-import ./renaming { Renames }
+import ./renaming { Rename, Renames }
 import ./vocabulary { Stage, Word, WordKey, topic_key }
 
 pub data KeptWord { place: Place, earliest_stage: Stage }
@@ -19,6 +19,7 @@ pub data Kept {
   links: List<LearnedLink> = [],
   tie_ranks: Map<WordKey, Size>? = none,  // See `Kept.tie_order`.
   dropped: List<Word> = [],               // Taught words that the list no longer has.
+  renamed: List<Rename> = [],             // Kept words that this run renames.
 }
 
 pub type Conflict =
@@ -131,7 +132,8 @@ pub fn keep(
   learned = links.learned_in(earlier, pages_with(staying), renames)
   is_at_stake = may_tie_change_picture(known, words, staying, learned)
   tie_ranks = if is_at_stake { ranks_by_place(earlier, renames) } else { none }
-  kept = Kept { pages, home_square, words: staying, links: learned, tie_ranks, dropped }
+  renamed = renames.changes().filter(rename => staying.has(rename.to.key()))
+  kept = Kept { pages, home_square, words: staying, links: learned, tie_ranks, dropped, renamed }
   refuse_new_limits(earlier, kept, reach, max_turns)
   kept
 }

@@ -163,6 +163,11 @@ fn print_changes(layout: Layout, staying: Kept) {
     lines.add("Kept {staying.words.size.with_noun("word", "words")} in place from the last run\n")
   }
 
+  for rename in staying.renamed {
+    change = "{rename.from} to {rename.to.with_topic()}"
+    lines.add("Renamed: {printf.replace_control_chars(change)}\n")
+  }
+
   for word in staying.dropped {
     lines.add("No longer in the books: {printf.replace_control_chars(word.with_topic())}\n")
   }

@@ -1227,8 +1227,8 @@ test "a list that swaps or reuses spellings moves nothing when it's run again" w
       ("b,,1,1,,,,a\nc,,1,1,,,,b", "b c"),
       ("a,,1,9\nb,,1,1\nc,,1,1,,,,a", "c b a"),
     )
-    for _ in 0..3 {
-      _ = run_on([copy rows], "--turns 0")
+    for run in 0..3 {
+      expect run_on([copy rows], "--turns 0").contains("Renamed") == (run == 0)
       expect squares_now().join(" ") == expected
     }
   })
@@ -1270,5 +1270,60 @@ test "a renamed word can be pinned to its own square, and no other" with scenari
     )
     _ = run_on(taught_rows[..3] + ["jelly,Food,1,3,,,R1C3,jam"], "--turns 2", grid)
     expect page_at(1, 2) == ["stop, tea, jelly", "blank, page 1"]
+  })
+}
+
+test "kept words that are renamed are reported, in the order of the rows" with scenarios {
+  with_tool(() => {
+    drawing = "1 2 3\n4 5 6"
+    (want, dad, gran) = ("want,,1,95", "Dad,People,1,30", "Gran,People,2,8")
+    first: List<Text> = ["stopp,,1,60,yes", "want,,1,95,,,,need", "Mum,People,1,35", dad, gran]
+    four_then_five = "stage-1.html: 4 words on 2 pages, within 1 turn\nstage-2.html: 5 words on 2 pages, within 1 turn"
+    expect run_on(first, "--turns 1", drawing) == report([four_then_five])
+    var book = book_at(2, drawing)
+    expect (book[(1, 1, 1)], book[(2, 1, 2)], book.get((2, 2, 2))) == ("stopp", "Mum", none)
+
+    nan = "Nan,People,1,50"
+    second: List<Text> = ["Mummy,People,1,3,,,,mum", "stop,,1,60,yes,,,stopp", want, dad, gran, nan]
+    expect run_on(second, "--turns 1", drawing) == report([
+      "Kept 5 words in place from the last run",
+      "Renamed: Mum to Mummy (People)",
+      "Renamed: stopp to stop (no topic)",
+      "stage-1.html: 5 words on 2 pages, within 1 turn",
+      "stage-2.html: 6 words on 2 pages, within 1 turn",
+    ])
+    for page in 1..=2 { book[(page, 1, 1)] = "stop" }
+    book[(2, 1, 2)] = "Mummy"
+    book[(2, 2, 2)] = "Nan"
+    expect book_at(2, drawing) == book
+    finder = read_file("books/word-finder.html") else panic("there's a word finder")
+    expect finder.contains("<td>Mummy</td>") and not finder.contains("<td>Mum</td>")
+
+    settled: List<Text> = ["stop,,1,60,yes", "Mummy,People,1,3", nan]
+    daddy = "Daddy,People,1,30,,,,Dad"
+    expect try_on(settled + [want, "Daddy,Family,1,30,,,,Dad", gran], "--turns 1", drawing)
+      == needs_drop(["Dad (People)"])
+    twice = settled + [want, daddy, "Papa,People,1,9,,,,DAD", gran]
+    expect try_on(twice, "--turns 1 --drop", drawing)
+      == refused(`words.csv: line 7: "Papa" was "DAD", but so was "Daddy" on line 6`)
+
+    last = settled + ["Granny,People,2,8,,,,Gran", daddy]
+    expect run_on(last, "--turns 1 --taught 1 --drop", drawing) == report([
+      "Kept 4 words in place from the last run",
+      "Renamed: Dad to Daddy (People)",
+      "No longer in the books: want (no topic)",
+      four_then_five,
+    ])
+  })
+}
+
+test "a was is reported if it changes the capitals, and not if it changes nothing" with scenarios {
+  with_tool(() => {
+    _ = run_on(["mum,People,1,2", "Dad,People,1,1"], "--turns 0")
+    expect run_on(["Mum,People,1,2,,,,MUM", "Dad,People,1,1,,,,dad"], "--turns 0") == report([
+      "Kept 2 words in place from the last run",
+      "Renamed: mum to Mum (People)",
+      "stage-1.html: 2 words on 1 page, within 0 turns",
+    ])
   })
 }

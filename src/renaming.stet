@@ -33,3 +33,8 @@ pub fn Renames.key_now(self, before: Word) -> WordKey? {
   if @by_old_key.get(key) is some(rename) { return rename.to.key() }
   if @new_keys.has(key) { none } else { key }
 }
+
+// Returns those that change how a word is written, in the order of the rows.
+pub fn Renames.changes(self) -> List<Rename> {
+  @by_old_key.values().filter(rename => rename.from != rename.to.text)
+}
