@@ -698,15 +698,16 @@ table SmallGrid | drawing: Str {
 
 // A run that's refused has to leave the folder as it was.
 fn make_books(words: [Word], taught: Int?, flag: Str = "", pins: [Pin] = []) -> CommandResult {
-  var rows = words.map(word => row_of(word))
+  var cells = List<Text>.filled(words.size, ""), link_rows = List<Text>()
   for pin in pins {
     match pin.target {
-      :word(index) => rows[index].add(",R{pin.row}C{pin.column}")
-      :link(topic) => rows.push(",{topic},,,,,R{pin.row}C{pin.column}")
+      :word(index) => cells[index] = "R{pin.row}C{pin.column}"
+      :link(topic) => link_rows.push(",{topic},,,,,R{pin.row}C{pin.column}")
     }
   }
 
-  write_file("words.csv", headings + rows.join("\n"))
+  rows = List.filled_by(words.size, at => "{row_of(words[at])},{cells[at]},{words[at].was else ""}")
+  write_file("words.csv", headings + (rows + link_rows).join("\n"))
   for name in words.filter_map(word => word.picture).filter(name => name.ends_with(".gif")) {
     write_file("art/{name}", gif_named(name))
   }
@@ -806,6 +807,7 @@ test "later runs keep all that the pupil has learned, and nothing else" (
 
       // A command that has worked once can't be refused the second time.
       if revision.is_repeated {
+        spots = pupil.spots()
         check_run(
           make_books(words, revision.taught, flag),
           edit pupil,
@@ -813,6 +815,13 @@ test "later runs keep all that the pupil has learned, and nothing else" (
           revision.taught,
           small,
         )
+
+        // This doesn't rest on the model's rule for which cells rename a word.
+        for row, word in words {
+          if revision.taught is not some(last) or word.stage <= last {
+            expect pupil.spots()[row] == spots[row]
+          }
+        }
       }
     }
   })

@@ -20,6 +20,11 @@ pub type Change =
   | put_all_off
   | move_to_top(u8)
   | reverse_rows
+  | rename(u8)
+  | rename_and_reuse(u8)
+  | swap_spellings(u8, u8)
+  | replace_other(u8, u8)
+  | set_was(u8, u8?)
 
 pub type Changes = List<Change> where it.size <= 8
 pub type Taught = Int where 0 <= it <= 3
@@ -38,7 +43,8 @@ pub fn pictured_words(samples: [Sample], prefix: Str = "w") -> List<Word> {
   words
 }
 
-// A change that would list a word twice is left out, since such a list is refused as it's read.
+// A change that would list a word twice, or look for an old one twice, is left out, since such a
+// list is refused as it's read.
 pub fn Revision.apply(self, edit words: List<Word>, round: Int) {
   for number, change in @changes {
     before = copy words
@@ -74,11 +80,32 @@ pub fn Revision.apply(self, edit words: List<Word>, round: Int) {
         words.insert(0, word)
       }
       :reverse_rows => words.reverse()
+      :rename(row) => reword(edit words[Int(row) % count], "re{round}-{number}")
+      :rename_and_reuse(row) => {
+        reword(edit words[Int(row) % count], "re{round}-{number}")
+        words.push(before[Int(row) % count])
+      }
+      :swap_spellings(row, other) => {
+        reword(edit words[Int(row) % count], before[Int(other) % count].text)
+        reword(edit words[Int(other) % count], before[Int(row) % count].text)
+      }
+      :replace_other(row, other) => if count > 1 {
+        reword(edit words[Int(row) % count], before[Int(other) % count].text)
+        _ = words.remove(Int(other) % count)
+      }
+      :set_was(row, other) =>
+        words[Int(row) % count].was = other.map(at => flipped(before[Int(at) % count].text))
     }
 
-    if words.any(word => words.count(other => is_repeat(word, other)) > 1) { words = before }
+    olds = words.filter_map(word => sought(word))
+    if words.any(word => words.count(other => is_repeat(word, other)) > 1)
+        or Set.of(olds).size < olds.size {
+      words = before
+    }
   }
 }
+
+fn reword(edit word: Word, text: Str) { word.was = replace(edit word.text, copy text) }
 
 fn flipped(text: Str) -> Text {
   if text == text.upper_ascii() { text.lower_ascii() } else { text.upper_ascii() }
@@ -93,6 +120,9 @@ fn identity(word: Word) -> Identity {
     if word.is_urgent { "every page" } else { (word.topic else "").lower_ascii() },
   )
 }
+
+// The old word that a row looks for.
+fn sought(word: Word) -> Identity? { ((try word.was).lower_ascii(), identity(word).1) }
 
 fn is_repeat(word: Word, other: Word) -> Bool {
   identity(word).0 == identity(other).0
@@ -117,28 +147,50 @@ pub type Pupil { words: Map<Identity, Known> = Map(), lenders: Map<Int, Word> = 
 
 pub fn Pupil.new() -> Pupil { Pupil {} }
 
-fn Pupil.learned(self, taught: Taught?) -> Map<Identity, Known> {
-  var learned = copy @words
+// Returns the word that this row renames. A cell that was in the last list has had its effect.
+fn Pupil.renamed_by(self, row: Word) -> Identity? {
+  if @words.get(identity(row)) is some(last) and sought(last.word) == sought(row) { return none }
+  old_word = try sought(row)
+  if @words.has(old_word) { old_word } else { none }
+}
+
+// What a word of the last list is in this one. No row is a word whose spelling was given to
+// another.
+fn Pupil.identity_in(self, words: [Word], before: Word) -> Identity {
+  own = identity(before)
+  if words.first_where(row => @renamed_by(row) == own) is some(row) { return identity(row) }
+  is_replaced = words.any(row => identity(row) == own and @renamed_by(row) is not none)
+  if is_replaced { (own.0, "replaced on {own.1}") } else { own }
+}
+
+fn Pupil.known_in(self, words: [Word]) -> Map<Identity, Known> {
+  Map.of(@words.values(), known => (@identity_in(words, known.word), known))
+}
+
+fn Pupil.learned(self, words: [Word], taught: Taught?) -> Map<Identity, Known> {
+  var learned = @known_in(words)
   learned.retain((_, known) => taught is not some(last) or known.stages.any(stage => stage <= last))
   learned
 }
 
 // Returns the first row that's new, and has the spelling of a learned word whose own row has gone.
 pub fn Pupil.moved_row(self, words: [Word], taught: Taught?) -> Size? {
-  gone = @learned(taught).keys().filter(known => not words.any(word => identity(word) == known))
+  old_words = @known_in(words)
+  gone =
+    @learned(words, taught).keys().filter(known => not words.any(word => identity(word) == known))
   words.find_where(word => {
-    not @words.has(identity(word)) and gone.any(known => known.0 == identity(word).0)
+    not old_words.has(identity(word)) and gone.any(known => known.0 == identity(word).0)
   })
 }
 
 pub fn Pupil.keeps_any(self, words: [Word], taught: Taught?) -> Bool {
-  learned = @learned(taught)
+  learned = @learned(words, taught)
   words.any(word => learned.has(identity(word)))
 }
 
 // Names the learned words that the list no longer has.
 pub fn Pupil.lost(self, words: [Word], taught: Taught?) -> List<Text> {
-  @learned(taught).filter_map((key, known) => {
+  @learned(words, taught).filter_map((key, known) => {
     if words.any(word => identity(word) == key) { none } else { with_topic(known.word) }
   })
 }
@@ -151,9 +203,13 @@ pub fn Pupil.receive(
   words: [Word],
   taught: Taught?,
 ) -> List<Text> {
-  (learned, lost) = (@learned(taught), @lost(words, taught))
+  (learned, lost) = (@learned(words, taught), @lost(words, taught))
   kept = words.filter(word => learned.has(identity(word)))
   taken = kept.map(word => learned[identity(word)].spot)
+  renamed = kept.filter(
+    word => @renamed_by(word) is not none and learned[identity(word)].word.text != word.text
+  )
+  lenders_now = Map.of(@lenders.keys(), page => (page, @identity_in(words, @lenders[page])))
   @words = Map()
   for word in words {
     @words[identity(word)] = if learned.get(identity(word)) is some(before) {
@@ -169,6 +225,10 @@ pub fn Pupil.receive(
     lines.push("Kept {kept.size.with_noun("word", "words")} in place from the last run")
   }
 
+  for word in renamed {
+    lines.push("Renamed: {learned[identity(word)].word.text} to {with_topic(word)}")
+  }
+
   for name in lost { lines.push("No longer in the books: {name}") }
 
   learned_lenders = replace(edit @lenders, Map())
@@ -177,9 +237,8 @@ pub fn Pupil.receive(
     is_learned = behind.any(word => learned.has(identity(word)))
     before = learned_lenders.get(page)
     pictured = behind.filter(word => word.picture is not none)
-    lender = pictured.first_where(
-      word => is_learned and identity(word) == before.map(old_word => identity(old_word))
-    ) else pictured.first_where(word => behind.all(other => word.stage <= other.stage))
+    lender = pictured.first_where(word => is_learned and identity(word) == lenders_now.get(page))
+      else pictured.first_where(word => behind.all(other => word.stage <= other.stage))
     expect picture_on(book[link_to(book, page)])
       == (if lender is some(word) { printed_picture(word) } else { none })
     if lender is some(word) { @lenders[page] = word }
