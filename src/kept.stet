@@ -5,7 +5,7 @@ import ./layout { Layout, Page, Place }
 import ./links { LearnedLink }
 import ./pinning { Pin }
 import ./reach { Reach }
-import ./renaming { Rename, Renames }
+import ./renaming { Rename, Renames, is_same_word }
 import ./vocabulary { Stage, Word, WordKey, topic_key }
 
 pub data KeptWord { place: Place, earliest_stage: Stage }
@@ -50,7 +50,8 @@ pub fn keep(
   max_turns: u8,
   pins: [Pin] = [],
 ) -> Kept {
-  claim if succeeds { keeps_words(earlier, taught, words, result) }
+  proved require vocabulary.are_distinct(words), vocabulary.have_distinct_old_keys(words)
+  claim if succeeds { keeps_words(earlier, taught, words, result.words) }
   claim if succeeds {
     keeps_ways(earlier, words, reach, not pins.is_empty(), result)
   }
@@ -65,8 +66,8 @@ pub fn keep(
     every entry in earlier.plan.entries {
       every word in words {
         if entry.earliest_stage() <= taught and word.key().spelling == entry.word.key().spelling {
-          words.any(other => other.key() == entry.word.key())
-            or earlier.plan.entries.any(other => other.word.key() == word.key())
+          (any other in words { is_same_word(earlier, words, entry.word, other) })
+            or any other in earlier.plan.entries { is_same_word(earlier, words, other.word, word) }
         }
       }
     }
@@ -76,7 +77,9 @@ pub fn keep(
   claim if succeeds {
     every entry in earlier.plan.entries {
       if entry.earliest_stage() <= taught {
-        result.words.has(entry.word.key()) or result.dropped.has(entry.word)
+        result.dropped.has(entry.word) or any word in words {
+          is_same_word(earlier, words, entry.word, word) and result.words.has(word.key())
+        }
       }
     }
   }
@@ -84,34 +87,25 @@ pub fn keep(
   // So if none is reported, the list has them all.
   claim if succeeds and result.dropped.is_empty() {
     every entry in earlier.plan.entries {
-      if entry.earliest_stage() <= taught { words.any(word => word.key() == entry.word.key()) }
+      if entry.earliest_stage() <= taught {
+        any word in words { is_same_word(earlier, words, entry.word, word) }
+      }
     }
   }
 
   renames = renaming.find(earlier, words)
-  listed = Set.of(words.map(word => word.key()))
-  var staying = Map<WordKey, KeptWord>(), dropped = List<Word>()
-  for entry in earlier.plan.entries {
-    if entry.earliest_stage() > taught { continue }
-    if renames.key_now(entry.word) is some(key) and listed.has(key) {
-      staying[key] = KeptWord { place: entry.place, earliest_stage: entry.earliest_stage() }
-    } else {
-      dropped.push(entry.word)
-    }
-  }
-
+  (staying, dropped) = sort_taught(earlier, taught, words, renames)
   known = Set.of(earlier.plan.entries.filter_map(entry => renames.key_now(entry.word)))
   refuse_moves(known, words, dropped)
-  prove every entry in earlier.plan.entries {
-    if entry.earliest_stage() <= taught and entry.word.key() returns key {
-      listed.has(key) or dropped.has(entry.word)
+  prove every key in known {
+    any entry in earlier.plan.entries {
+      renames.key_now(entry.word) returns _ and renames.key_now(entry.word) == key
     }
   }
 
-  prove every key in listed { words.any(other => other.key() == key) }
-  prove every entry in earlier.plan.entries {
-    if entry.earliest_stage() <= taught and entry.word.key() returns key {
-      dropped.has(entry.word) or words.any(other => other.key() == key)
+  prove every word in words {
+    if word.key() returns key and known.has(key) {
+      any entry in earlier.plan.entries { is_same_word(earlier, words, entry.word, word) }
     }
   }
 
@@ -120,7 +114,7 @@ pub fn keep(
       if dropped.has(entry.word)
           and word.key() returns key
           and key.spelling == unicode.name_key(entry.word.text) {
-        earlier.plan.entries.any(other => other.word.key() == key)
+        known.has(key)
       }
     }
   }
@@ -138,20 +132,95 @@ pub fn keep(
   kept
 }
 
+// Returns the taught words that are still listed, and those that aren't.
+fn sort_taught(
+  earlier: Layout,
+  taught: Int,
+  words: [Word],
+  renames: Renames,
+) -> (Map<WordKey, KeptWord>, List<Word>) {
+  proved require vocabulary.are_distinct(words), renames.agree_with(earlier, words)
+  claim keeps_words(earlier, taught, words, result.0)
+  claim every _, word in result.0 { word.earliest_stage <= taught }
+  claim every entry in earlier.plan.entries {
+    if entry.earliest_stage() <= taught {
+      result.1.has(entry.word) or any word in words {
+        is_same_word(earlier, words, entry.word, word) and result.0.has(word.key())
+      }
+    }
+  }
+
+  listed = Set.of(words.map(word => word.key()))
+  var staying = Map<WordKey, KeptWord>(), dropped = List<Word>()
+  prove every key in listed {
+    any word in words { word.key() == key }
+  }
+
+  prove every word in words { word.key() returns _ and listed.has(word.key()) }
+  for at, entry in earlier.plan.entries {
+    invariant every key, kept in staying {
+      any done in earlier.plan.entries[..at] {
+        done.place == kept.place
+          and done.earliest_stage() == kept.earliest_stage
+          and kept.earliest_stage <= taught
+          and any word in words {
+            word.key() == key and is_same_word(earlier, words, done.word, word)
+          }
+      }
+    }
+
+    invariant every done in earlier.plan.entries[..at] {
+      every word in words {
+        if done.earliest_stage() <= taught and is_same_word(earlier, words, done.word, word) {
+          staying.has(word.key())
+        }
+      }
+    }
+
+    invariant every done in earlier.plan.entries[..at] {
+      if done.earliest_stage() <= taught {
+        dropped.has(done.word)
+          or any word in words { is_same_word(earlier, words, done.word, word) }
+      }
+    }
+
+    if entry.earliest_stage() > taught { continue }
+    if renames.key_now(entry.word) is some(key) and listed.has(key) {
+      staying[key] = KeptWord { place: entry.place, earliest_stage: entry.earliest_stage() }
+    } else {
+      dropped.push(entry.word)
+    }
+  }
+
+  proof renaming.words_stay_apart(earlier, words)
+  (staying, dropped)
+}
+
 // Each taught word that's still listed is kept, with the place and the earliest stage that it had.
-pub spec fn keeps_words(earlier: Layout, taught: Int, words: [Word], kept: Kept) -> Bool {
+pub spec fn keeps_words(
+  earlier: Layout,
+  taught: Int,
+  words: [Word],
+  kept: Map<WordKey, KeptWord>,
+) -> Bool {
   opaque
 
   every entry in earlier.plan.entries {
-    if entry.earliest_stage() <= taught and words.any(word => word.key() == entry.word.key()) {
-      kept.words.has(entry.word.key())
+    every word in words {
+      if entry.earliest_stage() <= taught and is_same_word(earlier, words, entry.word, word) {
+        kept.get(word.key()) is some(staying)
+          and staying.place == entry.place
+          and staying.earliest_stage == entry.earliest_stage()
+      }
     }
   }
-    and every key, word in kept.words {
+    and every key, staying in kept {
       any entry in earlier.plan.entries {
-        entry.word.key() == key
-          and entry.place == word.place
-          and entry.earliest_stage() == word.earliest_stage
+        entry.place == staying.place
+          and entry.earliest_stage() == staying.earliest_stage
+          and any word in words {
+            word.key() == key and is_same_word(earlier, words, entry.word, word)
+          }
       }
     }
 }

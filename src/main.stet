@@ -93,6 +93,8 @@ const start_over = "To start over, use --taught 0"
 
 // Without --taught, any of the earlier books may be in use.
 fn read_kept(options: Options, list: WordList, grid: Reach) -> Kept {
+  proved require vocabulary.are_distinct(list.words), vocabulary.have_distinct_old_keys(list.words)
+
   if options.taught == 0 { return Kept {} }
   found = shelf.load(options.out.path()) catch LostPlan(state) {
     fail Problem {

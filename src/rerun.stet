@@ -1,9 +1,17 @@
 // What a pupil can count on from one run to the next.
 import unicode
 import ./kept { Kept }
-import ./layout { Layout, Page, is_open }
+import ./layout { Entry, Layout, Page, is_open }
 import ./links
-import ./vocabulary { Stage, Word, WordKey }
+import ./renaming
+import ./vocabulary { Stage, Word }
+
+// Whether these are one word, under its old spelling or a new one.
+spec fn is_same_word(earlier: Layout, later: Layout, was: Entry, now: Entry) -> Bool {
+  renaming.is_same_word(earlier, words_of(later), was.word, now.word)
+}
+
+spec fn words_of(layout: Layout) -> [Word] { layout.plan.entries.map(entry => entry.word) }
 
 // `main.run` claims this of the layout that it loads and the one that it saves.
 pub spec fn keeps_to(earlier: Layout, later: Layout, taught: Int, has_pins: Bool) -> Bool {
@@ -15,7 +23,7 @@ pub spec fn keeps_places(earlier: Layout, later: Layout, taught: Int, has_pins: 
 
   every was in earlier.plan.entries {
     every now in later.plan.entries {
-      if was.earliest_stage() <= taught and now.word.key() == was.word.key() {
+      if was.earliest_stage() <= taught and is_same_word(earlier, later, was, now) {
         now.place == was.place
           and now.earliest_stage() <= was.earliest_stage()
           and has_same_way_to(earlier, later, was.place.page, has_pins)
@@ -30,7 +38,8 @@ spec fn keeps_topics(earlier: Layout, later: Layout, taught: Int) -> Bool {
   every was in earlier.plan.entries {
     every now in later.plan.entries {
       if was.earliest_stage() <= taught and now.word.key().spelling == was.word.key().spelling {
-        has_key(later, was.word.key()) or has_key(earlier, now.word.key())
+        is_listed(earlier, later, was)
+          or any other in earlier.plan.entries { is_same_word(earlier, later, other, now) }
       }
     }
   }
@@ -39,12 +48,12 @@ spec fn keeps_topics(earlier: Layout, later: Layout, taught: Int) -> Bool {
 // `main.run` claims this too, unless it's given `--drop`.
 pub spec fn has_taught_words(earlier: Layout, later: Layout, taught: Int) -> Bool {
   every was in earlier.plan.entries {
-    if was.earliest_stage() <= taught { has_key(later, was.word.key()) }
+    if was.earliest_stage() <= taught { is_listed(earlier, later, was) }
   }
 }
 
-spec fn has_key(layout: Layout, key: WordKey) -> Bool {
-  any entry in layout.plan.entries { entry.word.key() == key }
+spec fn is_listed(earlier: Layout, later: Layout, was: Entry) -> Bool {
+  any now in later.plan.entries { is_same_word(earlier, later, was, now) }
 }
 
 // A square's number only means the same on the same grid. The pages up to this one have their
@@ -89,8 +98,9 @@ pub proof fn kept_words_stay(
     }
   }
 
+  claim words_of(later) == words
   claim every earlier: Layout {
-    if kept.keeps_words(earlier, taught, words, staying)
+    if kept.keeps_words(earlier, taught, words, staying.words)
         and kept.keeps_ways(earlier, words, later.plan.reach, has_pins, staying) {
       keeps_places(earlier, later, taught, has_pins)
     }
@@ -123,7 +133,8 @@ pub proof fn learned_links_stay(
 
   spec entry = earlier.plan.entries[was]
 
-  require entry.earliest_stage() <= taught, later.plan.entries[now].word.key() == entry.word.key()
+  require entry.earliest_stage() <= taught,
+    is_same_word(earlier, later, entry, later.plan.entries[now])
 
   claim later.plan.entries[now].place == entry.place
   claim has_same_links_to(earlier, later, entry.place.page)
@@ -158,7 +169,7 @@ pub proof fn learned_words_stay(
   claim if earlier.shown(taught, page, square) is :word(was) {
     every now, entry in later.plan.entries {
       every stage: Stage {
-        if entry.word.key() == earlier.plan.entries[was].word.key()
+        if is_same_word(earlier, later, earlier.plan.entries[was], entry)
             and entry.word.stage <= stage
             and (not entry.word.is_urgent or later.has_page(stage, page)) {
           later.shown(stage, page, square) == :word(now)
@@ -166,6 +177,34 @@ pub proof fn learned_words_stay(
       }
     }
   }
+}
+
+// A taught word that the teacher renames has the page and square that it had under its old
+// spelling. That's unless the last run had this row with the same `was`, and so has seen to it
+// already.
+pub proof fn renamed_words_stay(
+  earlier: Layout,
+  later: Layout,
+  taught: Int,
+  has_pins: Bool,
+  was: Entry,
+  now: Entry,
+) {
+  require keeps_to(earlier, later, taught, has_pins)
+  require earlier.plan.entries.has(was), later.plan.entries.has(now)
+  require was.earliest_stage() <= taught, now.word.old_key() == was.word.key()
+  require every entry in earlier.plan.entries {
+    entry.word.key() != now.word.key() or entry.word.old_key() != was.word.key()
+  }
+
+  claim now.place == was.place
+}
+
+// A word is known by its spelling, unless its own row has a `was`, or another's names it.
+pub proof fn other_words_go_by_spelling(earlier: Layout, later: Layout, was: Entry, now: Entry) {
+  require now.word.was is none
+  require every entry in later.plan.entries { entry.word.old_key() != was.word.key() }
+  claim is_same_word(earlier, later, was, now) == (now.word.key() == was.word.key())
 }
 
 // When the same command is run twice, the second run moves no word that the first one kept, and
@@ -179,13 +218,12 @@ pub proof fn moves_no_taught_word(
   index: Size,
 ) {
   require keeps_to(earlier, first, taught, has_pins), keeps_to(first, second, taught, has_pins)
-  require index < first.plan.entries.size, index < second.plan.entries.size
+  require words_of(second) == words_of(first), index < first.plan.entries.size
 
   spec entry = first.plan.entries[index]
 
-  require second.plan.entries[index].word == entry.word
   require entry.word.stage <= taught or any was in earlier.plan.entries {
-    was.earliest_stage() <= taught and was.word.key() == entry.word.key()
+    was.earliest_stage() <= taught and is_same_word(earlier, first, was, entry)
   }
 
   claim second.plan.entries[index].place == entry.place

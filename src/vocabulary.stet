@@ -158,9 +158,22 @@ pub spec fn are_distinct(words: [Word]) -> Bool {
   }
 }
 
+pub spec fn have_distinct_old_keys(words: [Word]) -> Bool {
+  every later in 0..words.size {
+    every first in 0..later {
+      if words[first].old_key() returns key and words[later].old_key() returns other {
+        key is none or key != other
+      }
+    }
+  }
+}
+
 pub fn parse(text: Str) -> WordList {
   // A layout can't have a word twice, so the list has to be refused before it gets that far.
   claim if succeeds { are_distinct(result.words) }
+
+  // Nor can two words both have an old one's square.
+  claim if succeeds { have_distinct_old_keys(result.words) }
 
   rows = read_rows(text)
   header = rows.first() else fail ListError { line: 1, mistake: :no_words }
@@ -174,6 +187,10 @@ pub fn parse(text: Str) -> WordList {
       if listed.key() returns key {
         earlier.get(key.spelling) is some(group) and any pair in group { pair.0 == listed }
       }
+    }
+
+    invariant every listed in words {
+      if listed.old_key() returns key { key is not some(old_key) or seekers.has(old_key) }
     }
 
     if row.cells.size > headings.size and row.cells[headings.size..].any(cell => cell != "") {
