@@ -51,6 +51,16 @@ test "$(grep -c '^No longer in the books: word[0-9]* (topic[1-4][0-9])$' printed
 grep '^<tr><td>word' long/word-finder.html | cmp before -
 grep -q '^<tr><td>cat</td><td>1</td><td>[^<]*Pets<' long/word-finder.html
 
+# Every word is renamed at once, and the word finder sends us to the same squares. Repeating the run
+# renames nothing.
+grep '^<tr><td>word' long/word-finder.html | sed 's/<td>word/<td>term/' > before
+sed -e '1s/$/,was/' -e 's/^word\([0-9][0-9]*\)\(.*\)/term\1\2,WORD\1/' swapped.csv > renamed.csv
+for count in 17600 0; do
+  "$PROGRAM" renamed.csv "$example/reach.txt" --turns 4 --out long > printed
+  test "$(grep -c '^Renamed: word\([0-9]*\) to term\1 (topic[0-9]*)$' printed)" = "$count"
+  grep '^<tr><td>term' long/word-finder.html | cmp before -
+done
+
 # A pin that's refused doesn't even make the folder.
 printf 'word,topic,stage,frequency,urgent,pin\nyes,,1,1,,R1C1\n' > pinned.csv
 status=0
