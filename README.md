@@ -24,6 +24,7 @@
 | urgent | `yes` puts it on the same square of every page |
 | picture | Optional. An emoji, or the name of a PNG, JPEG, GIF or WebP file in the folder that `--pictures` names |
 | pin | Optional. A square, such as `R2C3` for row 2, column 3. Blank leaves the choice to the program |
+| was | Optional. The word's old spelling, if you're [rewording a square](#rewording-a-square) |
 
 **The reach** is a drawing of the page, with spaces between the squares. 1 is the easiest to point at, 9 is the hardest, and x is out of reach. `#` starts a comment.
 
@@ -84,6 +85,8 @@ If only some stages have been taught, say so, and the later words are laid out a
 
 A taught word may be pinned to the place that it has, and stays there if you take its pin off. A pin that would move it, a link that leads to it or the way home from it, or take one of their squares, is refused, even with `--drop`. A word that `--taught` frees follows its new pin, and a square that `--drop` frees can be pinned in the same run. A link with no kept word behind it gives way to a pin, and can be pinned elsewhere.
 
+A topic's word that was taught on a single board can't keep its pin once the book has more pages, since the pin then means the topic's page. The refusal names it. Take its pin off, and it will stay where it is.
+
 A link borrows the picture of the first-listed word that has one, among those of the earliest stage behind it. Once a kept word is behind the link, it goes on borrowing from the same word, and follows if you give that word another picture. It only chooses again if that word is no longer behind it or has no picture, or if the link had none. When such a link gains or loses a picture, or gets another emoji or file name, the run tells you:
 
     The picture on the link to page 2 has changed
@@ -91,6 +94,22 @@ A link borrows the picture of the first-listed word that has one, among those of
 **Replacing a picture file's contents isn't reported,** since a picture is known by its emoji or its file name. The books just show the new one. To be told, give the new file another name.
 
 The exit code is 1 if the input is refused, and 2 for a wrong command line or a file that can't be read or written.
+
+### Rewording a square
+Put the new spelling under `word`, and the old one, in any capitals, under `was`.
+
+    word,topic,stage,frequency,urgent,was
+    Mummy,People,1,35,,Mum
+
+It's then the same word as in the last run. It keeps its page and square, and needs no `--drop`. The books and the word finder show the new spelling, and the run tells you:
+
+    Renamed: Mum to Mummy (People)
+
+- The old spelling is looked for in the row's own topic, or among the urgent words if the row is urgent. If it isn't there, or there was no last run, the cell does nothing.
+- You can clear the cell afterward, or leave it. It does nothing if the last run had the same word with the same `was`, so two words that swap spellings don't swap back.
+- A word that `--taught` frees is laid out afresh, and isn't reported.
+- If another taught word in the topic has the new spelling, and isn't renamed too, it goes out of the books, which needs `--drop`.
+- Two rows that would look for the same old word are refused, and so is a link's row with a `was`.
 
 ## How sure it is
 ### Checked on every run
@@ -113,12 +132,13 @@ It's also **proved** that no two links to a layout's other pages are given the s
 - A run that succeeds saves one layout, in the `--out` folder. It has exactly the words, the reach and the limit on turns that were read.
 - A saved layout reads back the same, and isn't called damaged. A run only goes ahead as the first if layout.json is missing, or with `--taught 0`.
 - Unless it's given `--taught 0`, a run keeps to the layout that it read back. A taught word that's still listed has the page and square that it had, on a grid of the same size. The links that lead to it, and the way home, are where they were, whichever topics have come and gone, and whatever is pinned.
-- Unless it's given `--drop` or `--taught 0`, the layout that a run saves has every taught word of the one that it read back.
-- No layout is saved in which a taught word has changed its topic or urgency. That's judged by spelling: the word's row has gone, and one with its spelling is new.
-- If a later run is repeated on the same files, no word moves that it kept, or that the list has in a taught stage.
+- That includes a taught word that's renamed, which has the page and square that it had under its old spelling. The exception is a row that the last run had with the same `was`, whose cell does nothing. A word is known by its spelling if its row has no `was` and no other row's names it.
+- Unless it's given `--drop` or `--taught 0`, the layout that a run saves has every taught word of the one that it read back, under its old spelling or its new one.
+- No layout is saved in which a taught word has changed its topic or urgency. That's judged by spelling: the word's row has gone, and one with its spelling is new. A renamed word counts as neither.
+- If a later run is repeated on the same files, no word moves that it kept, or that the list has in a taught stage, whatever is under `was`.
 - A run prints its report of changes before it saves anything. It saves the layout, and only then hands that same layout on to be drawn.
 
-The claims are in `src/promises.stet`, `src/rerun.stet`, `src/shelf.stet`, `src/signs.stet` and `run` in `src/main.stet`.
+The claims are in `src/promises.stet`, `src/rerun.stet`, `src/renaming.stet`, `src/shelf.stet`, `src/signs.stet` and `run` in `src/main.stet`.
 
 ### Where the proofs stop
 - They're about the layout. They start from the words, the pins and the reach as they were read, and end before the books are drawn, written or removed.
@@ -128,15 +148,15 @@ The claims are in `src/promises.stet`, `src/rerun.stet`, `src/shelf.stet`, `src/
 - Which capitals count as the same is left to Stet's `unicode.name_key`.
 
 ### Only tested
-- Reading the two input files. It's proved only that a list which is accepted has no word twice in one topic.
+- Reading the two input files. It's proved only that a list which is accepted has no word twice in one topic, and no two rows that look for the same old word.
 - That the books and the word finder show the layout. The tests read back where each square is printed and which picture it shows, and follow the links and the finder's directions. They do so for every stage, also after later runs in which the list was edited.
 - Apart from what's pinned, that what's needed more has the easier of the free squares on its page, and that of two words which a run places in one topic, the rarer is never fewer turns away. The total of page turns is kept low, but may not be the least possible.
 - That a first run only refuses words which can't fit around the pins with each topic on its own pages, that the turns it suggests are enough, and that a command which has worked can be repeated.
 - That the squares of a topic that has gone are free for new words and links.
-- Which pins are refused, that a link with no kept word behind it gives way, and which squares the unpinned urgent words and the way home get.
-- That a list with no pins is laid out as it was before there were pins.
+- Which pins are refused and with what advice, that a link with no kept word behind it gives way, and which squares the unpinned urgent words and the way home get.
+- That a list with no pins is laid out as it was before there were pins, and one with no `was` as it was before that column.
 - That a link isn't printed before any word behind it.
-- Which word a link borrows its picture from. That includes keeping it whatever the order of the rows, and in folders that an older version made.
+- Which word a link borrows its picture from. That includes keeping it whatever the order of the rows, when the word is renamed, and in folders that an older version made.
 - What the report says.
 - That writing the books, and removing old ones, leaves layout.json and your other files alone.
 - That a refused run leaves the books as they were, that one which is cut short can be run again, and that two at once take turns.
