@@ -112,6 +112,8 @@ It's then the same word as in the last run. It keeps its page and square, and ne
 - Two rows that would look for the same old word are refused, and so is a link's row with a `was`.
 
 ## How sure it is
+A *layout* says where every word and link goes. It's saved as layout.json, and the books are drawn from it.
+
 ### Checked on every run
 Each layout has to pass a check before anything is written. That the planner's layouts always pass is only tested, and the run would stop if one didn't. The last run's layout has to pass it too, or layout.json is called damaged.
 
@@ -130,22 +132,27 @@ It's also **proved** that no two links to a layout's other pages are given the s
 
 ### Proved of the command
 - A run that succeeds saves one layout, in the `--out` folder. It has exactly the words, the reach and the limit on turns that were read.
-- A saved layout reads back the same, and isn't called damaged. A run only goes ahead as the first if layout.json is missing, or with `--taught 0`.
-- Unless it's given `--taught 0`, a run keeps to the layout that it read back. A taught word that's still listed has the page and square that it had, on a grid of the same size. The links that lead to it, and the way home, are where they were, whichever topics have come and gone, and whatever is pinned.
-- That includes a taught word that's renamed, which has the page and square that it had under its old spelling. The exception is a row that the last run had with the same `was`, whose cell does nothing. A word is known by its spelling if its row has no `was` and no other row's names it.
-- Unless it's given `--drop` or `--taught 0`, the layout that a run saves has every taught word of the one that it read back, under its old spelling or its new one.
-- No layout is saved in which a taught word has changed its topic or urgency. That's judged by spelling: the word's row has gone, and one with its spelling is new. A renamed word counts as neither.
-- If a later run is repeated on the same files, no word moves that it kept, or that the list has in a taught stage, whatever is under `was`.
-- A run prints its report of changes before it saves anything. It saves the layout, and only then hands that same layout on to be drawn.
+- A run reports its changes first, then saves the layout, and only then draws the books from it.
+- A saved layout reads back the same, and isn't called damaged. A run only counts as the first if layout.json is missing, or with `--taught 0`.
+
+In the rules below, every word of the last run counts as taught, unless `--taught` frees it. `--taught 0` frees them all.
+- A taught word that's still listed keeps its page, its square and the links that lead to it, on a grid of the same size. That holds whichever topics come and go, and whatever is pinned.
+- A taught word that you rename has the page and square that it had under its old spelling. If another row then has the old spelling, that's a different word.
+- Without `--drop`, every taught word is still in the layout, under its old spelling or its new one.
+- A taught word's spelling can't leave one topic and be new in another in the same run, and nor can its urgency change that way. But if you change its topic and its spelling together, it counts as one word taken off and another added, even with a `was`.
+- If you repeat a later run on the same files, no word moves that it kept, or that the list has in a taught stage, whatever is under `was`.
+
+A `was` only counts as renaming if the last run didn't have the same word with the same `was`. So to swap two spellings back, first run the list once with those cells blank.
 
 The claims are in `src/promises.stet`, `src/rerun.stet`, `src/renaming.stet`, `src/shelf.stet`, `src/signs.stet` and `run` in `src/main.stet`.
 
 ### Where the proofs stop
 - They're about the layout. They start from the words, the pins and the reach as they were read, and end before the books are drawn, written or removed.
 - They'd all hold if every run were refused. That good input is accepted is only tested.
-- They take it that nothing else changes layout.json between runs. An edit that leaves a layout which passes the check isn't noticed, and the next run keeps to the edited one.
+- They take it that nothing else changes layout.json between runs. If you edit it or put back an older copy, and it still passes the check, the next run keeps to that one without warning.
+- That the way home from a taught word stays where it was is proved of two steps, choosing what to keep and laying out the rest. No claim says it of the whole run.
 - They don't show that a run can't crash or hang. In particular, the proof of reading back assumes that the check finishes.
-- Which capitals count as the same is left to Stet's `unicode.name_key`.
+- Which capitals count as the same is left to Stet's `unicode.name_key`. It takes ß for ss, and doesn't pair the Turkish ı with I, or i with İ.
 
 ### Only tested
 - Reading the two input files. It's proved only that a list which is accepted has no word twice in one topic, and no two rows that look for the same old word.
