@@ -1336,3 +1336,40 @@ test "a was is reported if it changes the capitals, and not if it changes nothin
     ])
   })
 }
+
+fn wrong_was(renaming: Str) -> CommandResult {
+  refused("renaming {renaming} would move a taught word. Check its was cell")
+}
+
+test "a was on the wrong row is refused, even with --drop" with scenarios {
+  with_tool(() => {
+    (cells, topic) =
+      each(("People,1,5,", "People"), (",1,5,", "no topic"), ("A,1,5,yes", "no topic"))
+    (mum, dad) = ("Mum,{cells}", "Dad,{cells}")
+    _ = run_on([mum, dad], "--turns 1")
+    options = "--turns 1 {each("", "--drop", "--taught 1")}"
+    expect try_on([mum, dad, "Nan,{cells},,,MUM"], options) == wrong_was("Mum to Nan ({topic})")
+    expect try_on(["{dad},,,Mum"], options) == wrong_was("Mum to Dad ({topic})")
+    expect try_on([mum, "{dad},,,Mum"], options) == wrong_was("Mum to Dad ({topic})")
+  })
+}
+
+test "the first renaming that would move a taught word is named" with scenarios {
+  with_tool(() => {
+    _ = run_on(["a,,1,4", "b,,1,3", "c,,1,2", "d,,1,1"], "--turns 0")
+    expect try_on(["a,,1,1", "c,,1,1,,,,b", "e,,1,1,,,,a"], "--turns 0")
+      == wrong_was("b to c (no topic)")
+    expect try_on(["f,,1,1,,,,d", "e,,1,1,,,,a", "c,,1,1,,,,b", "a,,1,1"], "--turns 0")
+      == wrong_was("a to e (no topic)")
+  })
+}
+
+test "a was is only refused for a taught word's spelling" with scenarios {
+  with_tool(() => {
+    _ = run_on(["Dad,,1,2", "Gran,,2,1", "Pop,,2,1"], "--turns 0")
+    options = "--turns 0 --taught 1"
+    expect try_on(["Dad,,1,2,,,,Gran"], "{options} --drop") == wrong_was("Gran to Dad (no topic)")
+    _ = run_on(["Pop,,1,2,,,,Dad", "Gran,,2,1", "Nan,,2,3,,,,Gran"], options)
+    expect book_at(2, one_row).values() == ["Pop", "Nan", "Gran"]
+  })
+}
