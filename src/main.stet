@@ -242,6 +242,15 @@ fn run(options: Options) {
     }
   }
 
+  // A `was` on one row alone can't move a taught spelling.
+  claim before shelf.save(to, saved, _) {
+    options.taught == 0 or any shelf.load(from) returned found {
+      from == to
+        and (found is not some(earlier)
+          or rerun.keeps_spellings(earlier, saved, options.taught else Int.max_value()))
+    }
+  }
+
   // No taught word goes out of the books unless the teacher says so.
   claim before shelf.save(to, saved, _) {
     options.drop or options.taught == 0 or any shelf.load(from) returned found {

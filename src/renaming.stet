@@ -29,6 +29,14 @@ pub spec fn is_same_word(earlier: Layout, words: [Word], before: Word, row: Word
   }
 }
 
+// Whether this row's spelling passes from one word to another, as in a swap or a chain. One row
+// renames the word that had it, and this row renames another.
+pub spec fn is_passed_on(earlier: Layout, words: [Word], row: Word) -> Bool {
+  renames_word(earlier, row) and row.old_key() != row.key() and any other in words {
+    renames_word(earlier, other) and other.old_key() == row.key()
+  }
+}
+
 // Two words of the last run never come to have the same key.
 pub proof fn words_stay_apart(earlier: Layout, words: [Word]) {
   require are_distinct(words)

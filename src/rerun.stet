@@ -45,7 +45,19 @@ spec fn keeps_topics(earlier: Layout, later: Layout, taught: Int) -> Bool {
   }
 }
 
-// `main.run` claims this too, unless it's given `--drop`.
+// `main.run` claims this too. Whichever word it's taken for, a taught spelling that's still in its
+// topic stays on its square, unless the teacher has asked for the move on both rows.
+pub spec fn keeps_spellings(earlier: Layout, later: Layout, taught: Int) -> Bool {
+  every was in earlier.plan.entries {
+    every now in later.plan.entries {
+      if was.earliest_stage() <= taught and now.word.key() == was.word.key() {
+        now.place == was.place or renaming.is_passed_on(earlier, words_of(later), now.word)
+      }
+    }
+  }
+}
+
+// And this, unless it's given `--drop`.
 pub spec fn has_taught_words(earlier: Layout, later: Layout, taught: Int) -> Bool {
   every was in earlier.plan.entries {
     if was.earliest_stage() <= taught { is_listed(earlier, later, was) }
