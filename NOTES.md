@@ -2,8 +2,6 @@
 
 ## Open questions
 - **Is it right that a `was` only acts once?** A row that the last run had with the same `was` isn't renamed again, even if the old spelling is in the books. Otherwise, running a list twice that swaps two spellings, or gives an old one to a new word, would move taught words, against rule 9. To swap two back, run the list once with those cells blank.
-- **Should a row with no `was` be refused when another row renames its spelling?** With "Mummy, was Mum" and a plain "Mum", Mummy gets Mum's square and Mum is a new word. Only two `was` cells count as looking for the same old word.
-- **Should a word be renamed to the spelling of another taught word in its topic?** It is, and keeps its own square. Unless the other is renamed too, that one goes out of the books, which needs `--drop`.
 
 ## Rules that must always hold
 1. A word that my pupil has learned is on the same page and square in every later book.
@@ -24,6 +22,7 @@
 16. A list with no pins gives the same books as it did before there were pins.
 17. A taught word that I rename has the page and square that it had under its old spelling.
 18. A list with no `was` gives the same books as it did before there was that column.
+19. A taught spelling that's still in its topic only changes square if one row renames its word and its own row renames another.
 
 ## Other rules
 - Page turns count from page 1, the home page. Going back to it after a word isn't counted.
@@ -57,6 +56,7 @@
 - Without `was`, a change of spelling counts as one word taken off and another added, so a taught word's needs `--drop`.
 - A renamed word keeps its earliest stage, and a link that borrowed its picture goes on doing so, even if `--taught` frees the word.
 - Two rows that look for the same old word are refused even if it isn't there, or there was no last run.
+- A row with a taught word's spelling can't rename even a word that `--taught` frees, unless the taught one is renamed too. A refusal of a `was` that would move a taught word comes before any other for what's kept.
 - A `was` that only changes a word's capitals is reported as a renaming. One that leaves the spelling just as it was isn't.
 - The refusal that asks for `--drop` comes after all the others. It names five words at most, in the order of the last run's rows.
 - A taught word's spelling can't leave one topic and be new in another in the same run. If it was in both already, either can be taken off. A renamed word has neither left nor is new.

@@ -108,8 +108,15 @@ It's then the same word as in the last run. It keeps its page and square, and ne
 - The old spelling is looked for in the row's own topic, or among the urgent words if the row is urgent. If it isn't there, or there was no last run, the cell does nothing.
 - You can clear the cell afterward, or leave it. It does nothing if the last run had the same word with the same `was`, so two words that swap spellings don't swap back.
 - A word that `--taught` frees is laid out afresh, and isn't reported.
-- If another taught word in the topic has the new spelling, and isn't renamed too, it goes out of the books, which needs `--drop`.
 - Two rows that would look for the same old word are refused, and so is a link's row with a `was`.
+
+A `was` on the wrong row could move a taught word. So while a taught word's spelling is still on a row of its topic, the run is refused, even with `--drop`, if another row renames that word and its own row renames none, or if its own row renames another word and no row renames it.
+
+    renaming Mum to Nan (People) would move a taught word. Check its was cell
+
+Swaps work, and so do chains such as "Nan, was Mum" with "Mum, was Mummy". To reuse a spelling on purpose in any other way, take two runs:
+- **For a new word.** First run "Nan, was Mum" with no row for Mum. Then add the new Mum, and run again.
+- **For another word that's in the books.** First take Dad's row off, and run with `--drop`. Then change Mum's row to "Dad, was Mum", and run again.
 
 ## How sure it is
 A *layout* says where every word and link goes. It's saved as layout.json, and the books are drawn from it.
@@ -138,6 +145,7 @@ It's also **proved** that no two links to a layout's other pages are given the s
 In the rules below, every word of the last run counts as taught, unless `--taught` frees it. `--taught 0` frees them all.
 - A taught word that's still listed keeps its page, its square and the links that lead to it, on a grid of the same size. That holds whichever topics come and go, and whatever is pinned.
 - A taught word that you rename has the page and square that it had under its old spelling. If another row then has the old spelling, that's a different word.
+- A taught spelling that's still in its topic only changes square if one row renames its word and its own row renames another.
 - Without `--drop`, every taught word is still in the layout, under its old spelling or its new one.
 - A taught word's spelling can't leave one topic and be new in another in the same run, and nor can its urgency change that way. But if you change its topic and its spelling together, it counts as one word taken off and another added, even with a `was`.
 - If you repeat a later run on the same files, no word moves that it kept, or that the list has in a taught stage, whatever is under `was`.
@@ -160,6 +168,7 @@ The claims are in `src/promises.stet`, `src/rerun.stet`, `src/renaming.stet`, `s
 - Apart from what's pinned, that what's needed more has the easier of the free squares on its page, and that of two words which a run places in one topic, the rarer is never fewer turns away. The total of page turns is kept low, but may not be the least possible.
 - That a first run only refuses words which can't fit around the pins with each topic on its own pages, that the turns it suggests are enough, and that a command which has worked can be repeated.
 - That the squares of a topic that has gone are free for new words and links.
+- That a `was` is only refused where it would move a taught word, and which one is named.
 - Which pins are refused and with what advice, that a link with no kept word behind it gives way, and which squares the unpinned urgent words and the way home get.
 - That a list with no pins is laid out as it was before there were pins, and one with no `was` as it was before that column.
 - That a link isn't printed before any word behind it.

@@ -27,6 +27,7 @@ pub type Conflict =
   | out_of_reach(row: Size, column: Size)
   | too_few_turns(needed: Size)
   | word_would_move(Text)
+  | misplaced_was(Rename)
 
 pub Conflict is Shown {
   fn text(self) -> Text {
@@ -36,6 +37,7 @@ pub Conflict is Shown {
         "the earlier books use row {row + 1}, column {column + 1}, which is now out of reach"
       :too_few_turns(needed) => "the earlier books need --turns {needed}"
       :word_would_move(word) => "\"{word}\" would move, since its topic or urgency has changed"
+      :misplaced_was(rename) => "renaming {rename.text()} would move a taught word"
     }
   }
 }
@@ -55,6 +57,8 @@ pub fn keep(
   claim if succeeds {
     keeps_ways(earlier, words, reach, not pins.is_empty(), result)
   }
+
+  claim if succeeds { renaming.keeps_spellings(earlier, taught, words) }
 
   // A word that hasn't been taught is free to move.
   claim if succeeds {
@@ -94,6 +98,10 @@ pub fn keep(
   }
 
   renames = renaming.find(earlier, words)
+  if renames.first_misplaced(earlier, taught, words) is some(rename) {
+    fail Conflict.misplaced_was(rename)
+  }
+
   (staying, dropped) = sort_taught(earlier, taught, words, renames)
   known = Set.of(earlier.plan.entries.filter_map(entry => renames.key_now(entry.word)))
   refuse_moves(known, words, dropped)

@@ -115,7 +115,8 @@ fn read_kept(options: Options, list: WordList, grid: Reach) -> Kept {
     options.turns,
     list.pins,
   ) catch Conflict(conflict) {
-    fail Problem { message: "{conflict.text()}. {start_over}" }
+    advice = if conflict is :misplaced_was(_) { "Check its was cell" } else { start_over }
+    fail Problem { message: "{conflict.text()}. {advice}" }
   }
 }
 
@@ -166,8 +167,7 @@ fn print_changes(layout: Layout, staying: Kept) {
   }
 
   for rename in staying.renamed {
-    change = "{rename.from} to {rename.to.with_topic()}"
-    lines.add("Renamed: {printf.replace_control_chars(change)}\n")
+    lines.add("Renamed: {printf.replace_control_chars(rename.text())}\n")
   }
 
   for word in staying.dropped {

@@ -778,8 +778,15 @@ test "later runs keep all that the pupil has learned, and nothing else" (
         + later {
       revision.apply(edit words, round)
 
-      // The teacher gets past this refusal by spelling the word another way.
-      while pupil.moved_row(words, revision.taught) is some(row) {
+      // The teacher gets past these refusals by clearing the was, or spelling the word another way.
+      loop {
+        if pupil.wrong_was(words, revision.taught) is some((row, renaming)) {
+          expect make_books(words, revision.taught, "--drop") == wrong_was(renaming)
+          words[row].was = none
+          continue
+        }
+
+        row = pupil.moved_row(words, revision.taught) else break
         expect make_books(words, revision.taught) == refused(
           "\"{words[row].text}\" would move, since its topic or urgency has changed. To start over, use --taught 0"
         )
@@ -1228,14 +1235,11 @@ test "a was does nothing if its topic or the urgent words don't have it" with sc
   })
 }
 
-test "a list that swaps or reuses spellings moves nothing when it's run again" with scenarios {
+test "a list that swaps or chains spellings moves nothing when it's run again" with scenarios {
   with_tool(() => {
     _ = run_on(["a,,1,2", "b,,1,1"], "--turns 0")
-    (rows, expected) = each(
-      ("a,,1,1,,,,b\nb,,1,1,,,,a", "b a"),
-      ("b,,1,1,,,,a\nc,,1,1,,,,b", "b c"),
-      ("a,,1,9\nb,,1,1\nc,,1,1,,,,a", "c b a"),
-    )
+    (rows, expected) =
+      each(("a,,1,1,,,,b\nb,,1,1,,,,a", "b a"), ("b,,1,1,,,,a\nc,,1,1,,,,b", "b c"))
     for run in 0..3 {
       expect run_on([copy rows], "--turns 0").contains("Renamed") == (run == 0)
       expect squares_now().join(" ") == expected
@@ -1252,12 +1256,25 @@ test "a was that did nothing doesn't act when the run is repeated" with scenario
   })
 }
 
-test "a taught word whose spelling is given to another needs --drop" with scenarios {
+test "a renamed word's spelling can go to a new word in the next run" with scenarios {
+  with_tool(() => {
+    _ = run_on(["a,,1,2", "b,,1,1"], "--turns 0")
+    rows: List<Text> = ["a,,1,9", "b,,1,1", "c,,1,1,,,,a"]
+    expect try_on(rows, "--turns 0") == wrong_was("a to c (no topic)")
+    _ = run_on(rows[1..], "--turns 0")
+    for _ in 0..3 {
+      expect not run_on(rows, "--turns 0").contains("Renamed")
+      expect squares_now() == ["c", "b", "a"]
+    }
+  })
+}
+
+test "a taught word's spelling can go to another once it has been dropped" with scenarios {
   with_tool(() => {
     _ = run_on(["Mummy,,1,2", "Mum,,1,1"], "--turns 0")
-    expect try_on(["Mummy,,1,2,,,,Mum"], "--turns 0") == needs_drop(["Mummy (no topic)"])
-    expect run_on(["Mummy,,1,2,,,,Mum"], "--turns 0 --drop")
-      .contains("No longer in the books: Mummy")
+    expect try_on(["Mummy,,1,2,,,,Mum"], "--turns 0") == wrong_was("Mum to Mummy (no topic)")
+    expect run_on(["Mum,,1,1"], "--turns 0 --drop").contains("No longer in the books: Mummy")
+    _ = run_on(["Mummy,,1,2,,,,Mum"], "--turns 0")
     expect book_at(1, one_row) == Map.of_pairs([((1, 1, 2), "Mummy")])
   })
 }

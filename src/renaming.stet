@@ -37,6 +37,17 @@ pub spec fn is_passed_on(earlier: Layout, words: [Word], row: Word) -> Bool {
   }
 }
 
+// Whether each row with a taught word's spelling is that word, unless the spelling is passed on.
+pub spec fn keeps_spellings(earlier: Layout, taught: Int, words: [Word]) -> Bool {
+  every entry in earlier.plan.entries {
+    every row in words {
+      if entry.earliest_stage() <= taught and row.key() == entry.word.key() {
+        is_same_word(earlier, words, entry.word, row) or is_passed_on(earlier, words, row)
+      }
+    }
+  }
+}
+
 // Two words of the last run never come to have the same key.
 pub proof fn words_stay_apart(earlier: Layout, words: [Word]) {
   require are_distinct(words)
@@ -58,6 +69,8 @@ pub proof fn words_stay_apart(earlier: Layout, words: [Word]) {
 // `from` is the spelling that the last run had.
 pub data Rename { from: Text, to: Word }
 
+pub fn Rename.text(self) -> Text { "{@from} to {@to.with_topic()}" }
+
 // `by_old_key` is in the order of the rows.
 pub type Renames { by_old_key: Map<WordKey, Rename>, new_keys: Set<WordKey> }
 
@@ -72,29 +85,31 @@ pub spec fn Renames.agree_with(self, earlier: Layout, words: [Word]) -> Bool {
   }
 }
 
+// Whether these are just the renamings that these rows ask for.
+pub spec fn Renames.are_those_of(self, earlier: Layout, rows: [Word]) -> Bool {
+  every row in rows {
+    if renames_word(earlier, row) {
+      @new_keys.has(row.key()) and row.old_key() is some(key) and @by_old_key.get(key)?.to == row
+    }
+  }
+    and every key, rename in @by_old_key {
+      rows.has(rename.to) and renames_word(earlier, rename.to) and rename.to.old_key() == key
+    }
+    and every key in @new_keys {
+      any row in rows { renames_word(earlier, row) and row.key() == key }
+    }
+}
+
 pub fn find(earlier: Layout, words: [Word]) -> Renames {
   proved require are_distinct(words), have_distinct_old_keys(words)
   claim result.agree_with(earlier, words)
+  claim result.are_those_of(earlier, words)
 
   var renames = Renames { by_old_key: Map(), new_keys: Set() }
   if words.all(word => word.was is none) { return renames }
   known = by_key(earlier)
   for at, word in words {
-    invariant every row in words[..at] {
-      if renames_word(earlier, row) {
-        renames.new_keys.has(row.key())
-          and row.old_key() is some(key)
-          and renames.by_old_key.get(key)?.to == row
-      }
-    }
-
-    invariant every key, rename in renames.by_old_key {
-      words[..at].has(rename.to) and renames_word(earlier, rename.to) and rename.to.old_key() == key
-    }
-
-    invariant every key in renames.new_keys {
-      any row in words[..at] { renames_word(earlier, row) and row.key() == key }
-    }
+    invariant renames.are_those_of(earlier, words[..at])
 
     (old_key, from) = renamed_by(word, known) else continue
     renames.by_old_key[old_key] = Rename { from, to: word }
@@ -138,6 +153,41 @@ pub fn Renames.key_now(self, before: Word) -> WordKey? {
   key = before.key()
   if @by_old_key.get(key) is some(rename) { return rename.to.key() }
   if @new_keys.has(key) { none } else { key }
+}
+
+// Returns the first renaming, in the order of the rows, that would move a taught spelling which
+// isn't being passed on. Its `was` is likely to be on the wrong row.
+pub fn Renames.first_misplaced(self, earlier: Layout, taught: Int, words: [Word]) -> Rename? {
+  proved require are_distinct(words), @are_those_of(earlier, words)
+  claim if result is none { keeps_spellings(earlier, taught, words) }
+
+  in_use = taught_and_listed(earlier, taught, words)
+  for old_key, rename in @by_old_key {
+    new_key = rename.to.key()
+    pushes_row_off = in_use.has(old_key) and not @new_keys.has(old_key)
+    pulls_row_over = in_use.has(new_key) and not @by_old_key.has(new_key)
+    if pushes_row_off or pulls_row_over { return copy rename }
+  }
+
+  prove every row in words {
+    if in_use.has(row.key()) { @by_old_key.has(row.key()) == renames_word(earlier, row) }
+  }
+
+  none
+}
+
+// Returns the keys of the taught words whose spellings are still in their topics.
+fn taught_and_listed(earlier: Layout, taught: Int, words: [Word]) -> Set<WordKey> {
+  claim every entry in earlier.plan.entries {
+    every row in words {
+      if entry.earliest_stage() <= taught and row.key() == entry.word.key() {
+        result.has(row.key())
+      }
+    }
+  }
+
+  learned = earlier.plan.entries.filter(entry => entry.earliest_stage() <= taught)
+  Set.of(learned.map(entry => entry.word.key())).intersection(Set.of(words.map(word => word.key())))
 }
 
 // Returns those that change how a word is written, in the order of the rows.

@@ -142,6 +142,10 @@ pub fn row_of(word: Word) -> Text {
 // `stages` are all that the word has had since it was last laid out afresh.
 type Known { word: Word, spot: Spot, stages: List<Int> }
 
+fn Known.is_taught(self, taught: Taught?) -> Bool {
+  taught is not some(last) or @stages.any(stage => stage <= last)
+}
+
 // `lenders` has the word whose picture is on each link, by the page that it leads to.
 pub type Pupil { words: Map<Identity, Known> = Map(), lenders: Map<Int, Word> = Map() }
 
@@ -169,7 +173,7 @@ fn Pupil.known_in(self, words: [Word]) -> Map<Identity, Known> {
 
 fn Pupil.learned(self, words: [Word], taught: Taught?) -> Map<Identity, Known> {
   var learned = @known_in(words)
-  learned.retain((_, known) => taught is not some(last) or known.stages.any(stage => stage <= last))
+  learned.retain((_, known) => known.is_taught(taught))
   learned
 }
 
@@ -181,6 +185,23 @@ pub fn Pupil.moved_row(self, words: [Word], taught: Taught?) -> Size? {
   words.find_where(word => {
     not old_words.has(identity(word)) and gone.any(known => known.0 == identity(word).0)
   })
+}
+
+// Returns the first row whose renaming would move a learned word's spelling, and words the
+// renaming.
+pub fn Pupil.wrong_was(self, words: [Word], taught: Taught?) -> (Size, Text)? {
+  var culprits = List<Size>()
+  for row, word in words {
+    own = identity(word)
+    if @words.get(own) is not some(known) or not known.is_taught(taught) { continue }
+    renamer = words.find_where(other => @renamed_by(other) == own)
+    if renamer is some(other) and @renamed_by(word) is none { culprits.push(other) }
+    if renamer is none and @renamed_by(word) is not none { culprits.push(row) }
+  }
+
+  first = try culprits.min()
+  old_word = @words[try sought(words[first])].word
+  (first, "{old_word.text} to {with_topic(words[first])}")
 }
 
 pub fn Pupil.keeps_any(self, words: [Word], taught: Taught?) -> Bool {
