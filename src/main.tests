@@ -1390,3 +1390,28 @@ test "a was is only refused for a taught word's spelling" with scenarios {
     expect book_at(2, one_row).values() == ["Pop", "Nan", "Gran"]
   })
 }
+
+const older_plan =
+  "layout.json in books is older than the books, so words could move. To start over, use --taught 0"
+
+fn saved_plan() -> Text {
+  read_file("books/layout.json") else panic("the plan was saved")
+}
+
+// An older version saved this, for a list with only "yes".
+const plan_of_yes = `{"reach": {"columns": 4, "efforts": [1, 2, 3, 4]}, "max_turns": 1,`
+  + `"home_square": 3, "pages": [{}], "entries": [{"word": {"text": "yes", "stage": 1,`
+  + `"frequency": 9, "is_urgent": false}, "place": {"page": 0, "square": 0}}], "lenders": [null]}`
+
+test "a layout.json that's older than the books is refused" with scenarios {
+  with_tool(() => {
+    rows: List<Text> = ["yes,,1,9", "no,,1,5", "go,,1,7"]
+    _ = run_on(rows[..1], "--turns 1")
+    older: Text = each(saved_plan(), plan_of_yes)
+    _ = run_on(rows[..2], "--turns 1")
+    write_file("books/layout.json", older)
+    expect try_on(rows, "--turns 1 {each("", "--drop", "--taught 1")}") == refused(older_plan)
+    _ = run_on(rows, "--turns 1 --taught 0")
+    expect run_on(rows, "--turns 1").starts_with("Kept 3 words")
+  })
+}
