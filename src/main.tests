@@ -1,7 +1,7 @@
 // These tests run the real main on a simulated machine.
 import server/scenarios {
-  CommandResult, check_all_or_nothing, check_concurrent, main_host, read_file, run_command,
-  write_file,
+  CommandResult, check_all_or_nothing, check_concurrent, main_host, read_file, remove_file,
+  run_command, write_file,
 }
 import ./binder { Binder }
 import ./reading { Spot, gif_named, link_to, read_book, read_finder }
@@ -1413,5 +1413,67 @@ test "a layout.json that's older than the books is refused" with scenarios {
     expect try_on(rows, "--turns 1 {each("", "--drop", "--taught 1")}") == refused(older_plan)
     _ = run_on(rows, "--turns 1 --taught 0")
     expect run_on(rows, "--turns 1").starts_with("Kept 3 words")
+  })
+}
+
+// A u8's bits pick the rows of a list, or the books that a run didn't get to. `put_back`'s picks an
+// earlier layout.json.
+type Event = run(u8) | start_over(u8) | cut_short(u8, u8) | put_back(u8) | remove_books
+type Events = List<Event> where 4 <= it.size <= 12
+
+fn is_picked(bits: u8, index: Int) -> Bool { (bits >> index) & 1 == 1 }
+
+test "an older layout.json is always refused, and the last run's never is" (events: Events)
+    with scenarios {
+  with_tool(() => {
+    // Each layout.json, from the oldest, and the one that each book was drawn from.
+    var copies = List<Text>(), drawn_from = Map<Text, Size>(), last = 0, current = 0
+    var has_every_book = true
+    for event in [Event.run(0)] + events + [Event.run(7)] {
+      (picked, flag, undone): (u8, Str, u8) = match event {
+        :run(rows) => (rows, "--drop", 0)
+        :start_over(rows) => (rows, "--taught 0", 0)
+        :cut_short(rows, books) => (rows, if rows > 200 { "--taught 0" } else { "--drop" }, books)
+        :put_back(which) => {
+          current = Int(which) % copies.size
+          write_file("books/layout.json", copies[current])
+          continue
+        }
+        :remove_books => {
+          for path in replace(edit drawn_from, Map()).keys() { remove_file(path) }
+          has_every_book = false
+          continue
+        }
+      }
+
+      var rows: List<Text> = ["yes,,1,5"]
+      for index, row in ["no,,1,4", "go,,1,9", "up,,2,7"] {
+        if is_picked(picked, index) { rows.push(row) }
+      }
+
+      paths: List<Text> = ["books/stage-1.html", "books/stage-2.html"]
+      before = paths.map(path => read_file(path))
+      outcome = try_on(rows, "--turns 0 {flag}")
+      if flag == "--taught 0" or current == last or drawn_from.all((_, from) => from == current) {
+        expect outcome.exit_code == 0
+      } else if has_every_book or drawn_from.any((_, from) => from > current) {
+        expect outcome == refused(older_plan)
+      }
+
+      if outcome.exit_code != 0 { continue }
+      copies.push_unique(saved_plan())
+      last = copies.find(saved_plan()) else panic("it was just added")
+      current = last
+      for index, path in paths {
+        if is_picked(undone, index) {
+          if before[index] is some(book) { write_file(path, book) } else { remove_file(path) }
+          has_every_book = false
+        } else if read_file(path) is none {
+          _ = drawn_from.swap_remove(path)
+        } else {
+          drawn_from[path] = last
+        }
+      }
+    }
   })
 }
