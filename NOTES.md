@@ -19,10 +19,11 @@
 13. No two links in a book have the same title.
 14. Whatever I pin is on that page and square in every book that shows it, or the run is refused.
 15. A pin never moves a taught word, the links that lead to it, or the way home from it.
-16. A list with no pins gives the same books as it did before there were pins.
+16. A list with no pins is laid out as it was before there were pins.
 17. A taught word that I rename has the page and square that it had under its old spelling.
-18. A list with no `was` gives the same books as it did before there was that column.
+18. A list with no `was` is laid out as it was before there was that column.
 19. A taught spelling that's still in its topic only changes square if one row renames its word and its own row renames another.
+20. An older layout.json never moves a taught word, beside books that were drawn since there have been editions.
 
 ## Other rules
 - Page turns count from page 1, the home page. Going back to it after a word isn't counted.
@@ -66,5 +67,8 @@
 - A refusal for lack of room, or of a pin for what's kept, advises `--taught`, or `--taught 0` if that was given. It advises neither if no word was being kept.
 - `--taught` is refused if there was no last run, unless it's 0.
 - A later run is refused if the grid has another size, if a kept square is out of reach, if a kept page is past the limit on turns, or if the folder has books and no usable layout.json.
+- A run makes a new edition if anything in layout.json changes, even the order of the rows. After one that changes nothing, a copy from just before it is still good.
+- layout.json is called older whenever a book names an edition that it doesn't list, so also if one of them comes from another folder. Only the `stage-N.html` files count, and not the word finder. Being damaged comes before that, and that before any refusal for what's kept.
+- Even `--taught 0` reads layout.json and the start of each book, and stops if one is there but can't be read.
 - layout.json is called damaged if it isn't a layout, if it breaks one of rules 2 to 5, or if it has a word twice in one topic, a link on a page that nothing leads to, a word put off from a later stage than its own, or a link that borrows from a word that has no picture or isn't behind it.
 - `--turns` is at most 255, and a frequency is at most a billion.

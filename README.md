@@ -95,6 +95,18 @@ A link borrows the picture of the first-listed word that has one, among those of
 
 The exit code is 1 if the input is refused, and 2 for a wrong command line or a file that can't be read or written.
 
+### Putting back an older layout.json
+Each layout is an *edition*. layout.json lists its own and the earlier ones, and each book names the one that it was drawn from, in a line that isn't printed. If a book's edition isn't listed, the run is refused, whatever the files' dates are:
+
+    layout.json in books is older than the books, so words could move. To start over, use --taught 0
+
+It's best to put the newer layout.json back. To go on from the older copy on purpose, move the `stage-N.html` files out of the folder, and run again. Words then have the places that the copy gives them, and any that were added since are laid out afresh, so check the new books against the pupil's.
+
+An older copy can't be noticed:
+- if the newer books have gone, or the whole folder was put back with it. The program knows nothing of what you've printed.
+- beside books from a version that had no editions, until one run has drawn them again.
+- if you've since gone back, and made exactly the books that came before that copy. It then looks like the layout of a run that was cut short.
+
 ### Rewording a square
 Put the new spelling under `word`, and the old one, in any capitals, under `was`.
 
@@ -140,6 +152,7 @@ It's also **proved** that no two links to a layout's other pages are given the s
 ### Proved of the command
 - A run that succeeds saves one layout, in the `--out` folder. It has exactly the words, the reach and the limit on turns that were read.
 - A run reports its changes first, then saves the layout, and only then draws the books from it.
+- Unless it's given `--taught 0`, a run only goes on from a layout that lists every edition which it found in the books. The layout that it saves lists them all too, so books that it doesn't get to replace can't have the next run refused.
 - A saved layout reads back the same, and isn't called damaged. A run only counts as the first if layout.json is missing, or with `--taught 0`.
 
 In the rules below, every word of the last run counts as taught, unless `--taught` frees it. `--taught 0` frees them all.
@@ -157,7 +170,7 @@ The claims are in `src/promises.stet`, `src/rerun.stet`, `src/renaming.stet`, `s
 ### Where the proofs stop
 - They're about the layout. They start from the words, the pins and the reach as they were read, and end before the books are drawn, written or removed.
 - They'd all hold if every run were refused. That good input is accepted is only tested.
-- They take it that nothing else changes layout.json between runs. If you edit it or put back an older copy, and it still passes the check, the next run keeps to that one without warning.
+- They start from what layout.json holds. If you edit it, or put back an older copy that [can't be noticed](#putting-back-an-older-layoutjson), and it still passes the check, the next run keeps to that one without warning.
 - That the way home from a taught word stays where it was is proved of two steps, choosing what to keep and laying out the rest. No claim says it of the whole run.
 - They don't show that a run can't crash or hang. In particular, the proof of reading back assumes that the check finishes.
 - Which capitals count as the same is left to Stet's `unicode.name_key`. It takes ß for ss, and doesn't pair the Turkish ı with I, or i with İ.
@@ -173,6 +186,7 @@ The claims are in `src/promises.stet`, `src/rerun.stet`, `src/renaming.stet`, `s
 - That a list with no pins is laid out as it was before there were pins, and one with no `was` as it was before that column.
 - That a link isn't printed before any word behind it.
 - Which word a link borrows its picture from. That includes keeping it whatever the order of the rows, when the word is renamed, and in folders that an older version made.
+- Writing each book's edition and finding it again, and that an older layout.json never lists a newer edition. An edition's name is 64 bits of a hash.
 - What the report says.
 - That writing the books, and removing old ones, leaves layout.json and your other files alone.
 - That a refused run leaves the books as they were, that one which is cut short can be run again, and that two at once take turns.

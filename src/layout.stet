@@ -71,6 +71,7 @@ pub data Plan {
   entries: List<Entry>,
   // For each page, the entry whose picture is on the link to it. Old plans were saved without this.
   lenders: List<Size?>? = none,
+  editions: List<Text> = [],  // See editions.stet. Old plans have none.
 }
 
 pub Plan is Json { is_saved = true }
@@ -94,6 +95,12 @@ pub fn Layout.of(take plan: Plan) -> Layout? {
 
   boards = try draw(plan)
   if is_sound(plan, boards) { Layout { plan, boards } } else { none }
+}
+
+pub fn Layout.set_editions(edit self, take editions: List<Text>) {
+  claim @plan == Plan { ..old @plan, editions: old editions }
+
+  @plan.editions = editions
 }
 
 pub fn Layout.has_page(self, stage: Stage, page: Size) -> Bool {

@@ -3,6 +3,7 @@ import cli
 import io
 import printf
 import system
+import ./editions
 import ./kept { Conflict, Kept }
 import ./layout { Layout }
 import ./links
@@ -91,18 +92,32 @@ fn read_pictures(words: [Word], folder: cli.File?) -> Pictures {
 
 const start_over = "To start over, use --taught 0"
 
+fn unusable_plan(options: Options, state: Str) -> Problem {
+  Problem {
+    message: "{shelf.plan_name} in {options.out.text()} is {state}, so words could move. {start_over}",
+  }
+}
+
+// `drawn` are the editions of the folder's books. Starting over doesn't need a usable layout.
+fn read_last_layout(options: Options, drawn: [Text]) -> Layout? {
+  found = shelf.load(options.out.path()) catch LostPlan(state) {
+    if options.taught == 0 { return none }
+    fail unusable_plan(options, "{state}")
+  }
+
+  if options.taught != 0 and found is some(last) and not editions.cover(last.plan.editions, drawn) {
+    fail unusable_plan(options, "older than the books")
+  }
+
+  found
+}
+
 // Without --taught, any of the earlier books may be in use.
-fn read_kept(options: Options, list: WordList, grid: Reach) -> Kept {
+fn choose_kept(options: Options, last: Layout?, list: WordList, grid: Reach) -> Kept {
   proved require vocabulary.are_distinct(list.words), vocabulary.have_distinct_old_keys(list.words)
 
   if options.taught == 0 { return Kept {} }
-  found = shelf.load(options.out.path()) catch LostPlan(state) {
-    fail Problem {
-      message: "{shelf.plan_name} in {options.out.text()} is {state}, so words could move. {start_over}",
-    }
-  }
-
-  earlier = found else {
+  earlier = last else {
     if options.taught is none { return Kept {} }
     fail Problem { message: "--taught needs the earlier books, but {options.out.text()} has none" }
   }
@@ -242,6 +257,18 @@ fn run(options: Options) {
     }
   }
 
+  // That layout lists the edition of every book there. So does the new one, even in starting over.
+  claim before shelf.save(to, saved, _) {
+    any shelf.editions_of_books(from) returned drawn {
+      from == to and every edition in drawn {
+        saved.plan.editions.has(edition)
+          and (options.taught == 0 or every shelf.load(_) returned found {
+            found is not some(earlier) or earlier.plan.editions.has(edition)
+          })
+      }
+    }
+  }
+
   // A `was` on one row alone can't move a taught spelling.
   claim before shelf.save(to, saved, _) {
     options.taught == 0 or any shelf.load(from) returned found {
@@ -269,8 +296,10 @@ fn run(options: Options) {
   folder = options.out.path()
   io.make_folders(folder)
   _lock = io.lock("{folder}/")
-  staying = read_kept(options, list, grid)
-  layout = planner.lay_out(words, grid, options.turns, staying, list.pins) catch e {
+  drawn = shelf.editions_of_books(folder)
+  last = read_last_layout(options, drawn)
+  staying = choose_kept(options, last, list, grid)
+  var layout = planner.lay_out(words, grid, options.turns, staying, list.pins) catch e {
     problem = match e {
       Refusal(refusal) => explain(refusal, list, grid, options, staying)
       PinError(mistake) => "{options.words.text()}: {mistake.text()}"
@@ -279,6 +308,7 @@ fn run(options: Options) {
     fail Problem { message: with_advice(problem, options, staying) }
   }
 
+  layout.set_editions(editions.following(layout.plan, last?.plan.editions else [], drawn))
   proof rerun.kept_words_stay(
     layout,
     staying,

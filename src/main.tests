@@ -661,9 +661,18 @@ const old_plan = `{"reach": {"columns": 4, "efforts": [1, 2, 3, 4]}, "max_turns"
   + `{"word": {"text": "happy", "topic": "Feelings", "stage": 1, "frequency": 5,`
   + `"is_urgent": false, "picture": "😀"}, "place": {"page": 1, "square": 0}}]}`
 
+fn write_old_folder() {
+  write_file("books/layout.json", old_plan)
+  write_file(
+    "books/stage-1.html",
+    "<!doctype html>\n<meta charset=\"utf-8\">\n<title>Stage 1</title>",
+  )
+  remove_file("books/stage-2.html")
+}
+
 test "an old folder keeps its places and its link pictures" with scenarios {
   with_tool(() => {
-    write_file("books/layout.json", old_plan)
+    write_old_folder()
     for count in [2, 3] {
       printed = run_on([afraid, happy, "ANGRY,feelings,2,4,,😠"], "--turns 1 --taught 1")
       expect printed.starts_with("Kept {count} words in place from the last run\nstage-1.html")
@@ -671,7 +680,7 @@ test "an old folder keeps its places and its link pictures" with scenarios {
         == ["Feelings 😠 page 2", "happy 😀", "ANGRY 😠", "afraid 😨", "page 1"]
     }
 
-    write_file("books/layout.json", old_plan)
+    write_old_folder()
     expect run_on([happy], "--turns 1 --drop").contains(picture_changed)
   })
 }
@@ -1413,6 +1422,50 @@ test "a layout.json that's older than the books is refused" with scenarios {
     expect try_on(rows, "--turns 1 {each("", "--drop", "--taught 1")}") == refused(older_plan)
     _ = run_on(rows, "--turns 1 --taught 0")
     expect run_on(rows, "--turns 1").starts_with("Kept 3 words")
+  })
+}
+
+test "a folder goes on from an older copy once its books are removed, and can't go back"
+    with scenarios {
+  with_tool(() => {
+    rows: List<Text> = ["yes,,1,9", "no,,1,5", "up,,1,1"]
+    copies = [1, 2, 3].map(count => {
+      _ = run_on(rows[..count], "--turns 0")
+      saved_plan()
+    })
+
+    write_file("books/layout.json", copies[0])
+    remove_file("books/stage-1.html")
+    expect run_on([rows[0], "go,,1,7"], "--turns 0").starts_with("Kept 1 word")
+    write_file("books/layout.json", copies[each(0..3)])
+    expect try_on(rows + ["go,,1,7"], "--turns 0") == refused(older_plan)
+  })
+}
+
+test "a layout.json that's edited by hand is kept to, and the copy from before is then older"
+    with scenarios {
+  with_tool(() => {
+    _ = run_on(["yes,,1,9"], "--turns 0")
+    unedited = saved_plan()
+    write_file(
+      "books/layout.json",
+      unedited.replace(`"square": 0`, `"square": 2`).replace("\n", "\r\n"),
+    )
+    _ = run_on(["yes,,1,9"], "--turns 0")
+    expect book_at(1, one_row).keys() == [(1, 1, 3)]
+    write_file("books/layout.json", unedited)
+    expect try_on(["yes,,1,9"], "--turns 0") == refused(older_plan)
+  })
+}
+
+test "an old book isn't taken for a newer one, even after starting over" with scenarios {
+  with_tool(() => {
+    _ = run_on(["yes,,1,9"], "--turns 0")
+    old_book = read_file("books/stage-1.html") else panic("there's a book")
+    _ = run_on(["yes,,1,9", "no,,1,5"], "--turns 0")
+    _ = run_on(["yes,,1,9", "go,,1,7"], "--turns 0 {each("--drop", "--taught 0")}")
+    write_file("books/stage-1.html", old_book)
+    expect run_on(["yes,,1,9", "go,,1,7"], "--turns 0").starts_with("Kept 2 words")
   })
 }
 

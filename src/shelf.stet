@@ -55,6 +55,20 @@ pub fn load(folder: Path) -> Layout? {
   decode(saved) else fail LostPlan.damaged
 }
 
+// Returns the editions that the folder's books were drawn from.
+pub fn editions_of_books(folder: Path) -> List<Text> {
+  claim never uses files except [files.read]
+
+  var drawn = List<Text>(), head: [u8; book.head_size] = [0; book.head_size]
+  for name in io.list_names(folder) {
+    if not is_book_name(name) or io.stat("{folder}/{name}")?.kind != :file { continue }
+    size = io.open("{folder}/{name}").read_at(0, edit head)
+    if book.edition_in(head[..size]) is some(edition) { drawn.push(edition) }
+  }
+
+  drawn
+}
+
 // Returns none if the file is damaged.
 fn decode(contents: [u8]) -> Layout? {
   claim every layout: Layout {

@@ -12,12 +12,13 @@ word-finder.html: where each word is
 END
 test "$(grep -c '>stop<' books/stage-3.html)" = 9
 
-# Sorting the rows leaves the books as they were, pictures and all.
-cat books/stage-*.html > before
+# Sorting the rows leaves the books as they were, pictures and all, but for naming a new edition.
+without_editions() { sed '/^<meta name="edition" content="[0-9a-f]*">$/d' books/stage-*.html; }
+without_editions > before
 { head -n 1 "$example/words.csv"; tail -n +2 "$example/words.csv" | sort -f; } > sorted.csv
 "$PROGRAM" sorted.csv "$example/reach.txt" --turns 2 --out books > again
 { echo 'Kept 80 words in place from the last run'; cat printed; } | diff - again
-cat books/stage-*.html | cmp before -
+without_editions | cmp before -
 
 awk 'BEGIN {
   print "word,topic,stage,frequency,urgent"
@@ -30,10 +31,19 @@ test "$(grep -c '>word[0-9]*<' long/stage-6.html)" = 20000
 
 # A word that's added later leaves every line of the word finder as it was.
 grep '^<tr><td>word' long/word-finder.html > before
+cp long/layout.json older
 echo 'newcomer,topic3,1,999999,' >> long.csv
 "$PROGRAM" long.csv "$example/reach.txt" --turns 4 --out long > printed
 grep '^<tr><td>word' long/word-finder.html | cmp before -
 grep -q '>newcomer<' long/stage-1.html
+
+# The layout.json from before that is refused, though it has the latest date.
+cp -R long restored
+cp older restored/layout.json
+status=0
+"$PROGRAM" long.csv "$example/reach.txt" --turns 4 --out restored 2> refusal || status=$?
+test "$status" = 1
+grep -q '^boards: layout.json in restored is older than the books' refusal
 
 # Taking 40 topics off needs --drop, and leaves the other words their places and their links.
 grep '^<tr><td>word' long/word-finder.html | grep -v 'topic[1-4][0-9][ <]' > before
