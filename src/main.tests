@@ -1530,3 +1530,19 @@ test "an older layout.json is always refused, and the last run's never is" (even
     }
   })
 }
+
+test "swapping two spellings back says that it wasn't done" with scenarios {
+  with_tool(() => {
+    (drawing, mum, dad) = ("1 2 3\n4 5 6", "Mum,People,1,35", "Dad,People,1,30")
+    _ = run_on(["yes,,1,9,,👍", "no,,1,8,,👎", mum, dad], "--turns 1", drawing)
+    _ = run_on(["no,,1,9,,👍,,yes", "yes,,1,8,,👎,,no", mum, dad], "--turns 1", drawing)
+    back: List<Text> = ["yes,,1,9,,👍,,NO", "Mummy,People,1,35,,,,Mum", "no,,1,8,,👎,,yes", dad]
+    expect run_on(back, "--turns 1", drawing) == report([
+      "Kept 4 words in place from the last run",
+      "Not renamed, as the last run had the same was: no to yes (no topic)",
+      "Renamed: Mum to Mummy (People)",
+      "Not renamed, as the last run had the same was: yes to no (no topic)",
+      "stage-1.html: 4 words on 2 pages, within 1 turn",
+    ])
+  })
+}
