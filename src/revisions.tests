@@ -216,6 +216,19 @@ pub fn Pupil.lost(self, words: [Word], taught: Taught?) -> List<Text> {
   })
 }
 
+// On a kept word's row, a `was` that names another word of the last list always gets a line,
+// whether or not it acts. One that names the word itself only does if it changes the capitals.
+fn Pupil.line_about_was(self, row: Word) -> Text? {
+  named = (try @words.get(try sought(row))).word
+  change = "{named.text} to {with_topic(row)}"
+  if @renamed_by(row) is none {
+    if identity(named) == identity(row) { return none }
+    return "Not renamed, as the last run had the same was: {change}"
+  }
+
+  if named.text == row.text { none } else { "Renamed: {change}" }
+}
+
 // Checks a run's last book against what had been learned, and then learns it. Returns the lines
 // that the run should have printed before the stages.
 pub fn Pupil.receive(
@@ -227,9 +240,7 @@ pub fn Pupil.receive(
   (learned, lost) = (@learned(words, taught), @lost(words, taught))
   kept = words.filter(word => learned.has(identity(word)))
   taken = kept.map(word => learned[identity(word)].spot)
-  renamed = kept.filter(
-    word => @renamed_by(word) is not none and learned[identity(word)].word.text != word.text
-  )
+  renamings = kept.filter_map(word => @line_about_was(word))
   lenders_now = Map.of(@lenders.keys(), page => (page, @identity_in(words, @lenders[page])))
   @words = Map()
   for word in words {
@@ -246,10 +257,7 @@ pub fn Pupil.receive(
     lines.push("Kept {kept.size.with_noun("word", "words")} in place from the last run")
   }
 
-  for word in renamed {
-    lines.push("Renamed: {learned[identity(word)].word.text} to {with_topic(word)}")
-  }
-
+  lines += renamings
   for name in lost { lines.push("No longer in the books: {name}") }
 
   learned_lenders = replace(edit @lenders, Map())
