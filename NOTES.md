@@ -1,7 +1,7 @@
 # Notes
 
 ## Open questions
-- **Is it right that a `was` only acts once?** A row that the last run had with the same `was` isn't renamed again, even if the old spelling is in the books. Otherwise, running a list twice that swaps two spellings, or gives an old one to a new word, would move taught words, against rule 9. To swap two back, run the list once with those cells blank.
+None.
 
 ## Rules that must always hold
 1. A word that my pupil has learned is on the same page and square in every later book.
@@ -58,6 +58,7 @@
 - A renamed word keeps its earliest stage, and a link that borrowed its picture goes on doing so, even if `--taught` frees the word.
 - Two rows that look for the same old word are refused even if it isn't there, or there was no last run.
 - A row with a taught word's spelling can't rename even a word that `--taught` frees, unless the taught one is renamed too. A refusal of a `was` that would move a taught word comes before any other for what's kept.
+- A `was` that's passed over is reported on every run that has it, even just a repeat of a swap, and even if the other word is freed or taken off in that run.
 - A `was` that only changes a word's capitals is reported as a renaming. One that leaves the spelling just as it was isn't.
 - The refusal that asks for `--drop` comes after all the others. It names five words at most, in the order of the last run's rows.
 - A taught word's spelling can't leave one topic and be new in another in the same run. If it was in both already, either can be taken off. A renamed word has neither left nor is new.

@@ -118,7 +118,8 @@ It's then the same word as in the last run. It keeps its page and square, and ne
     Renamed: Mum to Mummy (People)
 
 - The old spelling is looked for in the row's own topic, or among the urgent words if the row is urgent. If it isn't there, or there was no last run, the cell does nothing.
-- You can clear the cell afterward, or leave it. It does nothing if the last run had the same word with the same `was`, so two words that swap spellings don't swap back.
+- You can clear the cell afterward, or leave it. It does nothing if the last run had the same word with the same `was`, so two words that swap spellings don't swap back. To swap them back, first run the list once with those cells blank.
+- If such a cell is on a kept word's row, and the last run had another word there with that spelling, the run says so, as in `Not renamed, as the last run had the same was: no to yes (no topic)`.
 - A word that `--taught` frees is laid out afresh, and isn't reported.
 - Two rows that would look for the same old word are refused, and so is a link's row with a `was`.
 
@@ -163,7 +164,7 @@ In the rules below, every word of the last run counts as taught, unless `--taugh
 - A taught word's spelling can't leave one topic and be new in another in the same run, and nor can its urgency change that way. But if you change its topic and its spelling together, it counts as one word taken off and another added, even with a `was`.
 - If you repeat a later run on the same files, no word moves that it kept, or that the list has in a taught stage, whatever is under `was`.
 
-A `was` only counts as renaming if the last run didn't have the same word with the same `was`. So to swap two spellings back, first run the list once with those cells blank.
+A `was` only counts as renaming if the last run didn't have the same word with the same `was`.
 
 The claims are in `src/promises.stet`, `src/rerun.stet`, `src/renaming.stet`, `src/shelf.stet`, `src/signs.stet` and `run` in `src/main.stet`.
 

@@ -5,7 +5,7 @@ import ./layout { Layout, Page, Place }
 import ./links { LearnedLink }
 import ./pinning { Pin }
 import ./reach { Reach }
-import ./renaming { Rename, Renames, is_same_word }
+import ./renaming { Outcome, Rename, Renames, is_same_word }
 import ./vocabulary { Stage, Word, WordKey, topic_key }
 
 pub data KeptWord { place: Place, earliest_stage: Stage }
@@ -19,7 +19,7 @@ pub data Kept {
   links: List<LearnedLink> = [],
   tie_ranks: Map<WordKey, Size>? = none,  // See `Kept.tie_order`.
   dropped: List<Word> = [],               // Taught words that the list no longer has.
-  renamed: List<Rename> = [],             // Kept words that this run renames.
+  renamings: List<Outcome> = [],          // What became of the `was` on each kept word's row.
 }
 
 pub type Conflict =
@@ -134,8 +134,9 @@ pub fn keep(
   learned = links.learned_in(earlier, pages_with(staying), renames)
   is_at_stake = may_tie_change_picture(known, words, staying, learned)
   tie_ranks = if is_at_stake { ranks_by_place(earlier, renames) } else { none }
-  renamed = renames.changes().filter(rename => staying.has(rename.to.key()))
-  kept = Kept { pages, home_square, words: staying, links: learned, tie_ranks, dropped, renamed }
+  renamings =
+    renaming.outcomes(earlier, words).filter(outcome => staying.has(outcome.rename.to.key()))
+  kept = Kept { pages, home_square, words: staying, links: learned, tie_ranks, dropped, renamings }
   refuse_new_limits(earlier, kept, reach, max_turns)
   kept
 }

@@ -181,8 +181,14 @@ fn print_changes(layout: Layout, staying: Kept) {
     lines.add("Kept {staying.words.size.with_noun("word", "words")} in place from the last run\n")
   }
 
-  for rename in staying.renamed {
-    lines.add("Renamed: {printf.replace_control_chars(rename.text())}\n")
+  for outcome in staying.renamings {
+    verdict = if outcome.is_passed_over {
+      "Not renamed, as the last run had the same was"
+    } else {
+      "Renamed"
+    }
+
+    lines.add("{verdict}: {printf.replace_control_chars(outcome.rename.text())}\n")
   }
 
   for word in staying.dropped {

@@ -1546,3 +1546,13 @@ test "swapping two spellings back says that it wasn't done" with scenarios {
     ])
   })
 }
+
+test "a was that's passed over isn't reported if it names no other word, or its row is freed"
+    with scenarios {
+  with_tool(() => {
+    rows: List<Text> = ["Mum,,1,4,,,,MUM", "Daddy,,1,3,,,,Dad", "Nan,,2,2,,,,Pop", "Pop,,1,1"]
+    _ = run_on(rows, "--turns 0")
+    expect run_on(["mum,,1,4,,,,MUM"] + rows[1..], "--turns 0 --taught 1")
+      .starts_with("Kept 3 words in place from the last run\nstage-1.html")
+  })
+}

@@ -190,7 +190,18 @@ fn taught_and_listed(earlier: Layout, taught: Int, words: [Word]) -> Set<WordKey
   Set.of(learned.map(entry => entry.word.key())).intersection(Set.of(words.map(word => word.key())))
 }
 
-// Returns those that change how a word is written, in the order of the rows.
-pub fn Renames.changes(self) -> List<Rename> {
-  @by_old_key.values().filter(rename => rename.from != rename.to.text)
+// What became of a `was`. It's passed over if the last run had the same one.
+pub data Outcome { rename: Rename, is_passed_over: Bool }
+
+// Returns those that the teacher should hear of, in the order of the rows: each `was` that changes
+// how a word is written, and each that names another word and is passed over.
+pub fn outcomes(earlier: Layout, words: [Word]) -> List<Outcome> {
+  if words.all(word => word.was is none) { return [] }
+  known = by_key(earlier)
+  words.filter_map(row => {
+    named = try known.get(try row.old_key())
+    is_passed_over = renamed_by(row, known) is none
+    if named.text == row.text or (is_passed_over and named.key() == row.key()) { return none }
+    Outcome { rename: Rename { from: named.text, to: row }, is_passed_over }
+  })
 }
