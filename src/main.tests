@@ -1556,3 +1556,23 @@ test "a was that's passed over isn't reported if it names no other word, or its 
       .starts_with("Kept 3 words in place from the last run\nstage-1.html")
   })
 }
+
+test "ignored columns are named first, once the list has been read" with scenarios {
+  with_tool(() => {
+    header = "word,topic,stage,frequency,urgent,Picture,pins,, Notes ,\"a\nb\",pins\n"
+    ignored =
+      ["pins", "Notes", "a\u{fffd}b", "pins"].map(name => "Ignored column: {name}\n").join("")
+    write_file("words.csv", header + "yes,,1,9,,👍,R1C2,,ask for a photo")
+    summary = report(["stage-1.html: 1 word on 1 page, within 0 turns"])
+    expect run_command(make) == CommandResult { stdout: ignored + summary }
+    expect run_command(make).stdout == "{ignored}Kept 1 word in place from the last run\n{summary}"
+
+    write_file("words.csv", header + "no,,1,9")
+    expect run_command(make) == CommandResult { ..needs_drop(["yes (no topic)"]), stdout: ignored }
+    write_file("reach.txt", "1 2\n3\n")
+    outcome = run_command(make)
+    expect (outcome.exit_code, outcome.stdout) == (1, ignored)
+    write_file("words.csv", header + ",,1,9")
+    expect run_command(make) == refused("words.csv: line 3: the word is blank")
+  })
+}
