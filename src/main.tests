@@ -1576,3 +1576,42 @@ test "ignored columns are named first, once the list has been read" with scenari
     expect run_command(make) == refused("words.csv: line 3: the word is blank")
   })
 }
+
+type ColumnName = picture | pin | was | notes
+type Slip = exact | capitals | padded | plural | shortened | blank
+type Headings = List<(ColumnName, Slip)> where 1 <= it.size <= 4
+
+fn Slip.apply(self, name: Str) -> Text {
+  match self {
+    :exact => name
+    :capitals => name.upper_ascii()
+    :padded => " {name} "
+    :plural => "{name}s"
+    :shortened => name[1..].upper_ascii()
+    :blank => " "
+  }
+}
+
+// This doesn't know which headings the program reads. It finds that out by filling in each column.
+test "every column with a heading is either read or named" (drawn: Headings) with scenarios {
+  with_tool(() => {
+    names = Map.of(drawn, ((column, slip)) => (column.name, slip.apply(column.name))).values()
+    header = "word,topic,stage,frequency,urgent,{names.join(",")}\n"
+    write_file("words.csv", header + "yes,,1,9")
+    printed = run_command("{make} --taught 0").stdout
+
+    var lines = List<Text>()
+    for index, name in names {
+      write_file("words.csv", header + "yes,,1,9")
+      expect run_command("{make} --taught 0").exit_code == 0
+      before = saved_plan()
+      write_file("words.csv", header + "yes,,1,9,,{",".repeat(index)}R1C2")
+      expect run_command("{make} --taught 0").exit_code == 0
+      if saved_plan() == before and not name.is_blank() {
+        lines.push("Ignored column: {name.trim()}")
+      }
+    }
+
+    expect printed == report(lines + ["stage-1.html: 1 word on 1 page, within 0 turns"])
+  })
+}
