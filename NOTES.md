@@ -52,6 +52,7 @@ None.
 - A refusal names one pin. Mistakes in the pins themselves come before what's in their way from the last run, and both come before a lack of room.
 - Capitals don't tell words or topics apart. A word may be in two topics, but not twice in one, and an urgent word is listed only once. A page keeps its topic's capitals until no row has them, and then takes the first row's.
 - Spaces around a cell are ignored, and a run of them inside it counts as one, except in a picture file's name.
+- Ignored columns are named as soon as the list has been read, so also if the reach, a picture or a pin's square is then refused. A heading is printed without the spaces around it, and once for each column that has it.
 - A picture counts as a file's name if it ends in a dot and three or more letters. Anything else is printed as a symbol, so `cup` without its `.png` prints as those letters.
 - A stage that introduces no word has no book, and a run removes the book of a stage that has gone.
 - Without `was`, a change of spelling counts as one word taken off and another added, so a taught word's needs `--drop`.

@@ -8,7 +8,7 @@
 `--turns` is the most page turns from the home page to any word. If the words need more, it says how many. Open `stage-1.html` and the others in a browser, and print them in landscape on A4 or Letter, always at the same scale. `word-finder.html` has each word's page, row and column, and the pages to print for each new stage.
 
 ## What the teacher supplies
-**The words** are a spreadsheet, saved as CSV UTF-8. Other columns are ignored.
+**The words** are a spreadsheet, saved as CSV UTF-8. Other columns are ignored, and the run first names each one that has a heading, in case it's misspelled, as in `Ignored column: pins`.
 
     word,topic,stage,frequency,urgent,picture
     stop,,1,60,yes,✋

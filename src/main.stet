@@ -173,6 +173,13 @@ fn explain_loss(dropped: [Word]) -> Text {
   "this list takes {count} out of the books: {names}. If you mean that, add --drop"
 }
 
+// This isn't buffered, so it comes before a refusal too.
+fn print_ignored(headings: [Text]) {
+  for heading in headings {
+    io.write_stdout("Ignored column: {printf.replace_control_chars(heading)}\n")
+  }
+}
+
 fn print_changes(layout: Layout, staying: Kept) {
   claim if succeeds { io.write_stdout returned _ }
 
@@ -294,6 +301,7 @@ fn run(options: Options) {
   }
 
   list = read_words(options.words)
+  print_ignored(list.ignored)
   words = list.words
   grid = read_reach(options.reach)
   check_pins(options, list, grid)

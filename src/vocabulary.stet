@@ -58,8 +58,9 @@ pub fn Word.with_topic(self) -> Text {
   if @topic is some(name) and not @is_urgent { "{@text} ({name})" } else { "{@text} (no topic)" }
 }
 
-// The pins are in the order of their rows.
-pub data WordList { words: List<Word>, pins: List<Pin> }
+// The pins are in the order of their rows. `ignored` has the headings that aren't known, as
+// written.
+pub data WordList { words: List<Word>, pins: List<Pin>, ignored: List<Text> }
 
 pub type Mistake =
   | not_csv(Text)
@@ -107,6 +108,7 @@ pub ListError is Shown {
 
 // Urgent is among these so that a misspelled heading can't quietly take "stop" off the pages.
 const required_columns: List<Text> = ["word", "topic", "stage", "frequency", "urgent"]
+const known_columns: List<Text> = required_columns + ["picture", "pin", "was"]
 
 type Row { line: Int, cells: List<Text> }
 
@@ -229,7 +231,8 @@ pub fn parse(text: Str) -> WordList {
     words.push(word)
   }
 
-  WordList { words, pins }
+  ignored = header.cells.filter(cell => cell != "" and not known_columns.has(cell.lower_ascii()))
+  WordList { words, pins, ignored }
 }
 
 // An urgent word is on every page, so it repeats the same spelling in any topic.
@@ -260,7 +263,7 @@ fn parse_headings(header: Row) -> List<Text> {
     if not headings.has(name) { fail header.error(:missing_column(name)) }
   }
 
-  for name in required_columns + ["picture", "pin", "was"] {
+  for name in known_columns {
     if headings.count(heading => heading == name) > 1 { fail header.error(:repeated_column(name)) }
   }
 
