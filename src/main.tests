@@ -397,6 +397,23 @@ test "a link keeps to the word that it borrowed from, and a change is reported" 
   })
 }
 
+test "a link that has to choose again keeps its picture, if one of its earliest words has that"
+    with scenarios {
+  with_tool(() => {
+    glad = "glad,Feelings,1,5,,😀"
+    _ = run_on([happy, angry], "--turns 1")
+    rows: List<Text> = each([glad, angry], [angry, glad])
+    expect not run_on(rows, "--turns 1 --drop").contains(picture_changed)
+    expect first_link() == "Feelings 😀 page 2"
+
+    // It now borrows from glad, and so follows that word.
+    _ = run_on([angry, "glad,Feelings,1,5,,😊"], "--turns 1")
+    expect first_link() == "Feelings 😊 page 2"
+    expect run_on(["merry,Feelings,2,5,,😊", angry], "--turns 1 --drop").contains(picture_changed)
+    expect first_link() == "Feelings 😠 page 2"
+  })
+}
+
 test "a word that has gone is reported with the topic that it had" with scenarios {
   with_tool(() => {
     color = "orange,Colors,1,3,,"
