@@ -231,6 +231,39 @@ test "which links' pictures change doesn't depend on the order of the rows" (
   }
 }
 
+// The picture and the stage of a row. The first choice is no picture.
+type Version { picture: Few, is_late: Bool }
+type Revised { is_core: Bool, before: Version?, after: Version? }
+type RevisedWords = List<Revised> where 4 <= it.size <= 14
+
+// No two words have the same frequency, so there's no tie for a place.
+fn list_of(revised: [Revised], is_after: Bool) -> List<Word> {
+  List.filled_by(revised.size, index => index).filter_map(index => {
+    version = try (if is_after { revised[index].after } else { revised[index].before })
+    Word {
+      text: "w{index}",
+      topic: if revised[index].is_core { none } else { "Food" },
+      stage: if version.is_late { 2 } else { 1 },
+      frequency: index + 1,
+      picture: if version.picture == 1 { none } else { "*{version.picture}" },
+    }
+  })
+}
+
+// Words come and go and change their pictures, and many of them share one.
+test "without a tie for a place, the order of the rows never decides if a picture changes" (
+  revised: RevisedWords,
+  seed: u64,
+) {
+  earlier = lay_out(list_of(revised, is_after: false), grid(), 3)
+  words = list_of(revised, is_after: true)
+  var shuffled = copy words, rng = random.new(seed)
+  for _ in 0..4 {
+    rng.shuffle(edit shuffled)
+    expect changed_pictures(earlier, shuffled) == changed_pictures(earlier, words)
+  }
+}
+
 type Crowded { topic: Few, has_picture: Bool }
 type CrowdedWords = List<Crowded> where 6 <= it.size <= 12
 
