@@ -13,7 +13,7 @@ None.
 7. The word finder sends me to the square where the word really is.
 8. A later run keeps the places of the taught words, or is refused.
 9. Running the same command again on the same files never moves a taught word.
-10. The order of my rows never changes the picture on a link that my pupil has learned, and I'm told whenever such a picture does change.
+10. The order of my rows never changes the picture on a link that my pupil has learned, except by settling a tie for a place. I'm told whenever such a picture does change.
 11. A taught word's place is never forgotten unless I give `--drop` or `--taught 0`.
 12. Whichever topics come and go, a taught word that stays keeps its page, its square and the links that lead to it.
 13. No two links in a book have the same title.
@@ -34,7 +34,7 @@ None.
 - A topic that needs every turn gets its link on the home page however rare its words are, even if that puts a core word behind "More words".
 - A link ranks by the total frequency of the words behind it, and is printed once one of them has been introduced.
 - A link has the same picture in every book, even one that's too early for the word that it borrows from.
-- The order of the rows may decide what a link's picture changes to, but never that it changes.
+- The order of the rows may decide what a link's picture changes to, but never that it changes, except by settling a tie for a place, as when two new words tie for the last square behind the link.
 - `--taught` frees an untaught word even if a learned link borrows from it. If that changes the link's picture, it's reported. Rarely, just repeating a command does it, if the run before added a word to a taught stage.
 - A link with no kept word behind it chooses its picture afresh, and that isn't reported.
 - Words that tie in frequency and stage are placed in the order of their rows. But when `--taught` frees a word that a learned link borrows from, or one that could decide whether such a link gains a picture, ties go by the last run's places, and then by spelling.

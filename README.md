@@ -87,7 +87,7 @@ A taught word may be pinned to the place that it has, and stays there if you tak
 
 A topic's word that was taught on a single board can't keep its pin once the book has more pages, since the pin then means the topic's page. The refusal names it. Take its pin off, and it will stay where it is.
 
-A link borrows the picture of the first-listed word that has one, among those of the earliest stage behind it. Once a kept word is behind the link, it goes on borrowing from the same word, and follows if you give that word another picture. It only chooses again if that word is no longer behind it or has no picture, or if the link had none. When such a link gains or loses a picture, or gets another emoji or file name, the run tells you:
+A link borrows the picture of the first-listed word that has one, among those of the earliest stage behind it. Once a kept word is behind the link, it goes on borrowing from the same word, and follows if you give that word another picture. It only chooses again if that word is no longer behind it or has no picture, or if the link had none. If any of the words that it then chooses among has the picture that it had, it borrows from the first-listed of those. When such a link gains or loses a picture, or gets another emoji or file name, the run tells you:
 
     The picture on the link to page 2 has changed
 
@@ -186,7 +186,7 @@ The claims are in `src/promises.stet`, `src/rerun.stet`, `src/renaming.stet`, `s
 - Which pins are refused and with what advice, that a link with no kept word behind it gives way, and which squares the unpinned urgent words and the way home get.
 - That a list with no pins is laid out as it was before there were pins, and one with no `was` as it was before that column.
 - That a link isn't printed before any word behind it.
-- Which word a link borrows its picture from. That includes keeping it whatever the order of the rows, when the word is renamed, and in folders that an older version made.
+- Which word a link borrows its picture from. That includes keeping its picture whatever the order of the rows (unless they settle a tie for a place), when the word is renamed, and in folders that an older version made.
 - Writing each book's edition and finding it again, and that an older layout.json never lists a newer edition. An edition's name is 64 bits of a hash.
 - What the report says.
 - That writing the books, and removing old ones, leaves layout.json and your other files alone.

@@ -33,24 +33,28 @@ pub fn choose_lenders(pages: [Page], entries: [Entry], learned: [LearnedLink]) -
     for page in route(pages, entry.place.page) { behind[page].push(index) }
   }
 
-  var chosen = behind.map(indexes => first_lender(entries, indexes))
+  var chosen = behind.map(indexes => new_lender(entries, indexes, none))
   for link in learned {
-    lender = link.lender else continue
-    if same_lender(entries, behind[link.page], lender) is some(index) { chosen[link.page] = index }
+    indexes = behind[link.page]
+    chosen[link.page] =
+      same_lender(entries, indexes, link.lender) else new_lender(entries, indexes, link.picture)
   }
 
   chosen
 }
 
-fn first_lender(entries: [Entry], behind: [Size]) -> Size? {
+// Chooses among the earliest words behind a link, and prefers one with the picture that it `had`.
+fn new_lender(entries: [Entry], behind: [Size], had: Text?) -> Size? {
   first_stage = try behind.map(index => entries[index].word.stage).min()
-  behind.first_where(index => {
+  choices = behind.filter(index => {
     word = entries[index].word
     word.picture is not none and word.stage == first_stage
   })
+
+  choices.first_where(index => entries[index].word.picture == had) else choices.first()
 }
 
-fn same_lender(entries: [Entry], behind: [Size], lender: WordKey) -> Size? {
+fn same_lender(entries: [Entry], behind: [Size], lender: WordKey?) -> Size? {
   behind.first_where(index => {
     word = entries[index].word
     word.picture is not none and word.key() == lender

@@ -10,6 +10,7 @@ pub type Change =
   | add(Sample)
   | add_namesake(u8, Sample)
   | remove(u8)
+  | replace_word(u8)
   | remove_topic(u8)
   | set_topic(u8, Topic)
   | flip_urgency(u8)
@@ -56,6 +57,10 @@ pub fn Revision.apply(self, edit words: List<Word>, round: Int) {
         words.push(Word { ..added, text: words[Int(row) % count].text })
       }
       :remove(row) => if count > 1 { _ = words.remove(Int(row) % count) }
+      :replace_word(row) => {
+        gone = words.remove(Int(row) % count)
+        words.push(Word { ..gone, text: "for{round}-{number}", was: none })
+      }
       :remove_topic(row) => {
         others = words.filter(word => identity(word).1 != identity(words[Int(row) % count]).1)
         if not others.is_empty() { words = others }
@@ -266,8 +271,10 @@ pub fn Pupil.receive(
     is_learned = behind.any(word => learned.has(identity(word)))
     before = learned_lenders.get(page)
     pictured = behind.filter(word => word.picture is not none)
+    earliest = pictured.filter(word => behind.all(other => word.stage <= other.stage))
     lender = pictured.first_where(word => is_learned and identity(word) == lenders_now.get(page))
-      else pictured.first_where(word => behind.all(other => word.stage <= other.stage))
+      else earliest.first_where(word => is_learned and word.picture == before?.picture)
+      else earliest.first()
     expect picture_on(book[link_to(book, page)])
       == (if lender is some(word) { printed_picture(word) } else { none })
     if lender is some(word) { @lenders[page] = word }
