@@ -157,7 +157,7 @@ It's also **proved** that no two links to a layout's other pages are given the s
 - A saved layout reads back the same, and isn't called damaged. A run only counts as the first if layout.json is missing, or with `--taught 0`.
 
 In the rules below, every word of the last run counts as taught, unless `--taught` frees it. `--taught 0` frees them all.
-- A taught word that's still listed keeps its page, its square and the links that lead to it, on a grid of the same size. That holds whichever topics come and go, and whatever is pinned.
+- A taught word that's still listed keeps its page, its square, the links that lead to it and the way home from it, on a grid of the same size. That holds whichever topics come and go, and whatever is pinned.
 - A taught word that you rename has the page and square that it had under its old spelling. If another row then has the old spelling, that's a different word.
 - A taught spelling that's still in its topic only changes square if one row renames its word and its own row renames another.
 - Without `--drop`, every taught word is still in the layout, under its old spelling or its new one.
@@ -172,7 +172,6 @@ The claims are in `src/promises.stet`, `src/rerun.stet`, `src/renaming.stet`, `s
 - They're about the layout. They start from the words, the pins and the reach as they were read, and end before the books are drawn, written or removed.
 - They'd all hold if every run were refused. That good input is accepted is only tested.
 - They start from what layout.json holds. If you edit it, or put back an older copy that [can't be noticed](#putting-back-an-older-layoutjson), and it still passes the check, the next run keeps to that one without warning.
-- That the way home from a taught word stays where it was is proved of two steps, choosing what to keep and laying out the rest. No claim says it of the whole run.
 - They don't show that a run can't crash or hang. In particular, the proof of reading back assumes that the check finishes.
 - Which capitals count as the same is left to Stet's `unicode.name_key`. It takes ß for ss, and doesn't pair the Turkish ı with I, or i with İ.
 

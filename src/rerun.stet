@@ -76,6 +76,7 @@ spec fn has_same_way_to(earlier: Layout, later: Layout, page: Size, has_pins: Bo
     and later.plan.reach.rows() == earlier.plan.reach.rows()
     and page < earlier.plan.pages.size
     and page < later.plan.pages.size
+    and (page == 0 or later.plan.home_square == earlier.plan.home_square)
     and every number in 0..=page {
       keeps_page(earlier.plan.pages[number], later.plan.pages[number], later)
         or (has_pins
@@ -152,6 +153,35 @@ pub proof fn learned_links_stay(
   claim has_same_links_to(earlier, later, entry.place.page)
 
   open_pages_keep_links(earlier, later, entry.place.page, has_pins)
+}
+
+// The square that led home from a taught word's page still does, in every book that has the word.
+pub proof fn way_home_stays(
+  earlier: Layout,
+  later: Layout,
+  taught: Int,
+  has_pins: Bool,
+  was: Size,
+  now: Size,
+  stage: Stage,
+) {
+  require keeps_to(earlier, later, taught, has_pins)
+  require was < earlier.plan.entries.size, now < later.plan.entries.size
+
+  spec entry = earlier.plan.entries[was]
+
+  require entry.earliest_stage() <= taught,
+    is_same_word(earlier, later, entry, later.plan.entries[now])
+  require entry.place.page > 0, later.plan.entries[now].word.stage <= stage
+
+  claim earlier.plan.home_square is some(square)
+    and earlier.shown(entry.word.stage, entry.place.page, square) == :home
+    and later.shown(stage, entry.place.page, square) == :home
+
+  prove later.plan.entries[now].place == entry.place
+  prove later.plan.home_square == earlier.plan.home_square
+  prove earlier.has_page(entry.word.stage, entry.place.page)
+  prove later.has_page(stage, entry.place.page)
 }
 
 // A page with a word on it or behind it can't be closed.
