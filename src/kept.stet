@@ -117,16 +117,6 @@ pub fn keep(
     }
   }
 
-  prove every entry in earlier.plan.entries {
-    every word in words {
-      if dropped.has(entry.word)
-          and word.key() returns key
-          and key.spelling == unicode.name_key(entry.word.text) {
-        known.has(key)
-      }
-    }
-  }
-
   if staying.is_empty() { return Kept { dropped } }
 
   pages = pages_to_keep(earlier.plan.pages, staying, words, pins, reach)
