@@ -1,7 +1,7 @@
 # Notes
 
 ## Open questions
-None.
+- **Is it all right that a copy which follows on from the very books in the folder is always accepted?** Say that you copy layout.json, then empty the folder or go back to a still older copy, and make exactly the books that came before your copy. If you now put it back, the files are just those that a run which was cut short leaves, so the next run keeps to it. Only a random number or a date in each edition could tell the two apart, and then the same lists would no longer give the same files.
 
 ## Rules that must always hold
 1. A word that my pupil has learned is on the same page and square in every later book.

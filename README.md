@@ -153,7 +153,7 @@ It's also **proved** that no two links to a layout's other pages are given the s
 ### Proved of the command
 - A run that succeeds saves one layout, in the `--out` folder. It has exactly the words, the reach and the limit on turns that were read.
 - A run reports its changes first, then saves the layout, and only then draws the books from it.
-- Unless it's given `--taught 0`, a run only goes on from a layout that lists every edition which it found in the books. The layout that it saves lists them all too, so books that it doesn't get to replace can't have the next run refused.
+- Unless it's given `--taught 0`, a run only goes on from a layout that lists every edition which it found in the books. The layout that any run saves lists them all too.
 - A saved layout reads back the same, and isn't called damaged. A run only counts as the first if layout.json is missing, or with `--taught 0`.
 
 In the rules below, every word of the last run counts as taught, unless `--taught` frees it. `--taught 0` frees them all.
