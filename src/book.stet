@@ -71,11 +71,11 @@ pub fn render(layout: Layout, signs: [Sign], files: Pictures, stage: Stage) -> H
 
   printer = Printer { layout, signs, stage, picture_ids }
   sheets = layout.pages_at(stage).map(page => printer.sheet(page))
-  edition = markup.attribute_text(layout.plan.editions.last() else "")
+  edition = layout.plan.editions.last() else ""
   """
     <!doctype html>
     <meta charset="utf-8">
-    <meta name="edition" content="{edition}">
+    <meta name="generator" content="boards, edition {edition}">
     <title>Stage {stage}</title>
     {style}<svg class="pictures" width="0" height="0">{symbols}</svg>
     {sheets}
@@ -87,7 +87,7 @@ pub const head_size = 1024
 
 // Returns none for a book that was drawn before there were editions.
 pub fn edition_in(head: [u8]) -> Text? {
-  rest = try head.cut_bytes(`<meta name="edition" content="`).1
+  rest = try head.cut_bytes(`content="boards, edition `).1
   (edition, some(_)) = rest.cut('"') else return none
   edition.utf8_lossy()
 }

@@ -14,8 +14,8 @@ pub fn cover(listed: [Text], others: [Text]) -> Bool {
   others.all(edition => known.has(edition))
 }
 
-// Returns the editions for a new plan to list, with its own last. `last` are those that layout.json
-// lists, and `drawn` are the books'.
+// Returns the editions for a plan that has none yet, with its own last. `last` are those that
+// layout.json lists, and `drawn` are the books'.
 pub fn following(plan: Plan, last: [Text], drawn: [Text]) -> List<Text> {
   // The books that a run doesn't get to replace can't have the next run refused.
   claim every edition in drawn { result.has(edition) }

@@ -13,7 +13,7 @@ END
 test "$(grep -c '>stop<' books/stage-3.html)" = 9
 
 # Sorting the rows leaves the books as they were, pictures and all, but for naming a new edition.
-without_editions() { sed '/^<meta name="edition" content="[0-9a-f]*">$/d' books/stage-*.html; }
+without_editions() { sed 's/"boards, edition [0-9a-f]*"//' books/stage-*.html; }
 without_editions > before
 { head -n 1 "$example/words.csv"; tail -n +2 "$example/words.csv" | sort -f; } > sorted.csv
 "$PROGRAM" sorted.csv "$example/reach.txt" --turns 2 --out books > again
