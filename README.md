@@ -183,7 +183,6 @@ The claims are in `src/promises.stet`, `src/rerun.stet`, `src/renaming.stet`, `s
 - That the squares of a topic that has gone are free for new words and links.
 - That a `was` is only refused where it would move a taught word, and which one is named.
 - Which pins are refused and with what advice, that a link with no kept word behind it gives way, and which squares the unpinned urgent words and the way home get.
-- That a list with no pins is laid out as it was before there were pins, and one with no `was` as it was before that column.
 - That a link isn't printed before any word behind it.
 - Which word a link borrows its picture from. That includes keeping its picture whatever the order of the rows (unless they settle a tie for a place), when the word is renamed, and in folders that an older version made.
 - Writing each book's edition and finding it again, and that an older layout.json never lists a newer edition. An edition's name is 64 bits of a hash.
