@@ -3,48 +3,16 @@ import server/scenarios {
   CommandResult, check_all_or_nothing, check_concurrent, main_host, read_file, remove_file,
   run_command, write_file,
 }
-import ./binder { Binder }
-import ./reading { Spot, gif_named, link_to, read_book, read_finder }
-import ./samples { Choices, pins_of }
+import ./binder
 import ./pinning { Pin }
+import ./reading { Spot, gif_named, link_to }
 import ./revisions { Changes, FirstWords, Pupil, Revision, Revisions, pictured_words, row_of }
-
-const list = """
-  word,topic,stage,frequency,urgent,picture
-  stop,,1,5,yes
-  want,,1,9
-  tea,Food,1,4
-  jam,Food,2,3
-  ball,Play,3,2
-
-  """
-
-const grid = "1 2 3\n4 5 x\n"
-const make = "words.csv reach.txt --turns 1 --out books"
-
-fn with_tool(scene: fn()) {
-  scenarios.run(main, autostart: false, files: [("words.csv", list), ("reach.txt", grid)], scene)
-}
-
-fn book_at(stage: Int, drawing: Str = grid) -> Map<Spot, Text> {
-  read_book(read_file("books/stage-{stage}.html") else panic("no such book"), reach.parse(drawing))
-}
-
-// No test has a later stage than this.
-const last_stage = 50
-
-fn read_binder(drawing: Str) -> Binder {
-  var books = Map<Int, Map<Spot, Text>>()
-  for stage in 1..=last_stage {
-    if read_file("books/stage-{stage}.html") is not none { books[stage] = book_at(stage, drawing) }
-  }
-
-  finder = read_file("books/word-finder.html") else panic("there's a word finder")
-  Binder { books, finder: read_finder(finder) }
-}
-
-fn refused(message: Str) -> CommandResult {
-  CommandResult { exit_code: 1, stderr: "boards: {message}\n" }
+import ./samples { Choices, pins_of }
+import ./runs/tool {
+  afraid, angry, book_at, example_reach, example_words, first_link, folder_contents, give_stage,
+  grid, happy, headings, list, make, needs_drop, one_row, page_at, picture_changed, pin_refusal,
+  read_binder, refused, report, run_on, saved_plan, taught_rows, three_squares, try_on, with_tool,
+  wrong_was,
 }
 
 test "writes a book for each stage, and a word finder" with scenarios {
@@ -71,9 +39,6 @@ test "writes a book for each stage, and a word finder" with scenarios {
     expect finder.contains("<td>jam</td><td>2</td><td>Food</td><td>2</td><td>1</td><td>3</td>")
   })
 }
-
-const example_words: Str = embed "../example/words.csv"
-const example_reach: Str = embed "../example/reach.txt"
 
 test "the example's books and word finder agree with its list" with scenarios {
   with_tool(() => {
@@ -323,29 +288,6 @@ test "two runs at once act as if one ran after the other" with scenarios {
   })
 }
 
-const headings = "word,topic,stage,frequency,urgent,picture,pin,was\n"
-const one_row = "1 2 3 4"
-
-// Runs the command on these rows. If it's refused, it has to leave the folder as it was.
-fn try_on(rows: [Text], options: Str, drawing: Str = one_row) -> CommandResult {
-  write_file("words.csv", headings + rows.join("\n"))
-  write_file("reach.txt", drawing)
-  before = folder_contents()
-  outcome = run_command("words.csv reach.txt --out books {options}")
-  if outcome.exit_code != 0 { expect folder_contents() == before }
-  outcome
-}
-
-// Makes the books of these rows, and returns what the run printed.
-fn run_on(rows: [Text], options: Str, drawing: Str = one_row) -> Text {
-  outcome = try_on(rows, options, drawing)
-  expect (outcome.exit_code, outcome.stderr) == (0, "")
-  outcome.stdout
-}
-
-// What a run prints, given the lines before the word finder's.
-fn report(lines: [Str]) -> Text { "{lines.join("\n")}\nword-finder.html: where each word is\n" }
-
 test "a taught word that's put off stays, however often the command is run" with scenarios {
   with_tool(() => {
     expect run_on(["go,,1,5,,", "more,,1,4,,"], "--turns 0")
@@ -369,13 +311,6 @@ test "a taught word that's put off stays, however often the command is run" with
       == Map.of_pairs([((1, 1, 1), "want"), ((1, 1, 2), "go"), ((1, 1, 3), "more")])
   })
 }
-
-const happy = "happy,Feelings,1,5,,😀"
-const angry = "angry,Feelings,1,4,,😠"
-const afraid = "afraid,Feelings,1,9,,😨"
-const picture_changed = "The picture on the link to page 2 has changed"
-
-fn first_link() -> Text? { book_at(1, one_row).get((1, 1, 1)) }
 
 test "a link keeps to the word that it borrowed from, and a change is reported" with scenarios {
   with_tool(() => {
@@ -572,7 +507,6 @@ test "a changed picture is reported even if the run is cut short" with scenarios
   })
 }
 
-const three_squares = "1 2 3"
 const all_year: List<Text> = ["milk,Food,1,4,,", "orange,Colors,1,3,,", "red,Colors,1,2,,"]
 
 // Returns the titles of the first book's links on the home page, in reading order.
@@ -745,11 +679,6 @@ fn make_books(words: [Word], taught: Int?, flag: Str = "", pins: [Pin] = []) -> 
   outcome
 }
 
-fn folder_contents() -> List<Text?> {
-  names = List.filled_by(last_stage, index => "stage-{index + 1}.html")
-  (names + ["layout.json", "word-finder.html"]).map(name => read_file("books/{name}"))
-}
-
 fn check_run(
   outcome: CommandResult,
   edit pupil: Pupil,
@@ -766,17 +695,6 @@ fn check_run(
   }
 
   expect outcome.stdout == report(changes + papers.check(words, pupil.spots(), 3))
-}
-
-fn needs_drop(lost: [Text]) -> CommandResult {
-  count = if lost.size == 1 { "1 taught word" } else { "{lost.size} taught words" }
-  names = if lost.size <= 5 {
-    lost.join(", ")
-  } else {
-    "{lost[..5].join(", ")}, and {lost.size - 5} more"
-  }
-
-  refused("this list takes {count} out of the books: {names}. If you mean that, add --drop")
 }
 
 // The advice is the next step that would free some words, and there's none if all are free.
@@ -860,13 +778,6 @@ test "later runs keep all that the pupil has learned, and nothing else" (
   })
 }
 
-// Returns why these rows are refused, on the usual grid.
-fn pin_refusal(rows: [Text], options: Str = "--turns 1", drawing: Str = grid) -> Text {
-  outcome = try_on(rows, options, drawing)
-  expect (outcome.exit_code, outcome.stdout) == (1, "")
-  outcome.stderr.trim_prefix("boards: words.csv: ").trim_end()
-}
-
 test "a pin that's badly written, off the grid or out of reach is refused" with scenarios {
   with_tool(() => {
     expect pin_refusal(["tea,Food,1,1,,,B2"])
@@ -907,11 +818,6 @@ test "a link's pin needs a topic with words, no other pin, and a book with pages
     expect pin_refusal([link, apple, "stop,,1,1,yes"], "--turns 2", "1 2") == single
   })
 }
-
-// The home page is "stop, want, Food", and Food's is "stop, tea, jam" with the way home at R2C2.
-const taught_rows: List<Text> = [
-  "stop,,1,5,yes,,", "want,,1,9,,,", "tea,Food,1,4,,,", "jam,Food,1,3,,,",
-]
 
 // Returns why a pin is refused, when the taught rows have this one in place of its namesake.
 fn obstacle_to(row: Str) -> Text {
@@ -963,14 +869,6 @@ test "a topic whose words are all kept on the home page has no link to pin" with
     _ = run_on(["tea,Food,1,1"], "--turns 0", grid)
     expect pin_refusal([",Food,,,,,R1C2", "tea,Food,1,1"], "--turns 1 --taught 1")
       == `line 2: the link to "Food" is pinned to R1C2, but that topic has no page, since its words are all kept on the home page. To start over, use --taught 0`
-  })
-}
-
-// Returns the squares of a page that the usual grid has in reach, a row at a time.
-fn page_at(stage: Int, page: Int, drawing: Str = grid) -> List<Text> {
-  book = book_at(stage, drawing)
-  [(1, 3), (2, 2)].map(((row, columns)) => {
-    List.filled_by(columns, column => book.get((page, row, column + 1)) else "blank").join(", ")
   })
 }
 
@@ -1039,9 +937,6 @@ test "an unpinned urgent word and the way home go around the pins" with scenario
 }
 
 const take_pin_off = "It was taught on a single board, and the book now needs more pages. Take its pin off, and it will stay where it is"
-
-const give_stage =
-  "To let the words move that haven't been taught, give the pupil's stage with --taught"
 
 test "a topic's pins are on the home page while the book is a single board" with scenarios {
   with_tool(() => {
@@ -1380,10 +1275,6 @@ test "a was is reported if it changes the capitals, and not if it changes nothin
   })
 }
 
-fn wrong_was(renaming: Str) -> CommandResult {
-  refused("renaming {renaming} would move a taught word. Check its was cell")
-}
-
 test "a was on the wrong row is refused, even with --drop" with scenarios {
   with_tool(() => {
     (cells, topic) =
@@ -1419,10 +1310,6 @@ test "a was is only refused for a taught word's spelling" with scenarios {
 
 const older_plan =
   "layout.json in books is older than the books, so words could move. To start over, use --taught 0"
-
-fn saved_plan() -> Text {
-  read_file("books/layout.json") else panic("the plan was saved")
-}
 
 // An older version saved this, for a list with only "yes".
 const plan_of_yes = `{"reach": {"columns": 4, "efforts": [1, 2, 3, 4]}, "max_turns": 1,`
