@@ -1,5 +1,5 @@
 // Generated histories of one folder, against the model of what the pupil has learned.
-import server/scenarios { CommandResult, run_command, write_file }
+import server/scenarios { CommandResult, write_file }
 import /src/binder
 import /src/pinning { Pin }
 import /src/reach
@@ -7,17 +7,21 @@ import /src/reading { Spot, gif_named, link_to }
 import /src/revisions { Changes, FirstWords, Pupil, Revision, Revisions, pictured_words, row_of }
 import /src/samples { Choices, pins_of }
 import /src/vocabulary { Word }
-import ./tool {
-  folder_contents, headings, needs_drop, read_binder, refused, report, with_tool, wrong_was,
-}
+import ./tool { needs_drop, read_binder, refused, report, try_on, with_tool, wrong_was }
 
 table SmallGrid | drawing: Str {
   square        | "2 1\n3 2"
   tall          | "x 2\n1 x\n3 x\n2 4"
 }
 
-// A run that's refused has to leave the folder as it was.
-fn make_books(words: [Word], taught: Int?, flag: Str = "", pins: [Pin] = []) -> CommandResult {
+// Runs the command on these words and pins, with a file for each picture that needs one.
+fn make_books(
+  words: [Word],
+  small: SmallGrid,
+  taught: Int?,
+  flag: Str = "",
+  pins: [Pin] = [],
+) -> CommandResult {
   var cells = List<Text>.filled(words.size, ""), link_rows = List<Text>()
   for pin in pins {
     match pin.target {
@@ -27,16 +31,12 @@ fn make_books(words: [Word], taught: Int?, flag: Str = "", pins: [Pin] = []) -> 
   }
 
   rows = List.filled_by(words.size, at => "{row_of(words[at])},{cells[at]},{words[at].was else ""}")
-  write_file("words.csv", headings + (rows + link_rows).join("\n"))
   for name in words.filter_map(word => word.picture).filter(name => name.ends_with(".gif")) {
     write_file("art/{name}", gif_named(name))
   }
 
-  before = folder_contents()
   option = if taught is some(stage) { "--taught {stage}" } else { "" }
-  outcome = run_command("words.csv reach.txt --turns 3 --out books --pictures art {option} {flag}")
-  if outcome.exit_code != 0 { expect folder_contents() == before }
-  outcome
+  try_on(rows + link_rows, "--turns 3 --pictures art {option} {flag}", small.drawing)
 }
 
 fn check_run(
@@ -76,7 +76,6 @@ test "later runs keep all that the pupil has learned, and nothing else" (
   small: SmallGrid,
 ) with scenarios {
   with_tool(() => {
-    write_file("reach.txt", small.drawing)
     var words = pictured_words(first), pupil = Pupil()
     for round, revision in [Revision { changes: first_changes, taught: 0, is_repeated: false }]
         + later {
@@ -85,24 +84,24 @@ test "later runs keep all that the pupil has learned, and nothing else" (
       // The teacher gets past these refusals by clearing the was, or spelling the word another way.
       loop {
         if pupil.wrong_was(words, revision.taught) is some((row, renaming)) {
-          expect make_books(words, revision.taught, "--drop") == wrong_was(renaming)
+          expect make_books(words, small, revision.taught, "--drop") == wrong_was(renaming)
           words[row].was = none
           continue
         }
 
         row = pupil.moved_row(words, revision.taught) else break
-        expect make_books(words, revision.taught) == refused(
+        expect make_books(words, small, revision.taught) == refused(
           "\"{words[row].text}\" would move, since its topic or urgency has changed. To start over, use --taught 0"
         )
         words[row].text.add("r{round}")
       }
 
       // A run that would lose a learned word needs --drop, but any other refusal comes first.
-      var outcome = make_books(words, revision.taught)
+      var outcome = make_books(words, small, revision.taught)
       lost = pupil.lost(words, revision.taught)
       flag = if lost.is_empty() { "" } else { "--drop" }
       if not lost.is_empty() {
-        unasked = replace(edit outcome, make_books(words, revision.taught, flag))
+        unasked = replace(edit outcome, make_books(words, small, revision.taught, flag))
         expect unasked == if outcome.exit_code == 0 { needs_drop(lost) } else { outcome }
       }
 
@@ -120,7 +119,7 @@ test "later runs keep all that the pupil has learned, and nothing else" (
       if revision.is_repeated {
         spots = pupil.spots()
         check_run(
-          make_books(words, revision.taught, flag),
+          make_books(words, small, revision.taught, flag),
           edit pupil,
           words,
           revision.taught,
@@ -178,7 +177,6 @@ test "the books show what's pinned, and keep all that the pupil has learned" (
   small: SmallGrid,
 ) with scenarios {
   with_tool(() => {
-    write_file("reach.txt", small.drawing)
     var words = pictured_words(first), pupil = Pupil(), has_books = false
     for round, (revision, choices) in rounds {
       revision.apply(edit words, round)
@@ -186,11 +184,11 @@ test "the books show what's pinned, and keep all that the pupil has learned" (
 
       // The teacher takes pins off until the run goes through.
       var pins = pins_of(choices.first_items(3), words, reach.parse(small.drawing))
-      var outcome = make_books(words, taught, "--drop", pins)
+      var outcome = make_books(words, small, taught, "--drop", pins)
       while outcome.exit_code != 0 {
         expect (outcome.exit_code, outcome.stdout) == (1, "")
         if pins.pop() is none { break }
-        outcome = make_books(words, taught, "--drop", pins)
+        outcome = make_books(words, small, taught, "--drop", pins)
       }
 
       if outcome.exit_code != 0 { continue }
