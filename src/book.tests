@@ -1,11 +1,7 @@
 import ./planner { Refusal }
 import ./reach
 import ./reading { Spot, destination, read_book, read_markings, turns_by_page }
-import ./samples { Columns, Efforts, Samples, Turns, folded, reach_of, topic_of, words_of }
-
-fn html_of(layout: Layout, stage: Stage) -> Text {
-  render(layout, signs.for_pages(layout), Map(), stage).into_text()
-}
+import ./samples { Columns, Efforts, Samples, Turns, folded, html_of, reach_of, topic_of, words_of }
 
 test "the printed books keep the rules" (
   samples: Samples,

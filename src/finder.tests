@@ -1,16 +1,11 @@
-import ./book
 import ./planner { Refusal }
 import ./reach
 import ./reading { between, destination, read_book, read_finder }
-import ./samples { Columns, Efforts, Samples, Turns, folded, reach_of, words_of }
+import ./samples { Columns, Efforts, Samples, Turns, folded, html_of, reach_of, words_of }
 import ./vocabulary { Word }
 
 fn tables(layout: Layout) -> List<List<List<Text>>> {
   read_finder(render(layout, signs.for_pages(layout)).into_text())
-}
-
-fn html_of(layout: Layout, stage: Stage) -> Text {
-  book.render(layout, signs.for_pages(layout), Map(), stage).into_text()
 }
 
 fn number(text: Str) -> Int { text.to_int() else panic("the finder has a number here") }

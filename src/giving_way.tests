@@ -1,9 +1,6 @@
 import ./reach
+import ./samples { linked }
 import ./vocabulary
-
-fn linked(topic: Text?, page: Size, square: Size) -> Page {
-  Page { topic, link: Place { page, square } }
-}
 
 // Play is behind "More words", and has a second page behind its first. Only Food has been learned.
 const pages: List<Page> = [

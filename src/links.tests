@@ -1,8 +1,5 @@
 import ./layout { Place }
-
-fn page_at(topic: Text?, page: Size, square: Size) -> Page {
-  Page { topic, link: Place { page, square } }
-}
+import ./samples { linked }
 
 fn orange_on(page: Size, topic: Text, picture: Text) -> Entry {
   Entry { word: Word { text: "orange", topic, picture }, place: Place { page, square: 0 } }
@@ -12,9 +9,9 @@ test "a link keeps its lender, and doesn't take a namesake from another topic" {
   // Both topics are behind "More words".
   pages = [
     Page { topic: none, link: none },
-    page_at(none, 0, 0),
-    page_at("Food", 1, 0),
-    page_at("Colors", 1, 1),
+    linked(none, 0, 0),
+    linked("Food", 1, 0),
+    linked("Colors", 1, 1),
   ]
   (fruit, color) = (orange_on(2, "Food", "🍊"), orange_on(3, "Colors", "🟠"))
   learned = [LearnedLink { page: 1, picture: fruit.word.picture, lender: fruit.word.key() }]

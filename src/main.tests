@@ -1,4 +1,5 @@
-// These tests run the real main on a simulated machine.
+// First runs of the real main, and how it reads its input. runs/ has the other tests of whole runs,
+// in a file for each subject.
 import server/scenarios { CommandResult, read_file, run_command, write_file }
 import ./binder
 import ./reading

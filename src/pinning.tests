@@ -5,7 +5,7 @@ import ./links
 import ./planner { Refusal, fewest_turns, lay_out }
 import ./samples {
   Choices, Efforts, Few, Sample, Samples, Turns, expect_rarer_never_nearer, pins_of, reach_of,
-  words_of,
+  weight, words_of,
 }
 import ./signs
 
@@ -130,15 +130,6 @@ fn expect_followed(layout: Layout, pins: [Pin], words: [Word]) {
 
     square = (pin.row - 1) * layout.plan.reach.columns + pin.column - 1
     expect layout.boards[page else panic("the topic has a page")].cells[square] == cell
-  }
-}
-
-fn weight(layout: Layout, cell: Cell) -> Int {
-  match cell {
-    :word(index) if not layout.plan.entries[index].word.is_urgent =>
-      layout.plan.entries[index].word.frequency
-    :link(page) => layout.boards[page].cells.sum(inner => weight(layout, inner))
-    else => 0
   }
 }
 

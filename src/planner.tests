@@ -1,7 +1,6 @@
-import ./layout { Cell }
 import ./reach
 import ./samples {
-  Efforts, Samples, Turns, expect_rarer_never_nearer, reach_of, topic_of, words_of,
+  Efforts, Samples, Turns, expect_rarer_never_nearer, reach_of, topic_of, weight, words_of,
 }
 
 fn pages_of(layout: Layout) -> List<Text> {
@@ -70,15 +69,6 @@ test "words are only refused if they can't fit" (samples: Samples, efforts: Effo
   expect fits(words, reach, turns) == can_fit(words, squares, turns)
   expect fewest_turns(words, reach)
     == [u8(0), 1, 2, 3, 4, 5, 6, 7, 8, 9].first_where(limit => { can_fit(words, squares, limit) })
-}
-
-fn weight(layout: Layout, cell: Cell) -> Int {
-  match cell {
-    :word(index) if not layout.plan.entries[index].word.is_urgent =>
-      layout.plan.entries[index].word.frequency
-    :link(page) => layout.boards[page].cells.sum(inner => weight(layout, inner))
-    else => 0
-  }
 }
 
 test "what's needed more has the easier square" (samples: Samples, efforts: Efforts, turns: Turns) {

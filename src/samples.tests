@@ -1,8 +1,11 @@
-// Small generated classes, in which pages are crowded and frequencies often tie.
-import ./layout { Entry, Layout }
+// Small generated classes, in which pages are crowded and frequencies often tie, and the helpers
+// that several modules' tests share.
+import ./book
+import ./layout { Cell, Entry, Layout, Page, Place }
 import ./pinning { Pin, Target }
 import ./reach { Effort, Reach }
-import ./vocabulary { Word, topic_key }
+import ./signs
+import ./vocabulary { Stage, Word, topic_key }
 
 pub type Few = Int where 1 <= it <= 4
 pub type Turns = u8 where it <= 3
@@ -90,5 +93,24 @@ pub fn expect_rarer_never_nearer(layout: Layout, entries: [Entry]) {
         expect layout.boards[a.place.page].turns <= layout.boards[b.place.page].turns
       }
     }
+  }
+}
+
+// A page whose link is on this square of this page.
+pub fn linked(topic: Text?, page: Size, square: Size) -> Page {
+  Page { topic, link: Place { page, square } }
+}
+
+pub fn html_of(layout: Layout, stage: Stage) -> Text {
+  book.render(layout, signs.for_pages(layout), Map(), stage).into_text()
+}
+
+// How often a cell is pointed at, not counting the urgent words.
+pub fn weight(layout: Layout, cell: Cell) -> Int {
+  match cell {
+    :word(index) if not layout.plan.entries[index].word.is_urgent =>
+      layout.plan.entries[index].word.frequency
+    :link(page) => layout.boards[page].cells.sum(inner => weight(layout, inner))
+    else => 0
   }
 }

@@ -19,13 +19,15 @@ pub const list = """
 pub const grid = "1 2 3\n4 5 x\n"
 pub const make = "words.csv reach.txt --turns 1 --out books"
 
+// The rows that `try_on` takes go under these headings.
 pub const headings = "word,topic,stage,frequency,urgent,picture,pin,was\n"
+
 pub const one_row = "1 2 3 4"
 pub const three_squares = "1 2 3"
+
 pub const happy = "happy,Feelings,1,5,,😀"
 pub const angry = "angry,Feelings,1,4,,😠"
 pub const afraid = "afraid,Feelings,1,9,,😨"
-pub const picture_changed = "The picture on the link to page 2 has changed"
 
 // The home page is "stop, want, Food", and Food's is "stop, tea, jam" with the way home at R2C2.
 pub const taught_rows: List<Text> = [
@@ -125,6 +127,8 @@ pub fn needs_drop(lost: [Text]) -> CommandResult {
 pub fn wrong_was(renaming: Str) -> CommandResult {
   refused("renaming {renaming} would move a taught word. Check its was cell")
 }
+
+pub const picture_changed = "The picture on the link to page 2 has changed"
 
 pub const give_stage =
   "To let the words move that haven't been taught, give the pupil's stage with --taught"
