@@ -1,8 +1,10 @@
 // Small generated classes, in which pages are crowded and frequencies often tie, and the helpers
 // that several modules' tests share.
 import ./book
-import ./layout { Cell, Entry, Layout, Page, Place }
+import ./kept
+import ./layout { Cell, Entry, Layout, Page, Place, Plan }
 import ./pinning { Pin, Target }
+import ./planner
 import ./reach { Effort, Reach }
 import ./signs
 import ./vocabulary { Stage, Word, topic_key }
@@ -113,4 +115,10 @@ pub fn weight(layout: Layout, cell: Cell) -> Int {
     :link(page) => layout.boards[page].cells.sum(inner => weight(layout, inner))
     else => 0
   }
+}
+
+// A later run on these words, with the same reach and limit on turns.
+pub fn grown(earlier: Layout, taught: Int, words: [Word]) -> Layout {
+  Plan { reach, max_turns, .. } = earlier.plan
+  planner.lay_out(words, reach, max_turns, kept.keep(earlier, taught, words, reach, max_turns))
 }
