@@ -28,7 +28,7 @@ type Tenant = word(Size) | topic(Piece)
 
 pub type Draft {
   words: [Word],
-  max_turns: u8,
+  max_turns: u8,             // This is 0 if the book has to be a single board.
   page_squares: List<Size>,  // The squares that a new page has free, easiest first.
   pages: List<DraftPage>,
   kept_pages: Size,  // This many are from an earlier book, and already have their links.
@@ -55,16 +55,7 @@ pub fn Draft.new(
     }
   }
 
-  usable_turns = if page_squares.is_empty() { 0 } else { max_turns }
-  Draft {
-    words,
-    max_turns: usable_turns,
-    page_squares,
-    pages,
-    kept_pages: kept.size,
-    kept_by_topic,
-    pins,
-  }
+  Draft { words, max_turns, page_squares, pages, kept_pages: kept.size, kept_by_topic, pins }
 }
 
 // Gives a page to the core words and to every topic's, or returns false if they can't all fit.

@@ -1,7 +1,7 @@
 // What has to stay where it is when the teacher changes the list of a book that's in use.
 import unicode
 import ./giving_way
-import ./layout { Layout, Page, Place }
+import ./layout { Layout, Page, Place, is_single_board }
 import ./links { LearnedLink }
 import ./pinning { Pin }
 import ./reach { Reach }
@@ -120,7 +120,7 @@ pub fn keep(
   if staying.is_empty() { return Kept { dropped } }
 
   pages = pages_to_keep(earlier.plan.pages, staying, words, pins, reach)
-  home_square = if pages.size > 1 { earlier.plan.home_square } else { none }
+  home_square = if is_single_board(pages) { none } else { earlier.plan.home_square }
   learned = links.learned_in(earlier, pages_with(staying), renames)
   is_at_stake = may_tie_change_picture(known, words, staying, learned)
   tie_ranks = if is_at_stake { ranks_by_place(earlier, renames) } else { none }

@@ -21,6 +21,9 @@ pub data Page { topic: Text?, link: Place? }
 
 pub fn is_open(pages: [Page], page: Size) -> Bool { page == 0 or pages.get(page)?.link is not none }
 
+// Whether the home page is the only one. See single_board.stet.
+pub fn is_single_board(pages: [Page]) -> Bool { pages.size <= 1 }
+
 spec fn is_topic_page(page: Page, topic: Text) -> Bool {
   page.link is not none and page.topic is some(name) and unicode.name_key(name) == topic
 }

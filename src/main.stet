@@ -13,6 +13,7 @@ import ./planner { Refusal }
 import ./reach { Reach, ReachError }
 import ./rerun
 import ./shelf { LostPlan }
+import ./single_board
 import ./vocabulary { ListError, Word, WordList }
 
 // So the claims of `run` cover all that's ever written.
@@ -59,7 +60,7 @@ fn read_reach(file: cli.File) -> Reach {
 }
 
 fn check_pins(options: Options, list: WordList, grid: Reach) {
-  is_single_board = planner.is_single_board(list.words, grid, options.turns)
+  is_single_board = single_board.is_forced(list.words, grid, options.turns)
   pinning.check(list.pins, list.words, grid, is_single_board) catch PinError(e) {
     fail Problem { message: "{options.words.text()}: {e.text()}" }
   }

@@ -38,7 +38,7 @@ pub fn check(pins: [Pin], words: [Word], reach: Reach, kept: Kept, is_single_boa
       // A topic's word on the home page is in its place for as long as the book stays a single
       // board.
       if place.square == square
-          and (place.page == page or (place.page == 0 and kept.pages.size == 1)) {
+          and (place.page == page or (place.page == 0 and layout.is_single_board(kept.pages))) {
         continue
       }
 

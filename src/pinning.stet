@@ -152,7 +152,8 @@ fn is_followed(pin: Pin, plan: Plan, firsts: Map<Text, Size>) -> Bool {
   match pin.target {
     :word(index) => {
       entry = plan.entries[index]
-      page: Size? = if entry.word.key().topic is some(topic) and plan.pages.size > 1 {
+      page: Size? = if entry.word.key().topic is some(topic)
+          and not layout.is_single_board(plan.pages) {
         firsts.get(topic)
       } else {
         0

@@ -8,6 +8,7 @@ import ./samples {
   weight, words_of,
 }
 import ./signs
+import ./single_board
 
 // The pages that a pin is for in a book that has several: "every", "home" or a topic.
 fn Pin.pages(self, words: [Word]) -> Text {
@@ -37,7 +38,7 @@ fn usable_pins(choices: Choices, words: [Word], reach: Reach, turns: u8) -> List
   without_clashes(
     pins_of(choices, words, reach),
     words,
-    planner.is_single_board(words, reach, turns),
+    single_board.is_forced(words, reach, turns),
   )
 }
 
@@ -230,7 +231,7 @@ test "a pin in a later run is refused just when it would disturb what's been lea
     staying =
       earlier.plan.entries.filter(entry => entry.word.stage <= taught and words.has(entry.word))
     learned = Map.of(staying, entry => (entry.word.text, entry.place))
-    if planner.is_single_board(words, grid, 3)
+    if single_board.is_forced(words, grid, 3)
         or staying.any(entry => entry.place.page == 0 and entry.word.key().topic is not none) {
       return
     }

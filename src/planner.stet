@@ -7,11 +7,13 @@ import ./links
 import ./obstacles
 import ./pinning { Pin, PinError }
 import ./reach { Reach }
+import ./single_board
 import ./vocabulary { Word, topic_key }
 
 pub type Refusal = too_many_urgent(words: Size, squares: Size) | no_room
 
-// Fits the words around the pins, and around what's kept of an earlier book.
+// Fits the words around the pins, and around what's kept of an earlier book. The pins have passed
+// `pinning.check`.
 pub fn lay_out(
   words: [Word],
   reach: Reach,
@@ -51,29 +53,29 @@ pub fn lay_out(
 
   claim if succeeds and kept.home_square is not none { result.plan.home_square == kept.home_square }
 
-  check_pins(pins, words, reach, kept, is_single_board(words, reach, max_turns))
+  is_forced = single_board.is_forced(words, reach, max_turns)
+  obstacles.check(pins, words, reach, kept, is_forced)
   kept_words = words.map(word => kept.words.get(word.key()))
   var places = kept_words.map(word => word?.place)
   squares = place_urgent_words(words, reach, kept, pins, edit places)
 
   // Without a way home the book has to be a single board, where the pins may not fit.
   home_square = kept.home_square else choose_way_home(squares, pins, words, reach)
-  if home_square is none {
-    _ = check_pins(pins, words, reach, kept, is_single: true) catch PinError(_) {
-      fail Refusal.no_room
-    }
+  if home_square is none and not single_board.has_room_for(pins, words, reach, kept) {
+    fail Refusal.no_room
   }
 
+  must_be_single = is_forced or home_square is none
   page_squares = squares.filter(square => home_square is some(home) and square != home)
-  is_single = max_turns == 0 or page_squares.is_empty()
   var taken = kept.taken()
-  new_pins = place_pins(pins, words, reach, kept, is_single, edit places, edit taken)
+  new_pins = place_pins(pins, words, reach, kept, must_be_single, edit places, edit taken)
   free = List.filled_by(kept.pages.size, page => {
     usable = if page == 0 { squares } else { page_squares }
     usable.filter(square => not taken.has(Place { page, square }))
   })
 
-  var draft = Draft(words, max_turns, page_squares, kept.pages, free, new_pins)
+  turns = if must_be_single { 0 } else { max_turns }
+  var draft = Draft(words, turns, page_squares, kept.pages, free, new_pins)
   newcomers = unplaced(words, kept, places)
   (core, topics) = by_topic(words, newcomers)
   if not draft.add(core, topics) { fail Refusal.no_room }
@@ -125,7 +127,7 @@ fn place_pins(
   words: [Word],
   reach: Reach,
   kept: Kept,
-  is_single: Bool,
+  must_be_single: Bool,
   edit places: List<Place?>,
   edit taken: Set<Place>,
 ) -> NewPins {
@@ -133,7 +135,7 @@ fn place_pins(
   var new_pins = NewPins {}
   for pin in pins {
     square = pin.square(reach)
-    page = pin.sheet(words, is_single).page(firsts)
+    page = pin.sheet(words, must_be_single).page(firsts)
     if page is some(number) { taken.add(Place { page: number, square }) }
     match pin.target {
       :word(index) if places[index] is not none => {}
@@ -147,17 +149,6 @@ fn place_pins(
   }
 
   new_pins
-}
-
-fn check_pins(pins: [Pin], words: [Word], reach: Reach, kept: Kept, is_single: Bool) {
-  pinning.check(pins, words, reach, is_single)
-  obstacles.check(pins, words, reach, kept, is_single)
-}
-
-// Whether no page could be turned, whatever is pinned. A second page needs a square for a word and
-// one for the way home.
-pub fn is_single_board(words: [Word], reach: Reach, max_turns: u8) -> Bool {
-  max_turns == 0 or reach.easiest_first().size - words.count(word => word.is_urgent) < 2
 }
 
 // Returns the lowest limit on page turns, from `least`, that the words fit in, or none if no limit
