@@ -14,6 +14,12 @@ pub fn Place.order(self, reach: Reach) -> (Size, Int, Size) {
   (@page, reach.efforts[@square] else panic("words are only put in reach"), @square)
 }
 
+// Says where a place is, as the word finder would.
+pub fn Place.describe(self, reach: Reach, is_urgent: Bool = false) -> Text {
+  page = if is_urgent { "every page" } else { "page {@page + 1}" }
+  "{page}, {reach.describe(@square)}"
+}
+
 // `link` is the square on an earlier page that leads here. The home page has none, and nor has a
 // closed page. That's an empty one whose topic has gone, which stays so that the later pages keep
 // their numbers and colors.

@@ -7,6 +7,7 @@ import ./editions
 import ./kept { Conflict, Kept }
 import ./layout { Layout }
 import ./links
+import ./outgrown
 import ./pictures { Pictures }
 import ./pinning { PinError }
 import ./planner { Refusal }
@@ -147,7 +148,7 @@ fn explain(refusal: Refusal, list: WordList, grid: Reach, options: Options, stay
     :no_room => if planner.fewest_turns(list.words, grid, max_turns, staying, list.pins)
         is some(needed) {
       "the words don't fit with --turns {max_turns}. They need --turns {needed}, or more squares in reach"
-    } else if planner.pin_to_blame(list.words, grid, max_turns, staying, list.pins)
+    } else if outgrown.pin_to_blame(list.words, grid, max_turns, staying, list.pins)
         is some(mistake) {
       "{options.words.text()}: {mistake.text()}"
     } else {

@@ -2,7 +2,8 @@
 import unicode
 import ./kept { Kept }
 import ./layout { Place, first_pages }
-import ./pinning { Pin, PinError }
+import ./outgrown
+import ./pinning { Pin }
 import ./reach { Reach }
 import ./vocabulary { Word }
 
@@ -35,22 +36,20 @@ pub fn check(pins: [Pin], words: [Word], reach: Reach, kept: Kept, is_single_boa
     }
 
     if own_place is some(place) {
-      // A topic's word on the home page is in its place for as long as the book stays a single
-      // board.
-      if place.square == square
-          and (place.page == page or (place.page == 0 and layout.is_single_board(kept.pages))) {
+      if place.square == square and place.page == page { continue }
+      if outgrown.holds_back(pin, words, reach, kept) {
+        outgrown.check([pin], words, reach, kept, kept.pages)
         continue
       }
 
-      if once_outgrown(pin, words, reach, kept) is some(refusal) { fail refusal }
       is_urgent = sheet == :every_page
-      fail pin.error(words, :would_move(describe(place, reach, is_urgent)))
+      fail pin.error(words, :would_move(place.describe(reach, is_urgent)))
     }
 
     if sheet != :home_page and kept.home_square == square {
       fail pin.error(
         words,
-        :taken("the way home", "every page but the first, {row_and_column(square, reach)}"),
+        :taken("the way home", "every page but the first, {reach.describe(square)}"),
       )
     }
 
@@ -58,18 +57,8 @@ pub fn check(pins: [Pin], words: [Word], reach: Reach, kept: Kept, is_single_boa
     other = on_square.first_where(
       other => sheet == :every_page or other.is_urgent or other.place.page == page
     ) else continue
-    fail pin.error(words, :taken(other.name, describe(other.place, reach, other.is_urgent)))
+    fail pin.error(words, :taken(other.name, other.place.describe(reach, other.is_urgent)))
   }
-}
-
-// If the pin has a topic's word where it was taught on a single board, returns the refusal that it
-// gets in a book with more pages.
-pub fn once_outgrown(pin: Pin, words: [Word], reach: Reach, kept: Kept) -> PinError? {
-  :word(index) = pin.target else return none
-  key = words[index].key()
-  place = Place { page: 0, square: pin.square(reach) }
-  if key.topic is none or kept.words.get(key)?.place != place { return none }
-  pin.error(words, :outgrown(describe(place, reach)))
 }
 
 fn by_square(words: [Word], kept: Kept) -> Map<Size, List<Obstacle>> {
@@ -85,15 +74,4 @@ fn by_square(words: [Word], kept: Kept) -> Map<Size, List<Obstacle>> {
   })
 
   (of_words + of_links).group_by(obstacle => obstacle.place.square)
-}
-
-// Says where a place is, as the word finder would.
-fn describe(place: Place, reach: Reach, is_urgent: Bool = false) -> Text {
-  page = if is_urgent { "every page" } else { "page {place.page + 1}" }
-  "{page}, {row_and_column(place.square, reach)}"
-}
-
-fn row_and_column(square: Size, reach: Reach) -> Text {
-  (row, column) = reach.position(square)
-  "row {row + 1}, column {column + 1}"
 }

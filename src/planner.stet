@@ -5,7 +5,8 @@ import ./kept { Kept, KeptWord }
 import ./layout { Entry, Layout, Place, Plan, first_pages }
 import ./links
 import ./obstacles
-import ./pinning { Pin, PinError }
+import ./outgrown
+import ./pinning { Pin }
 import ./reach { Reach }
 import ./single_board
 import ./vocabulary { Word, topic_key }
@@ -91,6 +92,7 @@ pub fn lay_out(
     )
   }
 
+  outgrown.check(pins, words, reach, kept, pages)
   entries = List.filled_by(words.size, index => {
     word = words[index]
     if kept_words[index] is some(KeptWord { place, earliest_stage }) {
@@ -104,13 +106,7 @@ pub fn lay_out(
   lenders = links.choose_lenders(pages, entries, kept.links)
   plan = Plan { reach, max_turns, home_square, pages, entries, lenders }
 
-  // A topic's word that's kept on the home page can't stay pinned once the book has more pages.
-  if pinning.first_ignored(pins, plan) is some(pin) {
-    refusal = obstacles.once_outgrown(pin, words, reach, kept)
-      else panic("anything else goes where it's pinned")
-    fail refusal
-  }
-
+  if pinning.first_ignored(pins, plan) is not none { panic("the plan follows the pins") }
   Layout.of(plan) else panic("the plan keeps the rules")
 }
 
@@ -169,15 +165,6 @@ pub fn fewest_turns(
   }
 
   none
-}
-
-// For words that no limit on turns would do for. Returns the refusal of the first pin that holds
-// the book to a single board, if they'd fit without such pins.
-pub fn pin_to_blame(words: [Word], reach: Reach, least: u8, kept: Kept, pins: [Pin]) -> PinError? {
-  outgrown = pins.filter_map(pin => obstacles.once_outgrown(pin, words, reach, kept))
-  if outgrown.is_empty() { return none }
-  others = pins.filter(pin => obstacles.once_outgrown(pin, words, reach, kept) is none)
-  if fewest_turns(words, reach, least, kept, others) is none { none } else { outgrown[0] }
 }
 
 fn fits(

@@ -55,6 +55,12 @@ pub fn Reach.rows(self) -> Size { @efforts.size / @columns }
 // Returns a square's row and column, from 0.
 pub fn Reach.position(self, square: Size) -> (Size, Size) { (square / @columns, square % @columns) }
 
+// Says where a square is, as the word finder would.
+pub fn Reach.describe(self, square: Size) -> Text {
+  (row, column) = @position(square)
+  "row {row + 1}, column {column + 1}"
+}
+
 // Returns the square at this row and column, which count from 1, or none if it's off the grid.
 pub fn Reach.square_at(self, row: Int, column: Int) -> Size? {
   if 1 <= row <= @rows() and 1 <= column <= @columns {
