@@ -6,6 +6,7 @@ import ./links { LearnedLink }
 import ./pinning { Pin }
 import ./reach { Reach }
 import ./renaming { Outcome, Rename, Renames, is_same_word }
+import ./ties { Ties }
 import ./vocabulary { Stage, Word, WordKey, topic_key }
 
 pub data KeptWord { place: Place, earliest_stage: Stage }
@@ -17,9 +18,9 @@ pub data Kept {
   home_square: Size? = none,
   words: Map<WordKey, KeptWord> = Map(),
   links: List<LearnedLink> = [],
-  tie_ranks: Map<WordKey, Size>? = none,  // See `Kept.tie_order`.
-  dropped: List<Word> = [],               // Taught words that the list no longer has.
-  renamings: List<Outcome> = [],          // What became of the `was` on each kept word's row.
+  ties: Ties = :by_row,
+  dropped: List<Word> = [],       // Taught words that the list no longer has.
+  renamings: List<Outcome> = [],  // What became of the `was` on each kept word's row.
 }
 
 pub type Conflict =
@@ -122,11 +123,19 @@ pub fn keep(
   pages = pages_to_keep(earlier.plan.pages, staying, words, pins, reach)
   home_square = if is_single_board(pages) { none } else { earlier.plan.home_square }
   learned = links.learned_in(earlier, pages_with(staying), renames)
-  is_at_stake = may_tie_change_picture(known, words, staying, learned)
-  tie_ranks = if is_at_stake { ranks_by_place(earlier, renames) } else { none }
+  tie_rule = ties.choose(earlier, words, renames, known, staying, learned)
   renamings =
     renaming.outcomes(earlier, words).filter(outcome => staying.has(outcome.rename.to.key()))
-  kept = Kept { pages, home_square, words: staying, links: learned, tie_ranks, dropped, renamings }
+  kept = Kept {
+    pages,
+    home_square,
+    words: staying,
+    links: learned,
+    ties: tie_rule,
+    dropped,
+    renamings,
+  }
+
   refuse_new_limits(earlier, kept, reach, max_turns)
   kept
 }
@@ -309,34 +318,6 @@ fn close_gone_topics(earlier: [Page], word_pages: Set<Size>, words: [Word]) -> L
   pages
 }
 
-// Whether a tie among the words that `--taught` frees could decide a learned link's picture.
-fn may_tie_change_picture(
-  known: Set<WordKey>,
-  words: [Word],
-  staying: Map<WordKey, KeptWord>,
-  learned: [LearnedLink],
-) -> Bool {
-  freed = words.filter(word => known.has(word.key()) and not staying.has(word.key()))
-  lenders = Set.of(learned.filter_map(link => link.lender))
-  if freed.any(word => lenders.has(word.key())) { return true }
-
-  // A link with no picture chooses among the earliest words behind it. A freed word can only be one
-  // of those if it's as early as a kept word.
-  last_kept_stage = words.filter(word => staying.has(word.key())).map(word => word.stage).max()
-  learned.any(link => link.picture is none)
-    and words.any(word => word.picture is not none)
-    and last_kept_stage is some(stage)
-    and freed.any(word => word.stage <= stage)
-}
-
-// Ranks the words by where the last run put them.
-fn ranks_by_place(earlier: Layout, renames: Renames) -> Map<WordKey, Size> {
-  ranked = earlier.plan.entries.sorted_by(entry => entry.place.order(earlier.plan.reach))
-  var ranks = Map<WordKey, Size>()
-  for rank, key in ranked.filter_map(entry => renames.key_now(entry.word)) { ranks[key] = rank }
-  ranks
-}
-
 // A word that's dropped from one topic and new in another is the same word to the pupil. The rows
 // that aren't new are `known`.
 fn refuse_moves(known: Set<WordKey>, words: [Word], dropped: [Word]) {
@@ -373,20 +354,6 @@ fn refuse_new_limits(earlier: Layout, kept: Kept, reach: Reach, max_turns: u8) {
 
   deepest = List.filled_by(kept.pages.size, page => links.route(kept.pages, page).size).max()
   if deepest is some(turns) and turns > max_turns { fail Conflict.too_few_turns(turns) }
-}
-
-// Returns the positions in `words`, in the order that settles a tie for a place. That's the order
-// of the rows, unless a tie could decide a learned link's picture. Then it's the order of the last
-// run's places, with new words last.
-pub fn Kept.tie_order(self, words: [Word]) -> List<Size> {
-  rows = List<Size>.filled_by(words.size, index => index)
-  ranks = @tie_ranks else return rows
-  keys = words.map(word => {
-    key = word.key()
-    (ranks.get(key) else ranks.size, key.spelling, key.topic else "")
-  })
-
-  rows.sorted_by(index => keys[index])
 }
 
 // Returns the places of the words and links that stay.

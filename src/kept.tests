@@ -144,13 +144,6 @@ test "a book grows a few words at a time, and none of them moves" (batches: List
   }
 }
 
-test "where the rows can't settle a tie, new namesakes go by their topics" {
-  words = [Word { text: "orange", topic: "Food" }, Word { text: "orange", topic: "Colors" }]
-  kept = Kept { tie_ranks: Map() }
-  expect kept.tie_order(words) == [1, 0]
-  expect kept.tie_order(words.reversed()) == [0, 1]
-}
-
 // The proofs would hold if every later run were refused.
 test "a run that has worked can be repeated, and moves no taught word" (
   samples: Samples,

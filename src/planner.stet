@@ -83,14 +83,7 @@ pub fn lay_out(
   draft.bring_frequent_words_nearer()
   draft.bring_early_words_first()
   pages = kept.pages + draft.finish(edit places)
-  if kept.tie_ranks is not none {
-    restore_ties(
-      words,
-      newcomers.filter(index => not new_pins.words.has(index)),
-      reach,
-      edit places,
-    )
-  }
+  kept.ties.restore(words, newcomers, new_pins.words, reach, edit places)
 
   outgrown.check(pins, words, reach, kept, pages)
   entries = List.filled_by(words.size, index => {
@@ -212,25 +205,9 @@ fn place_urgent_words(
 
 // Returns the words that have no place yet, most frequent first, and then earliest.
 fn unplaced(words: [Word], kept: Kept, places: [Place?]) -> List<Size> {
-  kept.tie_order(words)
+  kept.ties.order(words)
     .filter(index => places[index] is none)
     .sorted_by(index => (-words[index].frequency, words[index].stage))
-}
-
-// Words that tie can trade places without changing anything else. This deals theirs out in the
-// order that `Kept.tie_order` ranks them by, so if they're the same places, each gets its own back.
-fn restore_ties(words: [Word], newcomers: [Size], reach: Reach, edit places: List<Place?>) {
-  ties = newcomers.group_by(index => {
-    word = words[index]
-    (topic_key(word.topic), word.frequency, word.stage)
-  })
-
-  for _, tied in ties {
-    dealt = tied
-      .map(index => places[index] else panic("every word was given a place"))
-      .sorted_by(place => place.order(reach))
-    for rank, index in tied { places[index] = dealt[rank] }
-  }
 }
 
 // Sorts the newcomers into the core words and each topic's.
