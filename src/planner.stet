@@ -2,7 +2,7 @@
 import unicode
 import ./draft { Draft, NewPins }
 import ./kept { Kept, KeptWord }
-import ./layout { Entry, Layout, Place, Plan, first_pages }
+import ./layout { Entry, Layout, Page, Place, Plan, first_pages }
 import ./links
 import ./obstacles
 import ./outgrown
@@ -56,37 +56,82 @@ pub fn lay_out(
 
   is_forced = single_board.is_forced(words, reach, max_turns)
   obstacles.check(pins, words, reach, kept, is_forced)
+
   kept_words = words.map(word => kept.words.get(word.key()))
   var places = kept_words.map(word => word?.place)
   squares = place_urgent_words(words, reach, kept, pins, edit places)
+  frame = Frame(squares, is_forced, words, reach, kept, pins)
+  pages = kept.pages + place_the_rest(words, reach, max_turns, kept, pins, frame, edit places)
+  outgrown.check(pins, words, reach, kept, pages)
+
+  entries = entries_of(words, kept_words, places)
+  lenders = links.choose_lenders(pages, entries, kept.links)
+  plan = Plan { reach, max_turns, home_square: frame.home_square, pages, entries, lenders }
+  if pinning.first_ignored(pins, plan) is not none { panic("the plan follows the pins") }
+  Layout.of(plan) else panic("the plan keeps the rules")
+}
+
+// What's the same on every page: the way home, and the squares that it and the urgent words leave,
+// easiest first.
+type Frame {
+  home_square: Size?,
+  on_home_page: List<Size>,
+  on_other_pages: List<Size>,
+  must_be_single_board: Bool,
+}
+
+// `squares` are those that no urgent word has. `is_forced` is `single_board.is_forced`'s answer.
+fn Frame.new(
+  take squares: List<Size>,
+  is_forced: Bool,
+  words: [Word],
+  reach: Reach,
+  kept: Kept,
+  pins: [Pin],
+) -> Frame {
+  home_square = kept.home_square else choose_way_home(squares, pins, words, reach)
 
   // Without a way home the book has to be a single board, where the pins may not fit.
-  home_square = kept.home_square else choose_way_home(squares, pins, words, reach)
   if home_square is none and not single_board.has_room_for(pins, words, reach, kept) {
     fail Refusal.no_room
   }
 
-  must_be_single = is_forced or home_square is none
-  page_squares = squares.filter(square => home_square is some(home) and square != home)
+  on_other_pages = squares.filter(square => home_square is some(home) and square != home)
+  must_be_single_board = is_forced or home_square is none
+  Frame { home_square, on_home_page: squares, on_other_pages, must_be_single_board }
+}
+
+// Gives a place to each word that has none yet, and returns the pages that this adds.
+fn place_the_rest(
+  words: [Word],
+  reach: Reach,
+  max_turns: u8,
+  kept: Kept,
+  pins: [Pin],
+  frame: Frame,
+  edit places: List<Place?>,
+) -> List<Page> {
   var taken = kept.taken()
-  new_pins = place_pins(pins, words, reach, kept, must_be_single, edit places, edit taken)
+  new_pins = place_pins(pins, words, reach, kept, frame, edit places, edit taken)
   free = List.filled_by(kept.pages.size, page => {
-    usable = if page == 0 { squares } else { page_squares }
+    usable = if page == 0 { frame.on_home_page } else { frame.on_other_pages }
     usable.filter(square => not taken.has(Place { page, square }))
   })
 
-  turns = if must_be_single { 0 } else { max_turns }
-  var draft = Draft(words, turns, page_squares, kept.pages, free, new_pins)
+  turns = if frame.must_be_single_board { 0 } else { max_turns }
+  var draft = Draft(words, turns, frame.on_other_pages, kept.pages, free, new_pins)
   newcomers = unplaced(words, kept, places)
   (core, topics) = by_topic(words, newcomers)
   if not draft.add(core, topics) { fail Refusal.no_room }
   draft.bring_frequent_words_nearer()
   draft.bring_early_words_first()
-  pages = kept.pages + draft.finish(edit places)
+  added = draft.finish(edit places)
   kept.ties.restore(words, newcomers, new_pins.words, reach, edit places)
+  added
+}
 
-  outgrown.check(pins, words, reach, kept, pages)
-  entries = List.filled_by(words.size, index => {
+fn entries_of(words: [Word], kept_words: [KeptWord?], places: [Place?]) -> List<Entry> {
+  List.filled_by(words.size, index => {
     word = words[index]
     if kept_words[index] is some(KeptWord { place, earliest_stage }) {
       put_off_from = if earliest_stage < word.stage { earliest_stage } else { none }
@@ -95,12 +140,6 @@ pub fn lay_out(
       Entry { word, place: places[index] else panic("every word was given a place") }
     }
   })
-
-  lenders = links.choose_lenders(pages, entries, kept.links)
-  plan = Plan { reach, max_turns, home_square, pages, entries, lenders }
-
-  if pinning.first_ignored(pins, plan) is not none { panic("the plan follows the pins") }
-  Layout.of(plan) else panic("the plan keeps the rules")
 }
 
 // The way home takes the hardest square that it can, which leaves the easier ones for words.
@@ -116,7 +155,7 @@ fn place_pins(
   words: [Word],
   reach: Reach,
   kept: Kept,
-  must_be_single: Bool,
+  frame: Frame,
   edit places: List<Place?>,
   edit taken: Set<Place>,
 ) -> NewPins {
@@ -124,7 +163,7 @@ fn place_pins(
   var new_pins = NewPins {}
   for pin in pins {
     square = pin.square(reach)
-    page = pin.sheet(words, must_be_single).page(firsts)
+    page = pin.sheet(words, frame.must_be_single_board).page(firsts)
     if page is some(number) { taken.add(Place { page: number, square }) }
     match pin.target {
       :word(index) if places[index] is not none => {}

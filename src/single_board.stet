@@ -1,8 +1,8 @@
 // A single board is a book with no page to turn to, so its topics' pins are for the home page.
 //
 // Two questions about that are meant to differ. Whether a book has to be one is asked before it's
-// laid out: `is_forced` says so from the limits, and the planner adds the case of pins that leave
-// no square for the way home. Whether a book is one is asked of its pages, by
+// laid out: `is_forced` says so from the limits, and `planner.Frame` adds the case of pins that
+// leave no square for the way home. Whether a book is one is asked of its pages, by
 // `layout.is_single_board`. A book that could have had more pages is one too, if its words didn't
 // need them.
 import ./kept { Kept }
