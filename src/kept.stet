@@ -124,8 +124,7 @@ pub fn keep(
   home_square = if is_single_board(pages) { none } else { earlier.plan.home_square }
   learned = links.learned_in(earlier, pages_with(staying), renames)
   tie_rule = ties.choose(earlier, words, renames, known, staying, learned)
-  renamings =
-    renaming.outcomes(earlier, words).filter(outcome => staying.has(outcome.rename.to.key()))
+  renamings = renames.outcomes.filter(outcome => staying.has(outcome.rename.to.key()))
   kept = Kept {
     pages,
     home_square,

@@ -71,8 +71,16 @@ pub data Rename { from: Text, to: Word }
 
 pub fn Rename.text(self) -> Text { "{@from} to {@to.with_topic()}" }
 
-// `by_old_key` is in the order of the rows.
-pub type Renames { by_old_key: Map<WordKey, Rename>, new_keys: Set<WordKey> }
+// What became of a `was`. It's passed over if the last run had the same one.
+pub data Outcome { rename: Rename, is_passed_over: Bool }
+
+pub type Renames {
+  by_old_key: Map<WordKey, Rename> = Map(),  // In the order of the rows.
+  new_keys: Set<WordKey> = Set(),
+  // Those that the teacher should hear of, in the same order: each `was` that changes how a word is
+  // written, and each that names another word and is passed over.
+  pub readonly outcomes: List<Outcome> = [],
+}
 
 // Whether each word of the last run gets the key of the row that it now is.
 pub spec fn Renames.agree_with(self, earlier: Layout, words: [Word]) -> Bool {
@@ -105,14 +113,16 @@ pub fn find(earlier: Layout, words: [Word]) -> Renames {
   claim result.agree_with(earlier, words)
   claim result.are_those_of(earlier, words)
 
-  var renames = Renames { by_old_key: Map(), new_keys: Set() }
+  var renames = Renames {}
   if words.all(word => word.was is none) { return renames }
   known = by_key(earlier)
   for at, word in words {
     invariant renames.are_those_of(earlier, words[..at])
 
-    (old_key, from) = renamed_by(word, known) else continue
-    renames.by_old_key[old_key] = Rename { from, to: word }
+    (old_key, outcome) = outcome_of(word, known) else continue
+    if is_news(outcome, old_key) { renames.outcomes.push(outcome) }
+    if outcome.is_passed_over { continue }
+    renames.by_old_key[old_key] = outcome.rename
     renames.new_keys.add(word.key())
   }
 
@@ -134,17 +144,27 @@ fn by_key(earlier: Layout) -> Map<WordKey, Word> {
   Map.of(earlier.plan.entries, entry => (entry.word.key(), entry.word))
 }
 
-// Returns the key and the spelling of the word that this row renames, among the last run's.
-fn renamed_by(row: Word, known: Map<WordKey, Word>) -> (WordKey, Text)? {
+// If this row's `was` names one of the last run's words, returns its key, and what comes of that.
+fn outcome_of(row: Word, known: Map<WordKey, Word>) -> (WordKey, Outcome)? {
   claim every earlier: Layout {
-    if are_words_of(known, earlier) { (result is not none) == renames_word(earlier, row) }
+    if are_words_of(known, earlier) {
+      (result is some((_, outcome)) and not outcome.is_passed_over) == renames_word(earlier, row)
+    }
   }
 
-  claim if result is some((key, _)) { row.old_key() == key }
+  claim if result is some((key, outcome)) { row.old_key() == key and outcome.rename.to == row }
 
   old_key = try row.old_key()
-  if known.get(row.key())?.old_key() == old_key { return none }
-  (old_key, (try known.get(old_key)).text)
+  from = (try known.get(old_key)).text
+  is_passed_over = known.get(row.key())?.old_key() == old_key
+  (old_key, Outcome { rename: Rename { from, to: row }, is_passed_over })
+}
+
+// There's nothing to say if the spelling stays, or if a `was` that's passed over names its own
+// word.
+fn is_news(outcome: Outcome, old_key: WordKey) -> Bool {
+  Rename { from, to } = outcome.rename
+  from != to.text and not (outcome.is_passed_over and old_key == to.key())
 }
 
 // Returns the key that a word of the last run goes by now, whether or not it's still listed. It has
@@ -188,20 +208,4 @@ fn taught_and_listed(earlier: Layout, taught: Int, words: [Word]) -> Set<WordKey
 
   learned = earlier.plan.entries.filter(entry => entry.earliest_stage() <= taught)
   Set.of(learned.map(entry => entry.word.key())).intersection(Set.of(words.map(word => word.key())))
-}
-
-// What became of a `was`. It's passed over if the last run had the same one.
-pub data Outcome { rename: Rename, is_passed_over: Bool }
-
-// Returns those that the teacher should hear of, in the order of the rows: each `was` that changes
-// how a word is written, and each that names another word and is passed over.
-pub fn outcomes(earlier: Layout, words: [Word]) -> List<Outcome> {
-  if words.all(word => word.was is none) { return [] }
-  known = by_key(earlier)
-  words.filter_map(row => {
-    named = try known.get(try row.old_key())
-    is_passed_over = renamed_by(row, known) is none
-    if named.text == row.text or (is_passed_over and named.key() == row.key()) { return none }
-    Outcome { rename: Rename { from: named.text, to: row }, is_passed_over }
-  })
 }
