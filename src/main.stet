@@ -289,7 +289,7 @@ fn run(options: Options) {
     options.taught == 0 or any shelf.load(from) returned found {
       from == to
         and (found is not some(earlier)
-          or rerun.keeps_spellings(earlier, saved, options.taught else Int.max_value()))
+          or rerun.spellings_stay_put(earlier, saved, options.taught else Int.max_value()))
     }
   }
 

@@ -183,10 +183,13 @@ pub fn Renames.first_misplaced(self, earlier: Layout, taught: Int, words: [Word]
 
   in_use = taught_and_listed(earlier, taught, words)
   for old_key, rename in @by_old_key {
+    // "Nan, was Mum" beside a plain row for Mum. Nan would get Mum's square, and Mum another.
+    moves_old_spelling = in_use.has(old_key) and not @new_keys.has(old_key)
+
+    // "Dad, was Mum" when Dad is taught, and no row renames him. Dad would move to Mum's square.
     new_key = rename.to.key()
-    pushes_row_off = in_use.has(old_key) and not @new_keys.has(old_key)
-    pulls_row_over = in_use.has(new_key) and not @by_old_key.has(new_key)
-    if pushes_row_off or pulls_row_over { return copy rename }
+    moves_new_spelling = in_use.has(new_key) and not @by_old_key.has(new_key)
+    if moves_old_spelling or moves_new_spelling { return copy rename }
   }
 
   prove every row in words {

@@ -6,8 +6,8 @@ import ./links
 import ./renaming
 import ./vocabulary { Stage, Word }
 
-// Whether these are one word, under its old spelling or a new one.
-spec fn is_same_word(earlier: Layout, later: Layout, was: Entry, now: Entry) -> Bool {
+// Whether these entries are of one word, under its old spelling or a new one.
+spec fn is_same_entry(earlier: Layout, later: Layout, was: Entry, now: Entry) -> Bool {
   renaming.is_same_word(earlier, words_of(later), was.word, now.word)
 }
 
@@ -23,7 +23,7 @@ pub spec fn keeps_places(earlier: Layout, later: Layout, taught: Int, has_pins: 
 
   every was in earlier.plan.entries {
     every now in later.plan.entries {
-      if was.earliest_stage() <= taught and is_same_word(earlier, later, was, now) {
+      if was.earliest_stage() <= taught and is_same_entry(earlier, later, was, now) {
         now.place == was.place
           and now.earliest_stage() <= was.earliest_stage()
           and has_same_way_to(earlier, later, was.place.page, has_pins)
@@ -39,7 +39,7 @@ spec fn keeps_topics(earlier: Layout, later: Layout, taught: Int) -> Bool {
     every now in later.plan.entries {
       if was.earliest_stage() <= taught and now.word.key().spelling == was.word.key().spelling {
         is_listed(earlier, later, was)
-          or any other in earlier.plan.entries { is_same_word(earlier, later, other, now) }
+          or any other in earlier.plan.entries { is_same_entry(earlier, later, other, now) }
       }
     }
   }
@@ -47,7 +47,7 @@ spec fn keeps_topics(earlier: Layout, later: Layout, taught: Int) -> Bool {
 
 // `main.run` claims this too. Whichever word it's taken for, a taught spelling that's still in its
 // topic stays on its square, unless the teacher has asked for the move on both rows.
-pub spec fn keeps_spellings(earlier: Layout, later: Layout, taught: Int) -> Bool {
+pub spec fn spellings_stay_put(earlier: Layout, later: Layout, taught: Int) -> Bool {
   every was in earlier.plan.entries {
     every now in later.plan.entries {
       if was.earliest_stage() <= taught and now.word.key() == was.word.key() {
@@ -65,7 +65,7 @@ pub spec fn has_taught_words(earlier: Layout, later: Layout, taught: Int) -> Boo
 }
 
 spec fn is_listed(earlier: Layout, later: Layout, was: Entry) -> Bool {
-  any now in later.plan.entries { is_same_word(earlier, later, was, now) }
+  any now in later.plan.entries { is_same_entry(earlier, later, was, now) }
 }
 
 // A square's number only means the same on the same grid. The pages up to this one have their
@@ -147,7 +147,7 @@ pub proof fn learned_links_stay(
   spec entry = earlier.plan.entries[was]
 
   require entry.earliest_stage() <= taught,
-    is_same_word(earlier, later, entry, later.plan.entries[now])
+    is_same_entry(earlier, later, entry, later.plan.entries[now])
 
   claim later.plan.entries[now].place == entry.place
   claim has_same_links_to(earlier, later, entry.place.page)
@@ -171,7 +171,7 @@ pub proof fn way_home_stays(
   spec entry = earlier.plan.entries[was]
 
   require entry.earliest_stage() <= taught,
-    is_same_word(earlier, later, entry, later.plan.entries[now])
+    is_same_entry(earlier, later, entry, later.plan.entries[now])
   require entry.place.page > 0, later.plan.entries[now].word.stage <= stage
 
   claim earlier.plan.home_square is some(square)
@@ -211,7 +211,7 @@ pub proof fn learned_words_stay(
   claim if earlier.shown(taught, page, square) is :word(was) {
     every now, entry in later.plan.entries {
       every stage: Stage {
-        if is_same_word(earlier, later, earlier.plan.entries[was], entry)
+        if is_same_entry(earlier, later, earlier.plan.entries[was], entry)
             and entry.word.stage <= stage
             and (not entry.word.is_urgent or later.has_page(stage, page)) {
           later.shown(stage, page, square) == :word(now)
@@ -246,7 +246,7 @@ pub proof fn renamed_words_stay(
 pub proof fn other_words_go_by_spelling(earlier: Layout, later: Layout, was: Entry, now: Entry) {
   require now.word.was is none
   require every entry in later.plan.entries { entry.word.old_key() != was.word.key() }
-  claim is_same_word(earlier, later, was, now) == (now.word.key() == was.word.key())
+  claim is_same_entry(earlier, later, was, now) == (now.word.key() == was.word.key())
 }
 
 // When the same command is run twice, the second run moves no word that the first one kept, and
@@ -265,7 +265,7 @@ pub proof fn moves_no_taught_word(
   spec entry = first.plan.entries[index]
 
   require entry.word.stage <= taught or any was in earlier.plan.entries {
-    was.earliest_stage() <= taught and is_same_word(earlier, first, was, entry)
+    was.earliest_stage() <= taught and is_same_entry(earlier, first, was, entry)
   }
 
   claim second.plan.entries[index].place == entry.place
