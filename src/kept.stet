@@ -1,7 +1,7 @@
 // What has to stay where it is when the teacher changes the list of a book that's in use.
 import unicode
 import ./giving_way
-import ./layout { Layout, Page, Place, is_single_board }
+import ./layout { Layout, Page, Place, counts_as_taught, is_single_board }
 import ./links { LearnedLink }
 import ./pinning { Pin }
 import ./reach { Reach }
@@ -70,7 +70,7 @@ pub fn keep(
   claim if succeeds {
     every entry in earlier.plan.entries {
       every word in words {
-        if entry.earliest_stage() <= taught and word.key().spelling == entry.word.key().spelling {
+        if counts_as_taught(entry, taught) and word.key().spelling == entry.word.key().spelling {
           (any other in words { is_same_word(earlier, words, entry.word, other) })
             or any other in earlier.plan.entries { is_same_word(earlier, words, other.word, word) }
         }
@@ -81,7 +81,7 @@ pub fn keep(
   // Any taught word that isn't kept is among those that are reported.
   claim if succeeds {
     every entry in earlier.plan.entries {
-      if entry.earliest_stage() <= taught {
+      if counts_as_taught(entry, taught) {
         result.dropped.has(entry.word) or any word in words {
           is_same_word(earlier, words, entry.word, word) and result.words.has(word.key())
         }
@@ -92,7 +92,7 @@ pub fn keep(
   // So if none is reported, the list has them all.
   claim if succeeds and result.dropped.is_empty() {
     every entry in earlier.plan.entries {
-      if entry.earliest_stage() <= taught {
+      if counts_as_taught(entry, taught) {
         any word in words { is_same_word(earlier, words, entry.word, word) }
       }
     }
@@ -150,7 +150,7 @@ fn sort_taught(
   claim keeps_words(earlier, taught, words, result.0)
   claim every _, word in result.0 { word.earliest_stage <= taught }
   claim every entry in earlier.plan.entries {
-    if entry.earliest_stage() <= taught {
+    if counts_as_taught(entry, taught) {
       result.1.has(entry.word) or any word in words {
         is_same_word(earlier, words, entry.word, word) and result.0.has(word.key())
       }
@@ -178,20 +178,20 @@ fn sort_taught(
 
     invariant every done in earlier.plan.entries[..at] {
       every word in words {
-        if done.earliest_stage() <= taught and is_same_word(earlier, words, done.word, word) {
+        if counts_as_taught(done, taught) and is_same_word(earlier, words, done.word, word) {
           staying.has(word.key())
         }
       }
     }
 
     invariant every done in earlier.plan.entries[..at] {
-      if done.earliest_stage() <= taught {
+      if counts_as_taught(done, taught) {
         dropped.has(done.word)
           or any word in words { is_same_word(earlier, words, done.word, word) }
       }
     }
 
-    if entry.earliest_stage() > taught { continue }
+    if not entry.is_taught(taught) { continue }
     if renames.key_now(entry.word) is some(key) and listed.has(key) {
       staying[key] = KeptWord { place: entry.place, earliest_stage: entry.earliest_stage() }
     } else {
@@ -214,7 +214,7 @@ pub spec fn keeps_words(
 
   every entry in earlier.plan.entries {
     every word in words {
-      if entry.earliest_stage() <= taught and is_same_word(earlier, words, entry.word, word) {
+      if counts_as_taught(entry, taught) and is_same_word(earlier, words, entry.word, word) {
         kept.get(word.key()) is some(staying)
           and staying.place == entry.place
           and staying.earliest_stage == entry.earliest_stage()

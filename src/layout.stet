@@ -71,6 +71,12 @@ pub data Entry {
 // Returns the earliest stage that the word has had since it was last laid out afresh.
 pub fn Entry.earliest_stage(self) -> Stage { @put_off_from else @word.stage }
 
+// Whether a pupil who has used the books up to stage `taught` may have learned this word's place.
+pub fn Entry.is_taught(self, taught: Int) -> Bool { @earliest_stage() <= taught }
+
+// The same, for claims. They don't use `Entry.is_taught`, so that a slip there breaks them.
+pub spec fn counts_as_taught(entry: Entry, taught: Int) -> Bool { entry.earliest_stage() <= taught }
+
 // Where everything is meant to go. Nothing is printed from it until it has become a Layout.
 pub data Plan {
   reach: Reach,

@@ -1,5 +1,5 @@
 // Which word of the list each of the last run's words now is, given the `was` column.
-import ./layout { Layout }
+import ./layout { Layout, counts_as_taught }
 import ./vocabulary { Word, WordKey, are_distinct, have_distinct_old_keys }
 
 // Whether the last run had this row with the same `was`. The old spelling may be another word's by
@@ -41,7 +41,7 @@ pub spec fn is_passed_on(earlier: Layout, words: [Word], row: Word) -> Bool {
 pub spec fn keeps_spellings(earlier: Layout, taught: Int, words: [Word]) -> Bool {
   every entry in earlier.plan.entries {
     every row in words {
-      if entry.earliest_stage() <= taught and row.key() == entry.word.key() {
+      if counts_as_taught(entry, taught) and row.key() == entry.word.key() {
         is_same_word(earlier, words, entry.word, row) or is_passed_on(earlier, words, row)
       }
     }
@@ -203,12 +203,10 @@ pub fn Renames.first_misplaced(self, earlier: Layout, taught: Int, words: [Word]
 fn taught_and_listed(earlier: Layout, taught: Int, words: [Word]) -> Set<WordKey> {
   claim every entry in earlier.plan.entries {
     every row in words {
-      if entry.earliest_stage() <= taught and row.key() == entry.word.key() {
-        result.has(row.key())
-      }
+      if counts_as_taught(entry, taught) and row.key() == entry.word.key() { result.has(row.key()) }
     }
   }
 
-  learned = earlier.plan.entries.filter(entry => entry.earliest_stage() <= taught)
+  learned = earlier.plan.entries.filter(entry => entry.is_taught(taught))
   Set.of(learned.map(entry => entry.word.key())).intersection(Set.of(words.map(word => word.key())))
 }

@@ -1,7 +1,7 @@
 // What a pupil can count on from one run to the next.
 import unicode
 import ./kept { Kept }
-import ./layout { Entry, Layout, Page, is_open }
+import ./layout { Entry, Layout, Page, counts_as_taught, is_open }
 import ./links
 import ./renaming
 import ./vocabulary { Stage, Word }
@@ -23,7 +23,7 @@ pub spec fn keeps_places(earlier: Layout, later: Layout, taught: Int, has_pins: 
 
   every was in earlier.plan.entries {
     every now in later.plan.entries {
-      if was.earliest_stage() <= taught and is_same_entry(earlier, later, was, now) {
+      if counts_as_taught(was, taught) and is_same_entry(earlier, later, was, now) {
         now.place == was.place
           and now.earliest_stage() <= was.earliest_stage()
           and has_same_way_to(earlier, later, was.place.page, has_pins)
@@ -37,7 +37,7 @@ pub spec fn keeps_places(earlier: Layout, later: Layout, taught: Int, has_pins: 
 spec fn keeps_topics(earlier: Layout, later: Layout, taught: Int) -> Bool {
   every was in earlier.plan.entries {
     every now in later.plan.entries {
-      if was.earliest_stage() <= taught and now.word.key().spelling == was.word.key().spelling {
+      if counts_as_taught(was, taught) and now.word.key().spelling == was.word.key().spelling {
         is_listed(earlier, later, was)
           or any other in earlier.plan.entries { is_same_entry(earlier, later, other, now) }
       }
@@ -50,7 +50,7 @@ spec fn keeps_topics(earlier: Layout, later: Layout, taught: Int) -> Bool {
 pub spec fn spellings_stay_put(earlier: Layout, later: Layout, taught: Int) -> Bool {
   every was in earlier.plan.entries {
     every now in later.plan.entries {
-      if was.earliest_stage() <= taught and now.word.key() == was.word.key() {
+      if counts_as_taught(was, taught) and now.word.key() == was.word.key() {
         now.place == was.place or renaming.is_passed_on(earlier, words_of(later), now.word)
       }
     }
@@ -60,7 +60,7 @@ pub spec fn spellings_stay_put(earlier: Layout, later: Layout, taught: Int) -> B
 // And this, unless it's given `--drop`.
 pub spec fn has_taught_words(earlier: Layout, later: Layout, taught: Int) -> Bool {
   every was in earlier.plan.entries {
-    if was.earliest_stage() <= taught { is_listed(earlier, later, was) }
+    if counts_as_taught(was, taught) { is_listed(earlier, later, was) }
   }
 }
 
@@ -146,7 +146,7 @@ pub proof fn learned_links_stay(
 
   spec entry = earlier.plan.entries[was]
 
-  require entry.earliest_stage() <= taught,
+  require counts_as_taught(entry, taught),
     is_same_entry(earlier, later, entry, later.plan.entries[now])
 
   claim later.plan.entries[now].place == entry.place
@@ -170,7 +170,7 @@ pub proof fn way_home_stays(
 
   spec entry = earlier.plan.entries[was]
 
-  require entry.earliest_stage() <= taught,
+  require counts_as_taught(entry, taught),
     is_same_entry(earlier, later, entry, later.plan.entries[now])
   require entry.place.page > 0, later.plan.entries[now].word.stage <= stage
 
@@ -234,7 +234,7 @@ pub proof fn renamed_words_stay(
 ) {
   require keeps_to(earlier, later, taught, has_pins)
   require earlier.plan.entries.has(was), later.plan.entries.has(now)
-  require was.earliest_stage() <= taught, now.word.old_key() == was.word.key()
+  require counts_as_taught(was, taught), now.word.old_key() == was.word.key()
   require every entry in earlier.plan.entries {
     entry.word.key() != now.word.key() or entry.word.old_key() != was.word.key()
   }
@@ -265,7 +265,7 @@ pub proof fn moves_no_taught_word(
   spec entry = first.plan.entries[index]
 
   require entry.word.stage <= taught or any was in earlier.plan.entries {
-    was.earliest_stage() <= taught and is_same_entry(earlier, first, was, entry)
+    counts_as_taught(was, taught) and is_same_entry(earlier, first, was, entry)
   }
 
   claim second.plan.entries[index].place == entry.place
