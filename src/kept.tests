@@ -1,8 +1,8 @@
 import ./planner { Refusal, lay_out }
 import ./reach
 import ./samples {
-  Efforts, Few, Sample, Samples, Turns, expect_rarer_never_nearer, grown, reach_of, topic_of,
-  words_of,
+  Efforts, Few, Sample, Samples, Turns, expect_rarer_never_nearer, grown, kept_of, reach_of,
+  topic_of, words_of,
 }
 
 fn grid() -> Reach { reach.parse("1 2 3 4") }
@@ -44,18 +44,18 @@ test "a change that would move a taught word is refused" {
     Word { ..tea, is_urgent: true },
     Word { ..tea, text: "TEA", topic: "Drinks" },
   )
-  expect keep(earlier, 1, [changed], grid(), 1) fails :word_would_move(changed.text)
-  expect keep(earlier, 0, [changed], reach.parse("1"), 0) == Kept {}
-  expect keep(earlier, 1, [tea], reach.parse("1 2\n3 4"), 1) fails :grid_changed(1, 4)
-  expect keep(earlier, 1, [tea], reach.parse("x 2 3 4"), 1) fails :out_of_reach(0, 0)
-  expect keep(earlier, 1, [tea], reach.parse("1 2 3 x"), 1) fails :out_of_reach(0, 3)
-  expect keep(earlier, 1, [tea], grid(), 0) fails :too_few_turns(1)
+  expect kept_of(earlier, 1, [changed], grid(), 1) fails :word_would_move(changed.text)
+  expect kept_of(earlier, 0, [changed], reach.parse("1"), 0) == Kept {}
+  expect kept_of(earlier, 1, [tea], reach.parse("1 2\n3 4"), 1) fails :grid_changed(1, 4)
+  expect kept_of(earlier, 1, [tea], reach.parse("x 2 3 4"), 1) fails :out_of_reach(0, 0)
+  expect kept_of(earlier, 1, [tea], reach.parse("1 2 3 x"), 1) fails :out_of_reach(0, 3)
+  expect kept_of(earlier, 1, [tea], grid(), 0) fails :too_few_turns(1)
 }
 
 test "a word that's left out is reported, and frees its square" {
   earlier = lay_out([Word { text: "tee" }, Word { text: "jam" }], grid(), 0)
   words = [Word { text: "JAM", frequency: 9 }, Word { text: "tea" }]
-  expect keep(earlier, 1, words, grid(), 0).dropped == [Word { text: "tee" }]
+  expect matching.find(earlier, 1, words).dropped == [Word { text: "tee" }]
   expect places(grown(earlier, 1, words)) == [(0, 1), (0, 0)]
 }
 
@@ -72,7 +72,7 @@ test "a topic that has gone holds back no urgent word, no square of the reach an
   stop = Word { text: "stop", topic: "Winter", is_urgent: true }
   expect places(grown(earlier, 2, words + [stop])) == [(3, 0), (0, 1), (0, 2)]
   narrower = reach.parse("1 2 x 4")
-  expect places(lay_out(words, narrower, 1, keep(earlier, 2, words, narrower, 1)))
+  expect places(lay_out(words, narrower, 1, kept_of(earlier, 2, words, narrower, 1)))
     == [(3, 0), (0, 1)]
 }
 
@@ -103,7 +103,7 @@ test "no taught word or link moves, whatever the teacher edits" (
     for index, edit word in words { word.frequency = index * shuffle % 7 + 1 }
     if shuffle % 4 == 0 { grid.efforts[Int(shuffle) / 4 % grid.efforts.size] = none }
     if shuffle % 4 == 1 { grid.efforts[Int(shuffle) / 4 % grid.efforts.size] = 1 }
-    layout = lay_out(words, grid, turns, keep(earlier, taught, words, grid, turns)) catch _ {
+    layout = lay_out(words, grid, turns, kept_of(earlier, taught, words, grid, turns)) catch _ {
       continue
     }
 
@@ -185,7 +185,7 @@ test "in a later run, what's needed more has the easier of the squares that were
 ) {
   (words, reach) = (words_of(added, "new") + words_of(samples), reach_of(efforts))
   earlier = lay_out(words[added.size..], reach, 2) catch Refusal(_) { return }
-  kept = keep(earlier, taught, words, reach, 3)
+  kept = kept_of(earlier, taught, words, reach, 3)
   layout = lay_out(words, reach, 3, kept) catch Refusal(_) { return }
   for page in 0..layout.boards.size {
     expect new_demands(layout, kept, page).reversed().is_sorted()
@@ -217,7 +217,7 @@ test "in a later run, a topic's rarer words are never nearer than others that we
 ) {
   (words, reach) = (words_of(added, "new") + words_of(samples), reach_of(efforts))
   earlier = lay_out(words[added.size..], reach, 2) catch Refusal(_) { return }
-  kept = keep(earlier, taught, words, reach, 2)
+  kept = kept_of(earlier, taught, words, reach, 2)
   layout = lay_out(words, reach, 2, kept) catch Refusal(_) { return }
   free = layout.plan.entries.filter(entry => not kept.words.has(entry.word.key()))
   expect_rarer_never_nearer(layout, free)

@@ -1,9 +1,8 @@
 import random
-import ./kept { keep }
 import ./layout { Place, Plan }
 import ./planner { Refusal, lay_out }
 import ./reach
-import ./samples { Few, Twelfth, grown, linked }
+import ./samples { Few, Twelfth, grown, kept_of, linked }
 
 fn orange_on(page: Size, topic: Text, picture: Text) -> Entry {
   Entry { word: Word { text: "orange", topic, picture }, place: Place { page, square: 0 } }
@@ -26,7 +25,7 @@ test "a link keeps its lender, and doesn't take a namesake from another topic" {
 // Returns, for each learned link, whether it still borrows from the same word.
 fn lenders_stay(earlier: Layout, words: [Word]) -> List<Bool> {
   Plan { reach, max_turns, .. } = earlier.plan
-  kept = keep(earlier, 1, words, reach, max_turns)
+  kept = kept_of(earlier, 1, words, reach, max_turns)
   by_page = lenders(lay_out(words, reach, max_turns, kept))
   kept.links.map(link => by_page[link.page]?.key() == link.lender)
 }
@@ -57,7 +56,7 @@ test "whether a link keeps its lender doesn't depend on the order of the rows" (
 // Returns the pages whose links a run with `--taught 1` would report, or none if it's refused.
 fn changed_pictures(earlier: Layout, words: [Word]) -> List<Size>? {
   Plan { reach, max_turns, .. } = earlier.plan
-  kept = keep(earlier, 1, words, reach, max_turns)
+  kept = kept_of(earlier, 1, words, reach, max_turns)
   layout = lay_out(words, reach, max_turns, kept) catch Refusal(_) { return none }
   with_changed_pictures(layout, kept.links).map(link => link.page)
 }

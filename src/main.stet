@@ -1,17 +1,17 @@
 // boards WORDS REACH --turns N --out FOLDER [--pictures FOLDER] [--taught STAGE] [--drop]
 import cli
 import io
-import printf
 import system
 import ./editions
 import ./kept { Conflict, Kept }
 import ./layout { Layout }
-import ./links
+import ./matching
 import ./outgrown
 import ./pictures { Pictures }
 import ./pinning { PinError }
 import ./planner { Refusal }
 import ./reach { Reach, ReachError }
+import ./report { Changes }
 import ./rerun
 import ./shelf { LostPlan }
 import ./single_board
@@ -115,41 +115,37 @@ fn read_last_layout(options: Options, drawn: [Text]) -> Layout? {
 }
 
 // Without --taught, any of the earlier books may be in use.
-fn choose_kept(options: Options, last: Layout?, list: WordList, grid: Reach) -> Kept {
+fn choose_kept(options: Options, last: Layout?, list: WordList, grid: Reach) -> (Kept, Changes) {
   proved require vocabulary.are_distinct(list.words), vocabulary.have_distinct_old_keys(list.words)
 
-  if options.taught == 0 { return Kept {} }
+  if options.taught == 0 { return (Kept {}, Changes {}) }
   earlier = last else {
-    if options.taught is none { return Kept {} }
+    if options.taught is none { return (Kept {}, Changes {}) }
     fail Problem { message: "--taught needs the earlier books, but {options.out.text()} has none" }
   }
 
-  kept.keep(
-    earlier,
-    options.taught else Int.max_value(),
-    list.words,
-    grid,
-    options.turns,
-    list.pins,
-  ) catch Conflict(conflict) {
+  {
+    matched = matching.find(earlier, options.taught else Int.max_value(), list.words)
+    changes = Changes(matched)
+    (kept.keep(earlier, matched, list.words, grid, options.turns, list.pins), changes)
+  } catch Conflict(conflict) {
     advice = if conflict is :misplaced_was(_) { "Check its was cell" } else { start_over }
     fail Problem { message: "{conflict.text()}. {advice}" }
   }
 }
 
-fn explain(refusal: Refusal, list: WordList, grid: Reach, options: Options, staying: Kept) -> Text {
+fn explain(refusal: Refusal, list: WordList, grid: Reach, options: Options, kept: Kept) -> Text {
   max_turns = options.turns
-  is_first = staying.words.is_empty()
+  is_first = kept.words.is_empty()
   match refusal {
     :too_many_urgent(count, squares) if is_first and not list.pins.is_empty() => "the pins leave {squares.with_noun("square", "squares")} free on every page, for {count.with_noun("urgent word", "urgent words")} with no pin"
     :too_many_urgent(count, squares) if is_first =>
       "there are {count} urgent words, and only {squares.with_noun("square", "squares")} in reach"
     :too_many_urgent(_, _) => "a new urgent word needs a square that's free on every page"
-    :no_room => if planner.fewest_turns(list.words, grid, max_turns, staying, list.pins)
+    :no_room => if planner.fewest_turns(list.words, grid, max_turns, kept, list.pins)
         is some(needed) {
       "the words don't fit with --turns {max_turns}. They need --turns {needed}, or more squares in reach"
-    } else if outgrown.pin_to_blame(list.words, grid, max_turns, staying, list.pins)
-        is some(mistake) {
+    } else if outgrown.pin_to_blame(list.words, grid, max_turns, kept, list.pins) is some(mistake) {
       "{options.words.text()}: {mistake.text()}"
     } else {
       "the words don't fit with any number of turns. They need more squares in reach, or fewer urgent words"
@@ -157,8 +153,8 @@ fn explain(refusal: Refusal, list: WordList, grid: Reach, options: Options, stay
   }
 }
 
-fn with_advice(problem: Str, options: Options, staying: Kept) -> Text {
-  if staying.words.is_empty() { return problem }
+fn with_advice(problem: Str, options: Options, kept: Kept) -> Text {
+  if kept.words.is_empty() { return problem }
   if options.taught is not none { return "{problem}. {start_over}" }
   "{problem}. To let the words move that haven't been taught, give the pupil's stage with --taught"
 }
@@ -175,61 +171,9 @@ fn explain_loss(dropped: [Word]) -> Text {
   "this list takes {count} out of the books: {names}. If you mean that, add --drop"
 }
 
-// This isn't buffered, so it comes before a refusal too.
-fn print_ignored(headings: [Text]) {
-  for heading in headings {
-    io.write_stdout("Ignored column: {printf.replace_control_chars(heading)}\n")
-  }
-}
-
-fn print_changes(layout: Layout, staying: Kept) {
-  claim if succeeds { io.write_stdout returned _ }
-
-  var lines = ""
-  if not staying.words.is_empty() {
-    lines.add("Kept {staying.words.size.with_noun("word", "words")} in place from the last run\n")
-  }
-
-  for outcome in staying.renamings {
-    verdict = if outcome.is_passed_over {
-      "Not renamed, as the last run had the same was"
-    } else {
-      "Renamed"
-    }
-
-    lines.add("{verdict}: {printf.replace_control_chars(outcome.rename.text())}\n")
-  }
-
-  for word in staying.dropped {
-    lines.add("No longer in the books: {printf.replace_control_chars(word.with_topic())}\n")
-  }
-
-  for link in links.with_changed_pictures(layout, staying.links) {
-    lines.add("The picture on the link to page {link.page + 1} has changed\n")
-  }
-
-  io.write_stdout(lines)  // This isn't buffered, so a kill can't lose it.
-}
-
-fn print_summary(layout: Layout, pin_count: Size) {
-  if pin_count > 0 {
-    Console.print("Followed {pin_count.with_noun("pin", "pins")}")
-  }
-
-  for stage in layout.stages() {
-    words = layout.plan.entries.count(entry => entry.word.stage <= stage)
-    pages = layout.pages_at(stage)
-    turns = pages.map(page => layout.boards[page].turns).max() else panic("there's a home page")
-    counts = "{words.with_noun("word", "words")} on {pages.size.with_noun("page", "pages")}"
-    Console.print("{shelf.book_name(stage)}: {counts}, within {turns.with_noun("turn", "turns")}")
-  }
-
-  Console.print("{shelf.finder_name}: where each word is")
-}
-
 fn run(options: Options) {
   // Once the plan is saved, no later run can tell what this one changed.
-  claim before shelf.save(_, saved, _) { print_changes(layout: saved) returned _ }
+  claim before shelf.save(_, saved, _) { report.print_changes(layout: saved) returned _ }
 
   // A run that succeeds has saved one layout, in the teacher's folder, and in no other way.
   claim never uses files except [files.read, io.make_folders, io.lock, shelf.save]
@@ -303,7 +247,7 @@ fn run(options: Options) {
   }
 
   list = read_words(options.words)
-  print_ignored(list.ignored)
+  report.print_ignored(list.ignored)
   words = list.words
   grid = read_reach(options.reach)
   check_pins(options, list, grid)
@@ -314,32 +258,32 @@ fn run(options: Options) {
   _lock = io.lock("{folder}/")
   drawn = shelf.editions_of_books(folder)
   last = read_last_layout(options, drawn)
-  staying = choose_kept(options, last, list, grid)
-  var layout = planner.lay_out(words, grid, options.turns, staying, list.pins) catch e {
+  (kept, changes) = choose_kept(options, last, list, grid)
+  var layout = planner.lay_out(words, grid, options.turns, kept, list.pins) catch e {
     problem = match e {
-      Refusal(refusal) => explain(refusal, list, grid, options, staying)
+      Refusal(refusal) => explain(refusal, list, grid, options, kept)
       PinError(mistake) => "{options.words.text()}: {mistake.text()}"
     }
 
-    fail Problem { message: with_advice(problem, options, staying) }
+    fail Problem { message: with_advice(problem, options, kept) }
   }
 
   layout.set_editions(editions.following(layout.plan, last?.plan.editions else [], drawn))
   proof rerun.kept_words_stay(
     layout,
-    staying,
+    kept,
     options.taught else Int.max_value(),
     words,
     not list.pins.is_empty(),
   )
 
-  if not options.drop and not staying.dropped.is_empty() {
-    fail Problem { message: explain_loss(staying.dropped) }
+  if not options.drop and not changes.dropped.is_empty() {
+    fail Problem { message: explain_loss(changes.dropped) }
   }
 
-  print_changes(layout, staying)
+  report.print_changes(layout, kept, changes)
   shelf.save(folder, layout, files)
-  print_summary(layout, list.pins.size)
+  report.print_summary(layout, list.pins.size)
 }
 
 fn main() -> u8 {

@@ -1,11 +1,10 @@
 // Generated pins, against a plain model of where they go and when they're refused.
-import ./kept { Kept }
 import ./layout { Cell, Layout }
 import ./links
 import ./planner { Refusal, fewest_turns, lay_out }
 import ./samples {
-  Choices, Efforts, Few, Sample, Samples, Turns, expect_rarer_never_nearer, pins_of, reach_of,
-  weight, words_of,
+  Choices, Efforts, Few, Sample, Samples, Turns, expect_rarer_never_nearer, kept_of, pins_of,
+  reach_of, weight, words_of,
 }
 import ./signs
 import ./single_board
@@ -243,7 +242,7 @@ test "a pin in a later run is refused just when it would disturb what's been lea
         words,
         grid,
         3,
-        kept.keep(earlier, taught, words, grid, 3, pins),
+        kept_of(earlier, taught, words, grid, 3, pins),
         pins,
       ) catch e {
         PinError(mistake) = e else break
@@ -265,13 +264,13 @@ test "a pin in a later run is refused just when it would disturb what's been lea
 
     // The run can be repeated, and once all is taught, the pins make no difference.
     expect_followed(
-      lay_out(words, grid, 3, kept.keep(layout, taught, words, grid, 3, pins), pins),
+      lay_out(words, grid, 3, kept_of(layout, taught, words, grid, 3, pins), pins),
       pins,
       words,
     )
-    expect lay_out(words, grid, 3, kept.keep(layout, 4, words, grid, 3, pins), pins).boards
+    expect lay_out(words, grid, 3, kept_of(layout, 4, words, grid, 3, pins), pins).boards
       == layout.boards
-    expect lay_out(words, grid, 3, kept.keep(layout, 4, words, grid, 3)).boards == layout.boards
+    expect lay_out(words, grid, 3, kept_of(layout, 4, words, grid, 3)).boards == layout.boards
     earlier = layout
   }
 }

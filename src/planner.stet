@@ -1,9 +1,10 @@
 // Lays out the final book. This only proposes a plan, and `Layout.of` checks it.
 import unicode
 import ./draft { Draft, NewPins }
-import ./kept { Kept, KeptWord }
+import ./kept { Kept }
 import ./layout { Entry, Layout, Page, Place, Plan, first_pages }
 import ./links
+import ./matching { KeptWord }
 import ./obstacles
 import ./outgrown
 import ./pinning { Pin }

@@ -1,8 +1,9 @@
 // What a pupil can count on from one run to the next.
 import unicode
-import ./kept { Kept }
+import ./kept { Kept, keeps_ways }
 import ./layout { Entry, Layout, Page, counts_as_taught, is_open }
 import ./links
+import ./matching
 import ./renaming
 import ./vocabulary { Stage, Word }
 
@@ -92,29 +93,29 @@ spec fn keeps_page(was: Page, now: Page, later: Layout) -> Bool {
       and every entry in later.plan.entries { entry.word.key().topic != unicode.name_key(name) })
 }
 
-// This joins what `kept.keep` claims to what `planner.lay_out` does.
+// This joins what `matching.find` and `kept.keep` claim to what `planner.lay_out` does.
 pub proof fn kept_words_stay(
   later: Layout,
-  staying: Kept,
+  kept: Kept,
   taught: Int,
   words: [Word],
   has_pins: Bool,
 ) {
-  require staying.pages.size <= later.plan.pages.size
-  require later.plan.pages[..staying.pages.size] == staying.pages
-  require staying.home_square is none or later.plan.home_square == staying.home_square
+  require kept.pages.size <= later.plan.pages.size
+  require later.plan.pages[..kept.pages.size] == kept.pages
+  require kept.home_square is none or later.plan.home_square == kept.home_square
   require later.plan.entries.size == words.size
   require every index in 0..words.size { later.plan.entries[index].word == words[index] }
   require every entry in later.plan.entries {
-    if staying.words.get(entry.word.key()) is some(before) {
+    if kept.words.get(entry.word.key()) is some(before) {
       entry.place == before.place and entry.earliest_stage() <= before.earliest_stage
     }
   }
 
   claim words_of(later) == words
   claim every earlier: Layout {
-    if kept.keeps_words(earlier, taught, words, staying.words)
-        and kept.keeps_ways(earlier, words, later.plan.reach, has_pins, staying) {
+    if matching.keeps_words(earlier, taught, words, kept.words)
+        and keeps_ways(earlier, words, later.plan.reach, has_pins, kept) {
       keeps_places(earlier, later, taught, has_pins)
     }
   }

@@ -1,8 +1,9 @@
 // Small generated classes, in which pages are crowded and frequencies often tie, and the helpers
 // that several modules' tests share.
 import ./book
-import ./kept
+import ./kept { Kept }
 import ./layout { Cell, Entry, Layout, Page, Place, Plan }
+import ./matching
 import ./pinning { Pin, Target }
 import ./planner
 import ./reach { Effort, Reach }
@@ -117,8 +118,20 @@ pub fn weight(layout: Layout, cell: Cell) -> Int {
   }
 }
 
+// What a later run on these words keeps of `earlier`.
+pub fn kept_of(
+  earlier: Layout,
+  taught: Int,
+  words: [Word],
+  reach: Reach,
+  max_turns: u8,
+  pins: [Pin] = [],
+) -> Kept {
+  kept.keep(earlier, matching.find(earlier, taught, words), words, reach, max_turns, pins)
+}
+
 // A later run on these words, with the same reach and limit on turns.
 pub fn grown(earlier: Layout, taught: Int, words: [Word]) -> Layout {
   Plan { reach, max_turns, .. } = earlier.plan
-  planner.lay_out(words, reach, max_turns, kept.keep(earlier, taught, words, reach, max_turns))
+  planner.lay_out(words, reach, max_turns, kept_of(earlier, taught, words, reach, max_turns))
 }

@@ -1,7 +1,6 @@
-import ./kept
 import ./layout { Place }
 import ./planner { Refusal }
-import ./samples { Efforts, Few, Samples, Topic, Turns, Twelfth, reach_of, words_of }
+import ./samples { Efforts, Few, Samples, Topic, Turns, Twelfth, kept_of, reach_of, words_of }
 
 test "a saved layout reads back the same, whatever its words are" (
   samples: Samples,
@@ -15,7 +14,7 @@ test "a saved layout reads back the same, whatever its words are" (
   expect decode(encode(first)) == some(first)
 
   for edit word in words { word.stage = Int.max_value() }
-  put_off = planner.lay_out(words, grid, turns, kept.keep(first, 4, words, grid, turns))
+  put_off = planner.lay_out(words, grid, turns, kept_of(first, 4, words, grid, turns))
   expect decode("\u{feff}{encode(put_off)}") == some(put_off)
 }
 
@@ -76,7 +75,7 @@ test "a plan that was edited by hand is called damaged, or else kept to" (
   for damage in damages { damage.apply(edit plan) }
 
   earlier = decode(json.encode(plan)) else return
-  later = planner.lay_out(words, grid, 3, kept.keep(earlier, taught, words, grid, 3)) catch _ {
+  later = planner.lay_out(words, grid, 3, kept_of(earlier, taught, words, grid, 3)) catch _ {
     return
   }
 

@@ -3,7 +3,7 @@ import ./kept
 import ./planner { Refusal }
 import ./reach
 import ./reading { read_markings }
-import ./samples { Efforts, Few, Samples, reach_of, topic_of, words_of }
+import ./samples { Efforts, Few, Samples, kept_of, reach_of, topic_of, words_of }
 import ./vocabulary { Word }
 
 test "a topic's pages are numbered, and share its color" {
@@ -23,7 +23,7 @@ test "a page that skips a number takes the ones after it along, and the topic's 
 // Returns the title and the color of each page of the first book after a later run on these words.
 fn signs_after(edit layout: Layout, words: [Word]) -> List<(Text, Size)> {
   (grid, turns) = (layout.plan.reach, layout.plan.max_turns)
-  layout = planner.lay_out(words, grid, turns, kept.keep(layout, 1, words, grid, turns))
+  layout = planner.lay_out(words, grid, turns, kept_of(layout, 1, words, grid, turns))
   signs = for_pages(layout)
   layout.pages_at(1).map(page => (signs[page].title, signs[page].topic_number))
 }
@@ -57,7 +57,7 @@ test "after a later run, a topic's pages spell it as the list now does" (
     if index % respelled == 0 { word.topic = word.topic.map(name => name.lower_ascii()) }
   }
 
-  staying = kept.keep(earlier, taught, words, grid, 2)
+  staying = kept_of(earlier, taught, words, grid, 2)
   layout = planner.lay_out(words, grid, 2, staying) catch Refusal(_) { return }
   page_signs = for_pages(layout)
   for entry in layout.plan.entries {
@@ -119,7 +119,7 @@ test "no two links are printed with one title, as topics with clashing names com
       }
     }
 
-    staying = if earlier is some(last) { kept.keep(last, 1, words, grid, 4) } else { kept.Kept {} }
+    staying = if earlier is some(last) { kept_of(last, 1, words, grid, 4) } else { kept.Kept {} }
     layout = planner.lay_out(words, grid, 4, staying) catch Refusal(_) { continue }
     (_, printed) = read_markings(book.render(layout, for_pages(layout), Map(), 1).into_text())
     expect Set.of(printed.values().map(link => link.title.lower_ascii())).size == printed.size

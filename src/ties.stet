@@ -9,22 +9,14 @@
 //    trade places from run to run. `Ties.restore` then deals their places out again by rank.
 import ./layout { Layout, Place }
 import ./links { LearnedLink }
-import ./kept { KeptWord }
+import ./matching { KeptWord, Matched }
 import ./reach { Reach }
-import ./renaming { Renames }
 import ./vocabulary { Word, WordKey, topic_key }
 
 pub type Ties = by_row | by_last_place(ranks: Map<WordKey, Size>)
 
-// The rows that aren't new are `known`.
-pub fn choose(
-  earlier: Layout,
-  words: [Word],
-  renames: Renames,
-  known: Set<WordKey>,
-  staying: Map<WordKey, KeptWord>,
-  learned: [LearnedLink],
-) -> Ties {
+pub fn choose(earlier: Layout, matched: Matched, words: [Word], learned: [LearnedLink]) -> Ties {
+  Matched { staying, known, renames, .. } = matched
   freed = words.filter(word => known.has(word.key()) and not staying.has(word.key()))
   if not may_change_picture(freed, words, staying, learned) { return :by_row }
   ranked = earlier.plan.entries.sorted_by(entry => entry.place.order(earlier.plan.reach))
