@@ -6,6 +6,7 @@ import ./editions
 import ./kept { Conflict, Kept }
 import ./layout { Layout }
 import ./matching
+import ./options { Options }
 import ./outgrown
 import ./pictures { Pictures }
 import ./pinning { PinError }
@@ -19,31 +20,6 @@ import ./vocabulary { ListError, Word, WordList }
 
 // So the claims of `run` cover all that's ever written.
 claim never uses files except [files.read, run]
-
-// Makes a printable communication book for each teaching stage, in which no word ever moves.
-data Options {
-  // a CSV file with the columns word, topic, stage, frequency, urgent, picture, pin and was
-  words: cli.File,
-  // the grid, a row to a line: 1 (easiest) to 9 for each square, or x if out of reach
-  reach: cli.File,
-  turns: u8,            // the most page turns from the home page to any word
-  out: cli.File,        // where to write the books
-  pictures: cli.File?,  // the folder of the picture files that WORDS names
-  // the last stage that the pupil has used. Later words may move from where the last run put them
-  taught: Taught?,
-  drop: Bool,  // let taught words that WORDS no longer has go out of the books
-}
-
-type Taught = Int where it >= 0
-
-Options is cli.Cli {
-  words as "WORDS",
-  reach as "REACH",
-  turns as "--turns N",
-  out as "--out FOLDER",
-  pictures as "--pictures FOLDER",
-  taught as "--taught STAGE"
-}
 
 // Something that the teacher has to change before there can be any books.
 type Problem { message: Text }
@@ -103,29 +79,30 @@ fn unusable_plan(options: Options, state: Str) -> Problem {
 // `drawn` are the editions of the folder's books. Starting over doesn't need a usable layout.
 fn read_last_layout(options: Options, drawn: [Text]) -> Layout? {
   found = shelf.load(options.out.path()) catch LostPlan(state) {
-    if options.taught == 0 { return none }
+    if options.starts_over() { return none }
     fail unusable_plan(options, "{state}")
   }
 
-  if options.taught != 0 and found is some(last) and not editions.cover(last.plan.editions, drawn) {
+  if not options.starts_over()
+      and found is some(last)
+      and not editions.cover(last.plan.editions, drawn) {
     fail unusable_plan(options, "older than the books")
   }
 
   found
 }
 
-// Without --taught, any of the earlier books may be in use.
 fn choose_kept(options: Options, last: Layout?, list: WordList, grid: Reach) -> (Kept, Changes) {
   proved require vocabulary.are_distinct(list.words), vocabulary.have_distinct_old_keys(list.words)
 
-  if options.taught == 0 { return (Kept {}, Changes {}) }
+  if options.starts_over() { return (Kept {}, Changes {}) }
   earlier = last else {
     if options.taught is none { return (Kept {}, Changes {}) }
     fail Problem { message: "--taught needs the earlier books, but {options.out.text()} has none" }
   }
 
   {
-    matched = matching.find(earlier, options.taught else Int.max_value(), list.words)
+    matched = matching.find(earlier, options.last_taught_stage(), list.words)
     changes = Changes(matched)
     (kept.keep(earlier, matched, list.words, grid, options.turns, list.pins), changes)
   } catch Conflict(conflict) {
@@ -171,6 +148,15 @@ fn explain_loss(dropped: [Word]) -> Text {
   "this list takes {count} out of the books: {names}. If you mean that, add --drop"
 }
 
+// What --taught means to the claims below. They don't use the methods of Options, so that a slip
+// there breaks them.
+spec fn taught_stage(options: Options) -> Int { options.taught else Int.max_value() }
+
+// Whether the run has loaded this layout, and isn't starting over.
+spec fn goes_on_from(earlier: Layout, options: Options) -> Bool {
+  options.taught != 0 and any shelf.load(_) returned found { found == some(earlier) }
+}
+
 fn run(options: Options) {
   // Once the plan is saved, no later run can tell what this one changed.
   claim before shelf.save(_, saved, _) { report.print_changes(layout: saved) returned _ }
@@ -201,17 +187,34 @@ fn run(options: Options) {
     }
   }
 
-  // Unless the teacher starts over, it keeps to the layout that was in that folder.
-  claim before shelf.save(to, saved, _) {
-    options.taught == 0 or any shelf.load(from) returned found {
-      from == to and every read_words(_) returned listed {
-        found is not some(earlier)
-          or rerun.keeps_to(
-            earlier,
-            saved,
-            options.taught else Int.max_value(),
-            not listed.pins.is_empty(),
-          )
+  // Unless the teacher starts over, it has looked for the last run's layout in that folder.
+  claim before shelf.save(to, _, _) { options.taught == 0 or shelf.load(to) returned _ }
+
+  // It keeps to that layout.
+  claim before shelf.save(_, saved, _) {
+    every earlier: Layout {
+      every read_words(_) returned listed {
+        if goes_on_from(earlier, options) {
+          rerun.keeps_to(earlier, saved, taught_stage(options), not listed.pins.is_empty())
+        }
+      }
+    }
+  }
+
+  // A `was` on one row alone can't move a taught spelling.
+  claim before shelf.save(_, saved, _) {
+    every earlier: Layout {
+      if goes_on_from(earlier, options) {
+        rerun.spellings_stay_put(earlier, saved, taught_stage(options))
+      }
+    }
+  }
+
+  // No taught word goes out of the books unless the teacher says so.
+  claim before shelf.save(_, saved, _) {
+    every earlier: Layout {
+      if goes_on_from(earlier, options) and not options.drop {
+        rerun.has_taught_words(earlier, saved, taught_stage(options))
       }
     }
   }
@@ -220,29 +223,10 @@ fn run(options: Options) {
   claim before shelf.save(to, saved, _) {
     any shelf.editions_of_books(from) returned drawn {
       from == to and every edition in drawn {
-        saved.plan.editions.has(edition)
-          and (options.taught == 0 or every shelf.load(_) returned found {
-            found is not some(earlier) or earlier.plan.editions.has(edition)
-          })
+        saved.plan.editions.has(edition) and every earlier: Layout {
+          if goes_on_from(earlier, options) { earlier.plan.editions.has(edition) }
+        }
       }
-    }
-  }
-
-  // A `was` on one row alone can't move a taught spelling.
-  claim before shelf.save(to, saved, _) {
-    options.taught == 0 or any shelf.load(from) returned found {
-      from == to
-        and (found is not some(earlier)
-          or rerun.spellings_stay_put(earlier, saved, options.taught else Int.max_value()))
-    }
-  }
-
-  // No taught word goes out of the books unless the teacher says so.
-  claim before shelf.save(to, saved, _) {
-    options.drop or options.taught == 0 or any shelf.load(from) returned found {
-      from == to
-        and (found is not some(earlier)
-          or rerun.has_taught_words(earlier, saved, options.taught else Int.max_value()))
     }
   }
 
@@ -272,7 +256,7 @@ fn run(options: Options) {
   proof rerun.kept_words_stay(
     layout,
     kept,
-    options.taught else Int.max_value(),
+    options.last_taught_stage(),
     words,
     not list.pins.is_empty(),
   )
