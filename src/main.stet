@@ -7,11 +7,11 @@ import ./kept { Conflict, Kept }
 import ./layout { Layout }
 import ./matching
 import ./options { Options }
-import ./outgrown
 import ./pictures { Pictures }
 import ./pinning { PinError }
 import ./planner { Refusal }
 import ./reach { Reach, ReachError }
+import ./refusals { Problem }
 import ./report { Changes }
 import ./rerun
 import ./shelf { LostPlan }
@@ -21,25 +21,18 @@ import ./vocabulary { ListError, Word, WordList }
 // So the claims of `run` cover all that's ever written.
 claim never uses files except [files.read, run]
 
-// Something that the teacher has to change before there can be any books.
-type Problem { message: Text }
-
 fn read_words(file: cli.File) -> WordList {
-  vocabulary.parse(read_text(file)) catch ListError(e) {
-    fail Problem { message: "{file.text()}: {e.text()}" }
-  }
+  vocabulary.parse(read_text(file)) catch ListError(e) { fail refusals.in_file(file, e.text()) }
 }
 
 fn read_reach(file: cli.File) -> Reach {
-  reach.parse(read_text(file)) catch ReachError(e) {
-    fail Problem { message: "{file.text()}: {e.text()}" }
-  }
+  reach.parse(read_text(file)) catch ReachError(e) { fail refusals.in_file(file, e.text()) }
 }
 
 fn check_pins(options: Options, list: WordList, grid: Reach) {
   is_single_board = single_board.is_forced(list.words, grid, options.turns)
   pinning.check(list.pins, list.words, grid, is_single_board) catch PinError(e) {
-    fail Problem { message: "{options.words.text()}: {e.text()}" }
+    fail refusals.of_pin(e, options)
   }
 }
 
@@ -68,28 +61,20 @@ fn read_pictures(words: [Word], folder: cli.File?) -> Pictures {
   files
 }
 
-const start_over = "To start over, use --taught 0"
-
-fn unusable_plan(options: Options, state: Str) -> Problem {
-  Problem {
-    message: "{shelf.plan_name} in {options.out.text()} is {state}, so words could move. {start_over}",
-  }
-}
-
 // `drawn` are the editions of the folder's books. Starting over doesn't need a usable layout.
 fn read_last_layout(options: Options, drawn: [Text]) -> Layout? {
-  found = shelf.load(options.out.path()) catch LostPlan(state) {
-    if options.starts_over() { return none }
-    fail unusable_plan(options, "{state}")
+  folder = options.out.path()
+  if options.starts_over() {
+    return shelf.load(folder) catch LostPlan(_) { none }
   }
 
-  if not options.starts_over()
-      and found is some(last)
-      and not editions.cover(last.plan.editions, drawn) {
-    fail unusable_plan(options, "older than the books")
+  {
+    last = try shelf.load(folder)
+    shelf.check_up_to_date(last, drawn)
+    some(last)
+  } catch LostPlan(lost) {
+    fail refusals.of_lost_plan(lost, options)
   }
-
-  found
 }
 
 fn choose_kept(options: Options, last: Layout?, list: WordList, grid: Reach) -> (Kept, Changes) {
@@ -98,7 +83,7 @@ fn choose_kept(options: Options, last: Layout?, list: WordList, grid: Reach) -> 
   if options.starts_over() { return (Kept {}, Changes {}) }
   earlier = last else {
     if options.taught is none { return (Kept {}, Changes {}) }
-    fail Problem { message: "--taught needs the earlier books, but {options.out.text()} has none" }
+    fail refusals.of_first_run_with_taught(options)
   }
 
   {
@@ -106,46 +91,8 @@ fn choose_kept(options: Options, last: Layout?, list: WordList, grid: Reach) -> 
     changes = Changes(matched)
     (kept.keep(earlier, matched, list.words, grid, options.turns, list.pins), changes)
   } catch Conflict(conflict) {
-    advice = if conflict is :misplaced_was(_) { "Check its was cell" } else { start_over }
-    fail Problem { message: "{conflict.text()}. {advice}" }
+    fail refusals.of_conflict(conflict)
   }
-}
-
-fn explain(refusal: Refusal, list: WordList, grid: Reach, options: Options, kept: Kept) -> Text {
-  max_turns = options.turns
-  is_first = kept.words.is_empty()
-  match refusal {
-    :too_many_urgent(count, squares) if is_first and not list.pins.is_empty() => "the pins leave {squares.with_noun("square", "squares")} free on every page, for {count.with_noun("urgent word", "urgent words")} with no pin"
-    :too_many_urgent(count, squares) if is_first =>
-      "there are {count} urgent words, and only {squares.with_noun("square", "squares")} in reach"
-    :too_many_urgent(_, _) => "a new urgent word needs a square that's free on every page"
-    :no_room => if planner.fewest_turns(list.words, grid, max_turns, kept, list.pins)
-        is some(needed) {
-      "the words don't fit with --turns {max_turns}. They need --turns {needed}, or more squares in reach"
-    } else if outgrown.pin_to_blame(list.words, grid, max_turns, kept, list.pins) is some(mistake) {
-      "{options.words.text()}: {mistake.text()}"
-    } else {
-      "the words don't fit with any number of turns. They need more squares in reach, or fewer urgent words"
-    }
-  }
-}
-
-fn with_advice(problem: Str, options: Options, kept: Kept) -> Text {
-  if kept.words.is_empty() { return problem }
-  if options.taught is not none { return "{problem}. {start_over}" }
-  "{problem}. To let the words move that haven't been taught, give the pupil's stage with --taught"
-}
-
-const most_named = 5
-
-fn explain_loss(dropped: [Word]) -> Text {
-  count = dropped.size.with_noun("taught word", "taught words")
-  var names = dropped.first_items(most_named).map(word => word.with_topic()).join(", ")
-  if dropped.size > most_named {
-    names.add(", and {(dropped.size - most_named).with_commas()} more")
-  }
-
-  "this list takes {count} out of the books: {names}. If you mean that, add --drop"
 }
 
 // What --taught means to the claims below. They don't use the methods of Options, so that a slip
@@ -244,12 +191,10 @@ fn run(options: Options) {
   last = read_last_layout(options, drawn)
   (kept, changes) = choose_kept(options, last, list, grid)
   var layout = planner.lay_out(words, grid, options.turns, kept, list.pins) catch e {
-    problem = match e {
-      Refusal(refusal) => explain(refusal, list, grid, options, kept)
-      PinError(mistake) => "{options.words.text()}: {mistake.text()}"
+    fail match e {
+      Refusal(refusal) => refusals.of_room(refusal, list, grid, options, kept)
+      PinError(mistake) => refusals.of_pin(mistake, options, kept)
     }
-
-    fail Problem { message: with_advice(problem, options, kept) }
   }
 
   layout.set_editions(editions.following(layout.plan, last?.plan.editions else [], drawn))
@@ -261,9 +206,7 @@ fn run(options: Options) {
     not list.pins.is_empty(),
   )
 
-  if not options.drop and not changes.dropped.is_empty() {
-    fail Problem { message: explain_loss(changes.dropped) }
-  }
+  if not options.drop and not changes.dropped.is_empty() { fail refusals.of_loss(changes.dropped) }
 
   report.print_changes(layout, kept, changes)
   shelf.save(folder, layout, files)

@@ -2,6 +2,7 @@
 import io
 import json
 import ./book
+import ./editions
 import ./finder
 import ./layout { Layout, Plan }
 import ./pictures { Pictures }
@@ -19,7 +20,11 @@ fn is_book_name(name: Str) -> Bool {
 }
 
 // The folder has had books, but there's no telling where their words are.
-pub type LostPlan = missing | damaged
+pub table LostPlan | state: Str {
+  missing          | "missing"
+  damaged          | "damaged"
+  older            | "older than the books"
+}
 
 fn plan_path(folder: Path) -> Path { "{folder}/{plan_name}" }
 
@@ -67,6 +72,11 @@ pub fn editions_of_books(folder: Path) -> List<Text> {
   }
 
   drawn
+}
+
+// Refuses a layout that doesn't list the editions that the books were `drawn` from.
+pub fn check_up_to_date(layout: Layout, drawn: [Text]) {
+  if not editions.cover(layout.plan.editions, drawn) { fail LostPlan.older }
 }
 
 // Returns none if the file is damaged.
