@@ -3,62 +3,29 @@ import cli
 import io
 import system
 import ./editions
+import ./inputs
 import ./kept { Conflict, Kept }
 import ./layout { Layout }
 import ./matching
 import ./options { Options }
-import ./pictures { Pictures }
 import ./pinning { PinError }
 import ./planner { Refusal }
-import ./reach { Reach, ReachError }
+import ./reach { Reach }
 import ./refusals { Problem }
 import ./report { Changes }
 import ./rerun
 import ./shelf { LostPlan }
 import ./single_board
-import ./vocabulary { ListError, Word, WordList }
+import ./vocabulary { WordList }
 
 // So the claims of `run` cover all that's ever written.
 claim never uses files except [files.read, run]
-
-fn read_words(file: cli.File) -> WordList {
-  vocabulary.parse(read_text(file)) catch ListError(e) { fail refusals.in_file(file, e.text()) }
-}
-
-fn read_reach(file: cli.File) -> Reach {
-  reach.parse(read_text(file)) catch ReachError(e) { fail refusals.in_file(file, e.text()) }
-}
 
 fn check_pins(options: Options, list: WordList, grid: Reach) {
   is_single_board = single_board.is_forced(list.words, grid, options.turns)
   pinning.check(list.pins, list.words, grid, is_single_board) catch PinError(e) {
     fail refusals.of_pin(e, options)
   }
-}
-
-fn read_text(file: cli.File) -> Text {
-  io.read_text(file.path()) catch io.Error { reason: :not_utf8, .. } {
-    fail Problem {
-      message: "{file.text()} isn't UTF-8 text. In a spreadsheet, save it as CSV UTF-8",
-    }
-  }
-}
-
-fn read_pictures(words: [Word], folder: cli.File?) -> Pictures {
-  var files: Pictures = Map()
-  for word in words {
-    name = word.picture else continue
-    if not pictures.is_file_name(name) or files.has(name) { continue }
-    about = "the picture for \"{word.text}\", {name},"
-    named = folder
-      else fail Problem { message: "{about} is a file. Name its folder with --pictures" }
-    path = named.path().inside(name)
-      else fail Problem { message: "{about} has to be inside {named.text()}" }
-    files[name] = pictures.data_url(io.read(path))
-      else fail Problem { message: "{about} isn't a PNG, JPEG, GIF or WebP file" }
-  }
-
-  files
 }
 
 // `drawn` are the editions of the folder's books. Starting over doesn't need a usable layout.
@@ -117,8 +84,8 @@ fn run(options: Options) {
   // It has the teacher's words, and was checked against the teacher's limits.
   claim before shelf.save(_, saved, _) {
     saved.plan.max_turns == options.turns
-      and read_reach(options.reach) returned saved.plan.reach
-      and any read_words(file) returned listed {
+      and inputs.read_reach(options.reach) returned saved.plan.reach
+      and any inputs.read_words(file) returned listed {
         file == options.words
           and saved.plan.entries.size == listed.words.size
           and every index in 0..listed.words.size {
@@ -129,7 +96,7 @@ fn run(options: Options) {
 
   // It follows every pin in that list.
   claim before shelf.save(_, saved, _) {
-    any read_words(file) returned listed {
+    any inputs.read_words(file) returned listed {
       file == options.words and every pin in listed.pins { pinning.follows(saved.plan, pin) }
     }
   }
@@ -140,7 +107,7 @@ fn run(options: Options) {
   // It keeps to that layout.
   claim before shelf.save(_, saved, _) {
     every earlier: Layout {
-      every read_words(_) returned listed {
+      every inputs.read_words(_) returned listed {
         if goes_on_from(earlier, options) {
           rerun.keeps_to(earlier, saved, taught_stage(options), not listed.pins.is_empty())
         }
@@ -177,12 +144,12 @@ fn run(options: Options) {
     }
   }
 
-  list = read_words(options.words)
+  list = inputs.read_words(options.words)
   report.print_ignored(list.ignored)
   words = list.words
-  grid = read_reach(options.reach)
+  grid = inputs.read_reach(options.reach)
   check_pins(options, list, grid)
-  files = read_pictures(words, options.pictures)
+  files = inputs.read_pictures(words, options.pictures)
 
   folder = options.out.path()
   io.make_folders(folder)
