@@ -34,7 +34,7 @@ pub type Draft {
   kept_pages: Size,  // This many are from an earlier book, and already have their links.
   kept_by_topic: Map<Text?, List<Size>>,
   pins: NewPins,
-  first_pages: Map<Text?, Size> = Map(),  // The new pages that a pin makes their topics' first.
+  pinned_firsts: Map<Text?, Size> = Map(),  // The new pages that a pin makes their topics' first.
 }
 
 // `free` has the squares that are left on each of the `kept` pages, easiest first.
@@ -103,7 +103,7 @@ fn Draft.start_topic(edit self, name: Str, words: [Size]) -> Piece? {
 // Makes a new page its topic's first, and puts the topic's pinned words on it.
 fn Draft.pin_words(edit self, number: Size, words: [Size]) {
   edit page = @pages[number]
-  @first_pages[topic_key(page.topic)] = number
+  @pinned_firsts[topic_key(page.topic)] = number
   for word in words {
     square = @pins.words[word]
     page.pinned.push((:word(word), square))
@@ -238,9 +238,9 @@ pub fn Draft.bring_frequent_words_nearer(edit self) {
 // A topic's first page is the one that's needed first, unless pins have chosen it. If it then lacks
 // the earliest words, this deals them out again among the pages that take as many turns.
 pub fn Draft.bring_early_words_first(edit self) {
-  if @first_pages.is_empty() { return }
+  if @pinned_firsts.is_empty() { return }
   (by_page, by_topic) = (@demand_by_page(), @seats_by_topic())
-  for topic, first in @first_pages {
+  for topic, first in @pinned_firsts {
     seats = by_topic[topic]
       .filter(seat => seat.turns == @pages[first].turns)
       .sorted_by(seat => seat.page != first)
@@ -297,7 +297,7 @@ fn Draft.new_pages_in_order(self, by_page: [Demand]) -> List<Size> {
   )
   var ordered = Set<Size>()
   for page in by_stage {
-    if @first_pages.get(topic_key(@pages[page].topic)) is some(first) {
+    if @pinned_firsts.get(topic_key(@pages[page].topic)) is some(first) {
       ordered.extend(@new_pages_to(first))
     }
 

@@ -10,8 +10,8 @@ import ./renaming { Rename }
 import ./ties { Ties }
 import ./vocabulary { Word, WordKey, topic_key }
 
-// The earlier book's first pages, and its taught words, by the `Word.key` that they have now. The
-// default keeps nothing but an empty home page.
+// The earlier book's pages up to the last that has a kept word, and those words, by the `Word.key`
+// that they have now. The default keeps nothing but an empty home page.
 pub data Kept {
   pages: List<Page> = [Page { topic: none, link: none }],
   home_square: Size? = none,

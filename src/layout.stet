@@ -21,8 +21,8 @@ pub fn Place.describe(self, reach: Reach, is_urgent: Bool = false) -> Text {
 }
 
 // `link` is the square on an earlier page that leads here. The home page has none, and nor has a
-// closed page. That's an empty one whose topic has gone, which stays so that the later pages keep
-// their numbers and colors.
+// closed page. That's an empty one whose topic has gone, or whose link gave way to a pin, or that's
+// behind such a page. It stays so that the later pages keep their numbers and colors.
 pub data Page { topic: Text?, link: Place? }
 
 pub fn is_open(pages: [Page], page: Size) -> Bool { page == 0 or pages.get(page)?.link is not none }

@@ -20,8 +20,8 @@ pub fn check(pins: [Pin], words: [Word], reach: Reach, kept: Kept, is_single_boa
     Set.of(words.filter(word => not kept.words.has(word.key())).map(word => word.key().topic))
   for pin in pins {
     square = pin.square(reach)
-    sheet = pin.sheet(words, is_single_board)
-    page = sheet.page(firsts)
+    scope = pin.scope(words, is_single_board)
+    page = scope.page(firsts)
     own_place: Place? = match pin.target {
       :word(index) => kept.words.get(words[index].key())?.place
       :link(name) => {
@@ -42,11 +42,11 @@ pub fn check(pins: [Pin], words: [Word], reach: Reach, kept: Kept, is_single_boa
         continue
       }
 
-      is_urgent = sheet == :every_page
+      is_urgent = scope == :every_page
       fail pin.error(words, :would_move(place.describe(reach, is_urgent)))
     }
 
-    if sheet != :home_page and kept.home_square == square {
+    if scope != :home_page and kept.home_square == square {
       fail pin.error(
         words,
         :taken("the way home", "every page but the first, {reach.describe(square)}"),
@@ -55,7 +55,7 @@ pub fn check(pins: [Pin], words: [Word], reach: Reach, kept: Kept, is_single_boa
 
     on_square = obstacles.get(square) else continue
     other = on_square.first_where(
-      other => sheet == :every_page or other.is_urgent or other.place.page == page
+      other => scope == :every_page or other.is_urgent or other.place.page == page
     ) else continue
     fail pin.error(words, :taken(other.name, other.place.describe(reach, other.is_urgent)))
   }

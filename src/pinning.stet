@@ -23,10 +23,10 @@ pub fn Pin.square(self, reach: Reach) -> Size {
   reach.square_at(@row, @column) else panic("a pin that's off the grid has been refused")
 }
 
-// The page that a pin is for. A topic is known by its `topic_key`.
-pub type Sheet = every_page | home_page | first_page(topic: Text)
+// The page or pages that a pin is for. A topic is known by its `topic_key`.
+pub type Scope = every_page | home_page | first_page(topic: Text)
 
-pub fn Pin.sheet(self, words: [Word], is_single_board: Bool = false) -> Sheet {
+pub fn Pin.scope(self, words: [Word], is_single_board: Bool = false) -> Scope {
   :word(index) = @target else return :home_page
   key = words[index].key()
   if key.is_urgent { return :every_page }
@@ -34,7 +34,7 @@ pub fn Pin.sheet(self, words: [Word], is_single_board: Bool = false) -> Sheet {
 }
 
 // Returns none if the page isn't among `first_pages`. An urgent word's place is on the home page.
-pub fn Sheet.page(self, first_pages: Map<Text, Size>) -> Size? {
+pub fn Scope.page(self, first_pages: Map<Text, Size>) -> Size? {
   if self is :first_page(topic) { first_pages.get(topic) } else { 0 }
 }
 
@@ -86,7 +86,7 @@ pub PinError is Shown {
 pub fn check(pins: [Pin], words: [Word], reach: Reach, is_single_board: Bool) {
   if pins.is_empty() { return }
   topics = Set.of(words.filter_map(word => word.key().topic))
-  var link_lines = Map<Text, Int>(), by_square = Map<Size, Map<Sheet, Pin>>()
+  var link_lines = Map<Text, Int>(), by_square = Map<Size, Map<Scope, Pin>>()
   for pin in pins {
     square = reach.square_at(pin.row, pin.column)
       else fail pin.error(words, :off_grid(reach.rows(), reach.columns))
@@ -99,19 +99,19 @@ pub fn check(pins: [Pin], words: [Word], reach: Reach, is_single_board: Bool) {
       link_lines[topic] = pin.line
     }
 
-    sheet = pin.sheet(words, is_single_board)
+    scope = pin.scope(words, is_single_board)
     edit sharers = by_square.get_or_insert(square, Map())
-    rival: Pin? = if sheet == :every_page {
+    rival: Pin? = if scope == :every_page {
       sharers.values().first()
     } else {
-      sharers.get(sheet) else sharers.get(:every_page)
+      sharers.get(scope) else sharers.get(:every_page)
     }
 
     if rival is some(other) {
       fail pin.error(words, :shared_square(other.name(words), other.line))
     }
 
-    sharers[sheet] = pin
+    sharers[scope] = pin
   }
 }
 

@@ -145,7 +145,7 @@ fn entries_of(words: [Word], kept_words: [KeptWord?], places: [Place?]) -> List<
 
 // The way home takes the hardest square that it can, which leaves the easier ones for words.
 fn choose_way_home(squares: [Size], pins: [Pin], words: [Word], reach: Reach) -> Size? {
-  of_topics = pins.filter(pin => pin.sheet(words) is :first_page(_))
+  of_topics = pins.filter(pin => pin.scope(words) is :first_page(_))
   pinned = Set.of(of_topics.map(pin => pin.square(reach)))
   squares.last_where(square => not pinned.has(square))
 }
@@ -164,7 +164,7 @@ fn place_pins(
   var new_pins = NewPins {}
   for pin in pins {
     square = pin.square(reach)
-    page = pin.sheet(words, frame.must_be_single_board).page(firsts)
+    page = pin.scope(words, frame.must_be_single_board).page(firsts)
     if page is some(number) { taken.add(Place { page: number, square }) }
     match pin.target {
       :word(index) if places[index] is not none => {}

@@ -7,7 +7,7 @@ import ./vocabulary { topic_key }
 // `topic_number` counts the topics in the order of their first pages, from the core words at 0.
 pub data Sign { title: Text, topic_number: Size, picture: Text? }
 
-// `titles` are those of the first pages, or of them all.
+// `titles` are those of the pages so far, or of them all.
 spec fn are_distinct_on_links(layout: Layout, titles: [Text]) -> Bool {
   every later in 0..titles.size {
     every first in 0..later {

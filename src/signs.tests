@@ -82,7 +82,8 @@ table Clashing | topic: Text? {
 type Counts = List<(Clashing, Few)> where 1 <= it.size <= 6
 type Lists = List<Counts> where 1 <= it.size <= 3
 
-// The ticket's rule, with each title tried against every topic and every earlier page.
+// A topic's first page has its name. Any other skips to the next number whose title no topic or
+// earlier page has, which this finds by trying each against them all.
 fn plain_titles(layout: Layout) -> Map<Int, Text> {
   topics = layout.plan.entries.filter_map(entry => entry.word.topic)
   var titles = Map<Int, Text>()
