@@ -22,8 +22,8 @@ import ./vocabulary { WordList }
 claim never uses files except [files.read, run]
 
 fn check_pins(options: Options, list: WordList, grid: Reach) {
-  is_single_board = single_board.is_forced(list.words, grid, options.turns)
-  pinning.check(list.pins, list.words, grid, is_single_board) catch PinError(e) {
+  must_be_single_board = single_board.is_forced(list.words, grid, options.turns)
+  pinning.check(list.pins, list.words, grid, must_be_single_board) catch PinError(e) {
     fail refusals.of_pin(e, options)
   }
 }

@@ -11,7 +11,7 @@ type Obstacle { name: Text, place: Place, is_urgent: Bool = false }
 
 // Refuses the first pin that would move such a thing or take its square. The pins have passed
 // `pinning.check`.
-pub fn check(pins: [Pin], words: [Word], reach: Reach, kept: Kept, is_single_board: Bool) {
+pub fn check(pins: [Pin], words: [Word], reach: Reach, kept: Kept, must_be_single_board: Bool) {
   if pins.is_empty() { return }
   obstacles = by_square(words, kept)
   firsts = first_pages(kept.pages)
@@ -20,7 +20,7 @@ pub fn check(pins: [Pin], words: [Word], reach: Reach, kept: Kept, is_single_boa
     Set.of(words.filter(word => not kept.words.has(word.key())).map(word => word.key().topic))
   for pin in pins {
     square = pin.square(reach)
-    scope = pin.scope(words, is_single_board)
+    scope = pin.scope(words, must_be_single_board)
     page = scope.page(firsts)
     own_place: Place? = match pin.target {
       :word(index) => kept.words.get(words[index].key())?.place

@@ -26,11 +26,15 @@ pub fn Pin.square(self, reach: Reach) -> Size {
 // The page or pages that a pin is for. A topic is known by its `topic_key`.
 pub type Scope = every_page | home_page | first_page(topic: Text)
 
-pub fn Pin.scope(self, words: [Word], is_single_board: Bool = false) -> Scope {
+pub fn Pin.scope(self, words: [Word], must_be_single_board: Bool = false) -> Scope {
   :word(index) = @target else return :home_page
   key = words[index].key()
   if key.is_urgent { return :every_page }
-  if key.topic is some(topic) and not is_single_board { :first_page(topic) } else { :home_page }
+  if key.topic is some(topic) and not must_be_single_board {
+    :first_page(topic)
+  } else {
+    :home_page
+  }
 }
 
 // Returns none if the page isn't among `first_pages`. An urgent word's place is on the home page.
@@ -83,7 +87,7 @@ pub PinError is Shown {
 }
 
 // Refuses the first pin that couldn't be followed even in a new book.
-pub fn check(pins: [Pin], words: [Word], reach: Reach, is_single_board: Bool) {
+pub fn check(pins: [Pin], words: [Word], reach: Reach, must_be_single_board: Bool) {
   if pins.is_empty() { return }
   topics = Set.of(words.filter_map(word => word.key().topic))
   var link_lines = Map<Text, Int>(), by_square = Map<Size, Map<Scope, Pin>>()
@@ -95,11 +99,11 @@ pub fn check(pins: [Pin], words: [Word], reach: Reach, is_single_board: Bool) {
       topic = unicode.name_key(name)
       if not topics.has(topic) { fail pin.error(words, :empty_topic) }
       if link_lines.get(topic) is some(line) { fail pin.error(words, :repeated_link(line)) }
-      if is_single_board { fail pin.error(words, :single_board) }
+      if must_be_single_board { fail pin.error(words, :single_board) }
       link_lines[topic] = pin.line
     }
 
-    scope = pin.scope(words, is_single_board)
+    scope = pin.scope(words, must_be_single_board)
     edit sharers = by_square.get_or_insert(square, Map())
     rival: Pin? = if scope == :every_page {
       sharers.values().first()
