@@ -1,5 +1,5 @@
 // What a later run keeps, what `--taught` frees, and when it needs `--drop`.
-import server/scenarios { read_file, run_command, write_file }
+import server/scenarios { CommandResult, read_file, run_command, write_file }
 import /src/revisions { row_of }
 import /src/vocabulary
 import ./tool {
@@ -165,5 +165,54 @@ test "any other refusal comes before the one for a lost word" with scenarios {
     expect try_on(["happy,Moods,1,5,,"], "--turns 1").stderr.contains("\"happy\" would move")
     crowd: List<Text> = [happy, "a,A,1,1,,", "b,B,1,1,,", "c,C,1,1,,", "d,D,1,1,,"]
     expect try_on(crowd, "--turns 1").stderr.contains("the words don't fit with --turns 1")
+  })
+}
+
+test "a list from a spreadsheet goes through a term's edits and mishaps" with scenarios {
+  with_tool(() => {
+    rows: List<Text> = [
+      "stop,,1,60,yes,hand.gif,", "want,,1,95,,,", "apple,Food,1,22,,,", "milk,Food,1,20,,,",
+      "ball,Play,3,25,,,",
+    ]
+    moved = rows.map(row => row.replace("milk,Food", "milk,Drinks"))
+    (drawing, options) = ("1 2 3\n4 5 6\n", "--turns 1 --pictures art")
+    saved =
+      (["word,topic,stage,frequency,urgent,picture,pin"] + rows).join("\r\n").replace(",", ";")
+    write_file("words.csv", "\u{feff}{saved}\r\n")
+    write_file("reach.txt", "# Right hand\n{drawing}")
+    write_file("art/hand.gif", "GIF89a")
+    expect run_command("{make} --pictures art") == CommandResult {
+      stdout: report([
+        "stage-1.html: 4 words on 2 pages, within 1 turn",
+        "stage-3.html: 5 words on 3 pages, within 1 turn",
+      ]),
+    }
+
+    start_over = "To start over, use --taught 0"
+    expect try_on(moved, "{options} --drop", drawing)
+      == refused("\"milk\" would move, since its topic or urgency has changed. {start_over}")
+    expect try_on(rows, options, "1 2\n3 4\n5 6\n")
+      == refused("the earlier books have a grid of 2 by 3. {start_over}")
+    expect try_on(rows, options, "1 2 3\n4 5 x\n")
+      == refused("the earlier books use row 2, column 3, which is now out of reach. {start_over}")
+    expect run_on(rows + ["go,,1,5,,,R2C1"], "{options} --taught 1", drawing) == report([
+      "Kept 4 words in place from the last run",
+      "Followed 1 pin",
+      "stage-1.html: 5 words on 2 pages, within 1 turn",
+      "stage-3.html: 6 words on 3 pages, within 1 turn",
+    ])
+
+    write_file("books/layout.json", `{"reach": {`)
+    expect try_on(rows, "{options} --drop", drawing)
+      == refused("layout.json in books is damaged, so words could move. {start_over}")
+    expect run_on(moved, "{options} --taught 0", drawing) == report([
+      "stage-1.html: 4 words on 3 pages, within 1 turn",
+      "stage-3.html: 5 words on 4 pages, within 1 turn",
+    ])
+
+    write_file("words.csv", "{headings}{rows[0]}\nhelp,,1,40,yes,,\n")
+    write_file("reach.txt", "1 x\n")
+    expect run_command("words.csv reach.txt --out new {options}")
+      == refused("there are 2 urgent words, and only 1 square in reach")
   })
 }
