@@ -18,7 +18,7 @@
 - Capitals don't tell words or topics apart. A word may be in two topics, but not twice in one, and an urgent word is listed only once. An urgent word's topic is ignored, so its row doesn't count as one of that topic's.
 - Spaces around a cell are ignored, and a run of them inside it counts as one, except in a picture file's name.
 - A picture counts as a file's name if it ends in a dot and three or more letters. Anything else is printed as a symbol, so `cup` without its `.png` prints as those letters.
-- A link's row can't have a stage, a frequency, an urgency or a picture, since its word may have been forgotten.
+- A link's row can't have a stage, a frequency, an urgency, a picture or a `was`, since its word may have been forgotten.
 - `--turns` is at most 255, and a frequency is at most a billion.
 
 ### Squares and pages
@@ -32,27 +32,29 @@
 - Pages are numbered in the order that the stages need them, so a book grows at the back. Words that are added in a later run can leave gaps in an early book's page numbers. So can a topic's first page that only has later stages' words because of pins, since it still comes before the topic's other pages.
 - A stage that introduces no word has no book, and a run removes the book of a stage that has gone.
 
-### Links in a later run
+### Links
 - A link with no kept word behind it keeps its blank square, unless its topic has gone, its page comes after every kept word's, or a pin wants the square or moves the link.
 - The page numbers of a topic that has gone are only used again if they come after every kept word's, so the other topics keep their numbers and colors. If it comes back, it gets new pages.
 - A link that's pinned elsewhere keeps its page. One that gives way to a pin leaves its pages as a gap, and its words are laid out afresh. If it was a topic's first, the topic's next page takes the name. But where that topic has pinned words and a kept word, the link keeps its page and moves to the home page's hardest free square, if there is one.
-- A link has the same picture in every book, even one that's too early for the word that it borrows from. With no kept word behind it, it chooses afresh, and that isn't reported. A learned link goes on borrowing from a word that's renamed, or that `--taught` frees. But a freed word may land elsewhere, so, rarely, just repeating a command changes the picture, if the run before added a word to a taught stage.
+- A link borrows from the first-listed word that has a picture, among those of the earliest stage behind it, and has that picture in every book. With no kept word behind it, it chooses afresh, and that isn't reported. Otherwise it keeps to the same word, even one that's renamed, put off or freed, until that word is no longer behind it or has no picture. It then chooses again, as does a link that had none, and prefers a word with the picture that it had. A freed word may land elsewhere, so, rarely, just repeating a command changes the picture, if the run before added a word to a taught stage.
 
 ### Pins
+- `--drop` doesn't let a pin move a taught word, but a square that it frees can be pinned in the same run. A word that `--taught` frees follows its new pin.
 - A taught word on a topic's later page, or behind "More words", can't be pinned, since a pin means the first page or the home page.
 - If pins leave no square for the way home, the book is a single board if it all fits on one, whatever `--turns` is. Otherwise it's refused for lack of room.
 - The refusal of a pin that was taught on a single board suggests no turns. It's also given for lack of room, if some number of turns would do without such pins.
 
 ### Taught words
-- `--taught` is refused if there was no last run, unless it's 0. A word that this run's list first brings forward to a taught stage is laid out afresh, and kept from then on.
+- `--taught` goes by the earliest stage that a word has had since it was last laid out afresh. One that this run's list first brings forward to a taught stage is laid out afresh, and kept from then on. One that's freed can be taken off without `--drop`.
+- `--taught` is refused if there was no last run, unless it's 0.
 - Without `was`, a change of spelling counts as one word taken off and another added. A renamed word has neither left its topic nor is new in it, and keeps its earliest stage. If a spelling was in two topics already, either can be taken off.
-- Two rows that look for the same old word are refused even if it isn't there, or there was no last run.
-- A row with a taught word's spelling can't rename even a word that `--taught` frees, unless the taught one is renamed too.
+- A `was` is looked for in its row's own topic, or among the urgent words if the row is urgent. If it isn't there, or there was no last run, the cell does nothing. Two rows that look for the same old word are refused even then.
+- A `was` that would move a taught spelling is refused even with `--drop`. So a row with a taught word's spelling can't rename even a word that `--taught` frees, unless the taught one is renamed too.
 
 ### What a run prints
-- Ignored columns are named as soon as the list has been read, so also if the run is then refused. A heading is printed without the spaces around it, and once for each column that has it.
+- Ignored columns are named as soon as the list has been read, so also if the run is then refused. A heading is printed without the spaces around it, once for each column that has it, and not if it's blank.
 - What's kept, what's renamed, what has gone and which pictures change are printed before anything is saved. So a run that then fails has printed them too, and one that can't print them saves nothing. A core or urgent word is named with "(no topic)".
-- A `was` that only changes a word's capitals is reported as a renaming, and one that leaves the spelling just as it was isn't. One that's passed over is reported on every run that has it, even just a repeat of a swap, and even if the other word is freed or taken off in that run.
+- A `was` is only reported on a kept word's row. One that only changes the capitals counts as a renaming, and one that leaves the spelling just as it was doesn't. One that's passed over, and names another word of the last run, gets a "Not renamed" line on every run that has it, even just a repeat of a swap, and even if the other word is freed or taken off in that run.
 
 ### Refusals
 - A later run is refused if the grid has another size, if a kept square is out of reach, if a kept page is past the limit on turns, or if the folder has books and no usable layout.json.

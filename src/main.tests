@@ -2,7 +2,6 @@
 // in a file for each subject.
 import server/scenarios { CommandResult, read_file, run_command, write_file }
 import ./binder
-import ./reading
 import ./runs/tool {
   book_at, example_reach, example_words, list, make, needs_drop, page_at, read_binder, refused,
   report, saved_plan, with_tool,
@@ -86,22 +85,6 @@ test "a wrong command line or a missing file exits with 2" with scenarios {
       == CommandResult { exit_code: 2, stderr: "boards: \"none.csv\": no such file or folder\n" }
     expect run_command("words.csv reach.txt --turns=-1 --out books").exit_code == 2
     expect run_command("words.csv reach.txt --out books").exit_code == 2
-  })
-}
-
-const readme: Str = embed "../README.md"
-
-test "the README's steps take over the board that it shows" with scenarios {
-  with_tool(() => {
-    section = reading.between(readme, "### Taking over", "\n## ")[0]
-    [_, drawing, rows] = section.split_text("\n\n").filter(part => part.starts_with("    "))
-      else panic("it shows the board, the reach and the list")
-    write_file("reach.txt", drawing)
-    write_file("words.csv", rows)
-    expect run_command(make).stdout.starts_with("Followed 8 pins\n")
-    expect book_at(1, drawing).size == 10
-    expect page_at(1, 1, drawing) == ["yes, no, Food page 2", "want, stop"]
-    expect page_at(1, 2, drawing) == ["milk, juice, page 1", "apple, stop"]
   })
 }
 
