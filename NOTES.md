@@ -53,7 +53,7 @@
 
 ### What a run prints
 - Ignored columns are named as soon as the list has been read, so also if the run is then refused. A heading is printed without the spaces around it, once for each column that has it, and not if it's blank.
-- What's kept, what's renamed, what has gone and which pictures change are printed before anything is saved. So a run that then fails has printed them too, and one that can't print them saves nothing. A core or urgent word is named with "(no topic)".
+- What's kept, what's renamed, what has gone and which pictures change are printed before anything is saved. So a run that then fails has printed them too, and one that can't print them saves nothing. A word that has gone is named with the topic that its row had, and a core or urgent word with "(no topic)".
 - A `was` is only reported on a kept word's row. One that only changes the capitals counts as a renaming, and one that leaves the spelling just as it was doesn't. One that's passed over, and names another word of the last run, gets a "Not renamed" line on every run that has it, even just a repeat of a swap, and even if the other word is freed or taken off in that run.
 
 ### Refusals

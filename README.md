@@ -141,18 +141,18 @@ An older copy can't be noticed:
 ## How sure it is
 The proofs are about the *layout*, which says where every word and link goes. It's saved as layout.json, and the books are drawn from it.
 
-**Every run checks** its layout before it writes anything, and stops if that fails. It's proved that in each stage of a layout which passes:
+**Every run checks** its layout before it writes anything, and stops if that fails. That the planner's layouts always pass is only tested. It's proved that in each stage of a layout which passes:
 - Whatever a square shows, it shows in every later stage, and nothing is out of reach.
-- A word is shown from its stage on, in one place. An urgent word is on one square of every page.
+- A word is shown from its stage on, never earlier, and in one place. An urgent word is on one square of every page.
 - The links that are shown lead to every word within the limit on turns, and never to a missing page. Each page but the home page has a way home, always on the same square.
-- Whatever is pinned is on its page and square, taking a topic's first page to be its lowest-numbered one.
+- Whatever is pinned is only shown on its page and square, taking a topic's first page to be its lowest-numbered one.
 
 **It's proved of a run** that succeeds that it reports its changes, then saves one layout with exactly the words, reach and limit that it read, and then draws the books. That layout reads back the same, and no two links to its other pages get the same title. Unless you give `--taught 0`:
 - A taught word that's still listed keeps its page, its square, the links that lead to it and the way home from it, even if you rename it.
 - Without `--drop`, every taught word is still in the layout.
 - A taught spelling that's still in its topic only changes square if one row renames its word and its own row renames another.
-- A taught word can't move to another topic or urgency. But changing its spelling too counts as taking one word off and adding another.
-- Repeating a later run moves no word that it kept, or that's listed in a taught stage.
+- A taught word's spelling can't leave one topic and be new in another in the same run, and nor can its urgency change that way. But changing its spelling too counts as taking one word off and adding another.
+- Repeating a later run on the same files moves no word that it kept, or that's listed in a taught stage.
 - The run only goes on from a layout that lists every edition which it found in the books.
 
 The proofs would hold even if every run were refused, and don't rule out a crash or a hang. They trust a layout.json that passes the check, even one that you edited or an older copy that can't be noticed. They leave it to Stet's `unicode.name_key` which capitals count as the same. It takes ß for ss, and doesn't pair the Turkish ı with I, or i with İ.
