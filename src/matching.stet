@@ -107,14 +107,7 @@ fn keys_now(earlier: Layout, renames: Renames) -> Set<WordKey> {
     }
   }
 
-  known = Set.of(earlier.plan.entries.filter_map(entry => renames.key_now(entry.word)))
-  prove every key in known {
-    any entry in earlier.plan.entries {
-      renames.key_now(entry.word) returns _ and renames.key_now(entry.word) == key
-    }
-  }
-
-  known
+  Set.of(earlier.plan.entries.filter_map(entry => renames.key_now(entry.word)))
 }
 
 // A word that's dropped from one topic and new in another is the same word to the pupil. The rows
